@@ -1,0 +1,55 @@
+// Days that recur, such as 21 April or 47 days before Easter. Holidays, short days and deadlines
+// all start from one.
+import time
+import ./days { Day, Span, Weekday, date_of, weekday_of }
+
+// A distance that two days can be apart.
+pub type Offset = Int where days.first_day - days.last_day <= it <= days.last_day - days.first_day
+
+// Every month has four of each weekday.
+pub type Week = Int where 1 <= it <= 4
+
+pub type Shape =
+  | dates(Span)
+  | yearly(month: time.Month, day: time.Day)
+  | easter(Offset)
+  | monthly(time.Day)  // In a month that's too short for it, this is the last day.
+  | weekly(Weekday)
+  | nth_weekday(Week, Weekday)
+  | last_weekday(Weekday)
+
+pub data Pattern {
+  shape: Shape,
+  months: List<time.Month>? = none,  // With none, every month counts.
+  first_year: time.Year = 0,
+  last_year: time.Year = 9999,
+}
+
+pub fn Pattern.matches(self, day: Day) -> Bool {
+  claim never panics
+
+  if not @shape.matches(day) { return false }
+  date = date_of(day)
+  if @months is some(months) and not months.has(date.month) { return false }
+  @first_year <= date.year <= @last_year
+}
+
+fn Shape.matches(self, day: Day) -> Bool {
+  match self {
+    :dates(span) => span.has(day)
+    :yearly(month, number) => date_of(day).month == month and date_of(day).day == number
+    :easter(offset) => Day.of(day - offset) is some(sunday) and is_easter(sunday)
+    :monthly(number) => date_of(day).day == min(number, month_length(day))
+    :weekly(weekday) => weekday_of(day) == weekday
+    :nth_weekday(week, weekday) => weekday_of(day) == weekday and (date_of(day).day + 6) / 7 == week
+    :last_weekday(weekday) =>
+      weekday_of(day) == weekday and date_of(day).day + 7 > month_length(day)
+  }
+}
+
+fn is_easter(day: Day) -> Bool { day == days.easter(date_of(day).year) }
+
+fn month_length(day: Day) -> Int {
+  date = date_of(day)
+  time.days_in_month(date.year, date.month)
+}
