@@ -1,6 +1,21 @@
 import time
-import ./days { Day }
+import ./calendars { Calendar, Markets, Occasion }
+import ./days { Day, Span }
+import ./patterns { Pattern }
 
 pub fn day(text: Str) -> Day {
   (time.Date.parse(text) else panic("not a date")).day_number()
+}
+
+pub fn occasion(first: Day, last: Day) -> Occasion {
+  Occasion { name: "Feast", pattern: Pattern { shape: :dates(Span { first, last }) } }
+}
+
+// A calendar that's closed at weekends and on these dates.
+pub fn closed_on(id: Str, dates: [Str]) -> Calendar {
+  Calendar { id, holidays: dates.map(date => occasion(day(date), day(date))) }
+}
+
+pub fn markets_of(members: [Calendar]) -> Markets {
+  Markets { calendars: members.map(calendar => Frozen.of(calendar)) }
 }

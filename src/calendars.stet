@@ -1,0 +1,117 @@
+// When a market is open. Each answer depends only on the day that's asked about, and never on the
+// year that's being generated.
+import ./days { Day, Weekday, weekday_of }
+import ./patterns { Offset, Pattern }
+
+// A time of day in Brasília, in minutes since midnight.
+pub type Minute = Int where 0 <= it < 24 * 60
+
+pub fn show_time(time: Minute) -> Text { "{(time / 60).zero_pad(2)}:{(time % 60).zero_pad(2)}" }
+
+pub data Hours { opens: Minute, closes: Minute } where opens <= closes
+
+pub const all_day = Hours { opens: 0, closes: 24 * 60 - 1 }
+
+pub fn Hours.has(self, time: Minute) -> Bool { @opens <= time <= @closes }
+pub fn Hours.show(self) -> Text { "{show_time(@opens)}-{show_time(@closes)}" }
+
+fn Hours.overlap(self, other: Hours) -> Hours? {
+  opens = max(@opens, other.opens)
+  closes = min(@closes, other.closes)
+  if opens <= closes { Hours { opens, closes } } else { none }
+}
+
+// When an occasion falls on this weekday, it's also kept `offset` days away.
+pub data Observance { weekday: Weekday, offset: Offset }
+
+// A holiday, or the reason for a short day.
+pub data Occasion { name: Text, pattern: Pattern, observances: List<Observance> = [] }
+
+pub fn Occasion.is_kept_on(self, day: Day) -> Bool {
+  claim never panics
+
+  @pattern.matches(day) or @observances.any(observance => {
+    Day.of(day - observance.offset) is some(actual)
+      and weekday_of(actual) == observance.weekday
+      and @pattern.matches(actual)
+  })
+}
+
+fn Occasion.name_on(self, day: Day) -> Text? {
+  if not @is_kept_on(day) { return none }
+  if @pattern.matches(day) { @name } else { "{@name} (observed)" }
+}
+
+pub data ShortDay { occasion: Occasion, hours: Hours }
+
+pub data Calendar {
+  id: Text,
+  weekend: List<Weekday> = [:saturday, :sunday],
+  hours: Hours = all_day,
+  holidays: List<Occasion> = [],
+  short_days: List<ShortDay> = [],
+}
+
+pub fn Calendar.is_weekend(self, day: Day) -> Bool { @weekend.has(weekday_of(day)) }
+
+pub fn Calendar.is_open(self, day: Day) -> Bool {
+  claim never panics
+  claim result
+    == (not @weekend.has(weekday_of(day))
+      and every holiday in @holidays { not holiday.is_kept_on(day) })
+
+  not @is_weekend(day) and not @holidays.any(holiday => holiday.is_kept_on(day))
+}
+
+// Every reason why the day is closed.
+pub fn Calendar.closures(self, day: Day) -> List<Text> {
+  var reasons = @holidays.filter_map(holiday => holiday.name_on(day))
+  if @is_weekend(day) { reasons.push("weekend") }
+  reasons
+}
+
+pub fn Calendar.short_day_names(self, day: Day) -> List<Text> {
+  @short_days.filter_map(short => short.occasion.name_on(day))
+}
+
+// The usual hours, narrowed by each short day that's kept on this day. It's none if they leave no
+// time at all.
+pub fn Calendar.hours_on(self, day: Day) -> Hours? {
+  claim never panics
+
+  var hours = @hours
+  for short in @short_days {
+    if short.occasion.is_kept_on(day) { hours = try hours.overlap(short.hours) }
+  }
+
+  hours
+}
+
+// Calendars that all have to be open at once.
+pub data Markets { calendars: List<Frozen<Calendar>> }
+
+pub fn Markets.is_open(self, day: Day) -> Bool {
+  claim never panics
+  claim result == every calendar in @calendars { calendar.is_open(day) }
+
+  @calendars.all(calendar => calendar.is_open(day))
+}
+
+pub fn Markets.is_weekend(self, day: Day) -> Bool {
+  @calendars.any(calendar => calendar.is_weekend(day))
+}
+
+pub fn Markets.usual_hours(self) -> Hours? {
+  var shared = all_day
+  for calendar in @calendars { shared = try shared.overlap(calendar.hours) }
+  shared
+}
+
+pub fn Markets.hours_on(self, day: Day) -> Hours? {
+  var shared = all_day
+  for calendar in @calendars { shared = try shared.overlap(try calendar.hours_on(day)) }
+  shared
+}
+
+// As in "br+us".
+pub fn Markets.show(self) -> Text { @calendars.map(calendar => calendar.id).join("+") }
