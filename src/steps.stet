@@ -1,0 +1,81 @@
+// The steps that lead from a recurring day to a deadline's date.
+import ./business { Count, Direction, Roll, count_backward, count_forward, first_open, last_open }
+import ./calendars { Markets }
+import ./days { Day, month_of, month_span }
+import ./patterns { Offset }
+
+part proofs/steps
+
+pub type Move =
+  | calendar_days(Offset, Roll)
+  | business_days(Direction, Count)
+  | nth_business_day(Count)  // This and the next are days of the month that the step starts in.
+  | last_business_day
+
+pub data Step {
+  deadline_id: Text,  // The deadline whose definition has this step.
+  markets: Markets,
+  move: Move,
+}
+
+pub fn Step.apply(self, day: Day) -> Day? {
+  claim never panics
+  claim if result is some(landed) { @markets.is_open(landed) }
+
+  match @move {
+    :calendar_days(offset, roll) => roll.apply(@markets, try Day.of(day + offset))
+    :business_days(:forward, count) => count_forward(@markets, day, count)
+    :business_days(:backward, count) => count_backward(@markets, day, count)
+    :nth_business_day(count) => nth_open(@markets, month_span(day), count)
+    :last_business_day => last_open(@markets, month_span(day).first, month_span(day).last)
+  }
+}
+
+fn nth_open(markets: Markets, span: days.Span, count: Count) -> Day? {
+  claim never panics
+  claim if result is some(found) { span.has(found) and markets.is_open(found) }
+
+  first = try first_open(markets, span.first, span.last)
+  if count == 1 { return first }
+  found = try count_forward(markets, first, count - 1)
+  if span.has(found) { found } else { none }
+}
+
+// Where the steps lead from `start`, each beginning where the one before it ended.
+pub spec fn destination(steps: [Frozen<Step>], start: Day) -> Day? {
+  last = steps.last() else return start
+  last.apply(try destination(steps[..steps.size - 1], start))
+}
+
+pub fn follow(steps: [Frozen<Step>], start: Day) -> Day? {
+  claim never panics
+  claim result == destination(steps, start)
+
+  var reached: Day? = start
+  for at, step in steps {
+    invariant reached == destination(steps[..at], start)
+
+    if reached is some(day) { reached = step.apply(day) }
+  }
+
+  reached
+}
+
+// Starting later never leads to an earlier day. A new kind of Move has to keep this true, since the
+// search for a year's deadlines relies on it.
+pub proof fn never_overtakes(steps: [Frozen<Step>], earlier: Day, later: Day) {
+  require earlier <= later
+  claim are_in_order(destination(steps, earlier), destination(steps, later))
+
+  if steps.last() is some(last) {
+    before = steps[..steps.size - 1]
+    never_overtakes(before, earlier, later)
+    if destination(before, earlier) is some(a) and destination(before, later) is some(b) {
+      step_keeps_order(last.value, a, b)
+    }
+  }
+}
+
+pub spec fn are_in_order(earlier: Day?, later: Day?) -> Bool {
+  if earlier is some(a) and later is some(b) { a <= b } else { true }
+}
