@@ -108,6 +108,14 @@ pub fn Markets.usual_hours(self) -> Hours? {
 }
 
 pub fn Markets.hours_on(self, day: Day) -> Hours? {
+  claim if result is some(common) {
+    every calendar in @calendars {
+      calendar.hours_on(day) is some(own)
+        and own.opens <= common.opens
+        and common.closes <= own.closes
+    }
+  }
+
   var shared = all_day
   for calendar in @calendars { shared = try shared.overlap(try calendar.hours_on(day)) }
   shared

@@ -1,0 +1,172 @@
+// Which dates a deadline has in a year.
+//
+// Each recurrence of a deadline has a *reference day*, such as the end of January 2027, and its
+// date depends on nothing else. A year has the recurrences whose dates land in it, wherever their
+// reference days are.
+import ./calendars { Markets, Minute }
+import ./days { Day, Span, first_day, last_day }
+import ./patterns { Pattern }
+import ./steps { Step, destination, follow, never_overtakes }
+
+pub type Recurrence = on(Pattern) | business_days(Markets)
+
+pub fn Recurrence.has(self, day: Day) -> Bool {
+  claim never panics
+
+  match self {
+    :on(pattern) => pattern.matches(day)
+    :business_days(markets) => markets.is_open(day)
+  }
+}
+
+pub type DueTime = at(Minute) | before_close(Minute)
+
+// One that depends on another shares its recurrence, and begins with its steps.
+pub data Deadline {
+  id: Text,
+  title: Text,
+  recurrence: Recurrence,
+  steps: List<Frozen<Step>>,
+  time: DueTime? = none,
+} where steps.size > 0
+
+pub fn Deadline.markets(self) -> read Markets { @steps[@steps.size - 1].markets }
+
+pub data Occurrence { reference: Day, day: Day }
+
+// The deadline recurs on this reference day, but one of its steps has nowhere to land.
+pub data NoDate { reference: Day }
+
+pub spec fn is_occurrence(deadline: Deadline, reference: Day, day: Day) -> Bool {
+  deadline.recurrence.has(reference) and destination(deadline.steps, reference) == day
+}
+
+pub fn Deadline.occurrences(self, span: Span) -> List<Occurrence> {
+  // Each one is right, and `is_occurrence` doesn't know which span was asked for.
+  claim if succeeds {
+    every found in result {
+      is_occurrence(self, found.reference, found.day) and span.has(found.day)
+    }
+  }
+
+  // None is lost, and none is listed twice.
+  claim if succeeds {
+    every wanted: Occurrence {
+      if is_occurrence(self, wanted.reference, wanted.day) and span.has(wanted.day) {
+        result.has(wanted)
+      }
+    }
+  }
+
+  claim if succeeds {
+    every i in 1..result.size { result[i - 1].reference < result[i].reference }
+  }
+
+  // Nobody is told to settle on a day when one of the markets is closed.
+  claim if succeeds {
+    every found in result {
+      every calendar in @markets().calendars { calendar.is_open(found.day) }
+    }
+  }
+
+  first = earliest_reference(@steps, span)
+  last = latest_reference(@steps, span)
+  var listed = List<Occurrence>()
+  for reference in first..last + 1 {
+    invariant every found in listed {
+      is_occurrence(self, found.reference, found.day)
+        and span.has(found.day)
+        and found.reference < reference
+    }
+
+    invariant every wanted: Occurrence {
+      if is_occurrence(self, wanted.reference, wanted.day)
+          and span.has(wanted.day)
+          and wanted.reference < reference {
+        listed.has(wanted)
+      }
+    }
+
+    if not @recurrence.has(reference) { continue }
+    day = follow(@steps, reference) else fail NoDate { reference }
+    if span.has(day) { listed.push(Occurrence { reference, day }) }
+  }
+
+  listed
+}
+
+// Steps keep days in order, so once a day leads to before the span, all earlier days do too.
+// There's no fixed margin, because a chain can carry a date any number of years from its reference
+// day.
+fn earliest_reference(chain: [Frozen<Step>], span: Span) -> Day {
+  claim every start: Day {
+    if start < result and destination(chain, start) is some(day) { day < span.first }
+  }
+
+  var distance = 1
+  while Day.of(span.first - distance) is some(probe) {
+    if follow(chain, probe) is some(reached) and reached < span.first {
+      prove every start: Day {
+        if start <= probe and destination(chain, start) is some(day) { day <= reached }
+      } by {
+        if start <= probe { never_overtakes(chain, start, probe) }
+      }
+
+      return probe + 1
+    }
+
+    distance *= 2
+  }
+
+  first_day
+}
+
+fn latest_reference(chain: [Frozen<Step>], span: Span) -> Day {
+  claim every start: Day {
+    if result < start and destination(chain, start) is some(day) { span.last < day }
+  }
+
+  var distance = 1
+  while Day.of(span.last + distance) is some(probe) {
+    if follow(chain, probe) is some(reached) and span.last < reached {
+      prove every start: Day {
+        if probe <= start and destination(chain, start) is some(day) { reached <= day }
+      } by {
+        if probe <= start { never_overtakes(chain, probe, start) }
+      }
+
+      return probe - 1
+    }
+
+    distance *= 2
+  }
+
+  last_day
+}
+
+// The time on an ordinary day. It's none if that's outside the hours that the markets share.
+pub fn DueTime.usual(self, markets: Markets) -> Minute? {
+  hours = try markets.usual_hours()
+  time = try Minute.of(@wanted(hours.closes))
+  if hours.has(time) { time } else { none }
+}
+
+// The time on this day, which a short day pulls into its hours. It's none if the markets share no
+// hours that day.
+pub fn DueTime.on(self, markets: Markets, day: Day) -> Minute? {
+  claim if result is some(time) {
+    every calendar in markets.calendars {
+      calendar.hours_on(day) is some(hours) and hours.has(time)
+    }
+  }
+
+  shared = try markets.hours_on(day)
+  @wanted(shared.closes).clamp(shared.opens, shared.closes)
+}
+
+fn DueTime.wanted(self, closes: Minute) -> Int {
+  match self {
+    :at(time) => time
+    :before_close(minutes) => closes - minutes
+  }
+}

@@ -1,0 +1,59 @@
+import ./business { Roll }
+import ./calendars { Calendar, Hours, ShortDay }
+import ./days { year_span }
+import ./helpers { closed_on, day, markets_of, occasion }
+import ./patterns { Shape }
+import ./steps { Move }
+
+fn deadline(shape: Shape, move: Move) -> Deadline {
+  markets = markets_of([closed_on("br", ["2027-01-01", "2029-01-01"])])
+  Deadline {
+    id: "pay",
+    title: "Pay",
+    recurrence: :on(Pattern { shape }),
+    steps: [Frozen.of(Step { deadline_id: "pay", markets, move })],
+  }
+}
+
+fn due(reference: Str, date: Str) -> Occurrence {
+  Occurrence { reference: day(reference), day: day(date) }
+}
+
+test "a date that moves forward over New Year is in the year where it lands" {
+  year_end = deadline(:yearly(12, 31), :calendar_days(0, Roll { direction: :forward }))
+  expect year_end.occurrences(year_span(2028)).is_empty()
+  expect year_end.occurrences(year_span(2029))
+    == [due("2028-12-31", "2029-01-02"), due("2029-12-31", "2029-12-31")]
+}
+
+test "a date that moves backward over New Year is in the year where it lands" {
+  new_year = deadline(:yearly(1, 1), :calendar_days(0, Roll { direction: :backward }))
+  expect new_year.occurrences(year_span(2026))
+    == [due("2026-01-01", "2026-01-01"), due("2027-01-01", "2026-12-31")]
+}
+
+test "a date is found however many years it is from its reference day" {
+  once: Shape = :dates(Span { first: day("2040-01-02"), last: day("2040-01-02") })
+  expect deadline(once, :business_days(:forward, 2600)).occurrences(year_span(2049))
+    == [due("2040-01-02", "2049-12-20")]
+  expect deadline(once, :business_days(:backward, 2600)).occurrences(year_span(2030))
+    == [due("2040-01-02", "2030-01-14")]
+}
+
+test "a recurrence with no date is refused, and not dropped" {
+  late = deadline(:monthly(1), :nth_business_day(21))
+  expect late.occurrences(year_span(2027)) fails NoDate { .. }
+}
+
+test "a short day pulls a time into its hours" {
+  eve = day("2027-12-24")
+  short = ShortDay { occasion: occasion(eve, eve), hours: Hours { opens: 600, closes: 780 } }
+  markets = markets_of([
+    Calendar { id: "br", hours: Hours { opens: 400, closes: 1100 }, short_days: [short] },
+  ])
+  times: List<DueTime> = [:at(500), :at(700), :at(1000), :before_close(30), :before_close(300)]
+  expect times.filter_map(time => time.on(markets, eve)) == [600, 700, 780, 750, 600]
+  expect times.filter_map(time => time.on(markets, eve - 1)) == [500, 700, 1000, 1070, 800]
+  expect times.filter_map(time => time.usual(markets)) == [500, 700, 1000, 1070, 800]
+  expect DueTime.at(1101).usual(markets) is none
+}
