@@ -44,15 +44,19 @@ pub fn Line.finish(self) {
   if not @is_done() { fail @expected("the end of the line") }
 }
 
-// Consumes the words of this phrase if they all come next.
-pub fn Line.eat(edit self, phrase: Str) -> Bool {
-  var at = @next
-  for word in phrase.words() {
-    if not (@words.get(at) is some(found) and found == word) { return false }
-    at += 1
+// Whether the words of this phrase come next.
+pub fn Line.is_at(self, phrase: Str) -> Bool {
+  for offset, word in phrase.words().list() {
+    if not (@words.get(@next + offset) is some(found) and found == word) { return false }
   }
 
-  @next = at
+  true
+}
+
+// Consumes the phrase if it comes next.
+pub fn Line.eat(edit self, phrase: Str) -> Bool {
+  if not @is_at(phrase) { return false }
+  @next += phrase.words().count()
   true
 }
 

@@ -1,0 +1,65 @@
+import ./calendars { Hours }
+
+// A semicolon stands for a new line.
+fn parsed(text: Str) -> Definitions {
+  parse([Source { name: "rules", text: text.replace(";", "\n") }])
+}
+
+fn refusal(text: Str) -> Text {
+  _ = parsed(text) catch mistake { return mistake.show() }
+  "accepted"
+}
+
+fn deadline(lines: Str) -> DeadlineDefinition {
+  parsed("deadline d \"D\"; calendars br us; {lines}").deadlines.get("d") else panic("it's defined")
+}
+
+test "a calendar is read from a file that was saved on Windows" {
+  all = parsed(
+    "\u{feff}calendar ae\r;weekend fri sat\r;\r;hours 08:00-17:00\r;short \"Eve\" 08:00-12:00 dec 1\r;"
+  )
+  calendar = (all.calendars.get("ae") else panic("it's defined")).calendar
+  expect calendar.weekend == [:friday, :saturday]
+  expect calendar.hours == Hours { opens: 480, closes: 1020 }
+  expect calendar.short_days.map(short => short.hours.closes) == [720]
+}
+
+test "a due line becomes moves" {
+  stay = Roll { direction: :forward, within_month: true }
+  expect deadline("due 2 business days before month end").moves == [:business_days(:backward, 2)]
+  expect deadline("due 3rd wed; if closed forward within month").moves == [:calendar_days(0, stay)]
+  expect deadline("due 3rd business day").moves == [:nth_business_day(3)]
+  expect deadline("due 1 day before last business day; if closed forward within month").moves
+    == [:last_business_day, :calendar_days(-1, stay)]
+  expect deadline("due 1 business day after deadline e").anchor == :deadline("e")
+  expect deadline("due every business day; at 30 minutes before close").time == :before_close(30)
+  expect deadline("at 16:05; due every business day").time == :at(965)
+}
+
+test "a rule for closed days is stated exactly when it could apply" {
+  expect refusal(`deadline d "D"; calendars br; due day 5`)
+    == "rules:1: deadline d can fall on a closed day, so it needs an `if closed` line"
+  expect refusal(
+    `deadline d "D"; calendars br; due 2 business days after day 28; if closed forward within month`
+  ) == "rules:1: deadline d counts business days, so its `if closed` line would never apply"
+}
+
+test "nothing in a file is ignored" {
+  expect refusal("hours 08:00-09:00").starts_with("rules:1: expected one of `calendar`, `deadline`")
+  expect refusal("calendar br; due day 5").starts_with("rules:2: expected one of `weekend`, ")
+  expect refusal("calendar br us") == "rules:1: expected the end of the line, but found `us`"
+  expect refusal("calendar br; weekend sat dom")
+    == "rules:2: expected the end of the line, but found `dom`"
+  expect refusal("calendar br; weekend sat; weekend sun")
+    == "rules:3: calendar br has more than one `weekend` line"
+  expect refusal("calendar br; calendar br") == "rules:2: calendar br is already defined at rules:1"
+  expect refusal(`deadline d "D"; calendars br br`) == "rules:2: br is named twice"
+}
+
+test "a deadline is complete, and its count is possible" {
+  expect refusal(`deadline d "D"; due day 5`) == "rules:1: deadline d needs a `calendars` line"
+  expect refusal(`deadline d "D"; calendars br; due 0 business days after day 5`)
+    == "rules:3: a count of days starts at 1"
+  expect refusal(`deadline d "D"; calendars br; due 9999999 days after day 5`)
+    == "rules:3: no two dates are 9999999 days apart"
+}
