@@ -1,9 +1,7 @@
 import ./calendars { Hours }
+import ./helpers { rules }
 
-// A semicolon stands for a new line.
-fn parsed(text: Str) -> Definitions {
-  parse([Source { name: "rules", text: text.replace(";", "\n") }])
-}
+fn parsed(text: Str) -> Definitions { parse(rules(text)) }
 
 fn refusal(text: Str) -> Text {
   _ = parsed(text) catch mistake { return mistake.show() }

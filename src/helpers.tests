@@ -1,6 +1,7 @@
 import time
 import ./calendars { Calendar, Markets, Occasion }
 import ./days { Day, Span }
+import ./definitions { Source }
 import ./patterns { Pattern }
 
 pub fn day(text: Str) -> Day {
@@ -18,4 +19,9 @@ pub fn closed_on(id: Str, dates: [Str]) -> Calendar {
 
 pub fn markets_of(members: [Calendar]) -> Markets {
   Markets { calendars: members.map(calendar => Frozen.of(calendar)) }
+}
+
+// One file of rules, in which a semicolon stands for a new line.
+pub fn rules(text: Str) -> List<Source> {
+  [Source { name: "rules", text: text.replace(";", "\n") }]
 }

@@ -1,0 +1,148 @@
+// Links definitions together, and refuses those that are circular or name something unknown.
+import graph
+import ./calendars { Calendar, Markets }
+import ./days { Weekday }
+import ./deadlines { Deadline, Recurrence }
+import ./definitions { CalendarDefinition, DeadlineDefinition, References, Source }
+import ./steps { Step }
+
+// Each list is in the order that its definitions were written.
+pub data Rulebook { calendars: List<Frozen<Calendar>>, deadlines: List<Frozen<Deadline>> }
+
+type Linked<T> = Map<Text, Frozen<T>>
+
+pub fn load(sources: [Source]) -> Rulebook {
+  written = definitions.parse(sources)
+  linked_calendars = link_calendars(written.calendars)
+  linked_deadlines = link_deadlines(written.deadlines, linked_calendars)
+  Rulebook {
+    calendars: linked_calendars.values(),
+    deadlines: written.deadlines.keys().map(id => known(linked_deadlines, id)),
+  }
+}
+
+fn check_known<T>(kind: Str, references: References, defined: Map<Text, T>) {
+  for id in references.ids {
+    if not defined.has(id) {
+      fail references.place.mistake("there's no {kind} called {id}")
+    }
+  }
+}
+
+fn known<T>(defined: Map<Text, T>, id: Str) -> read T {
+  defined.get(id) else panic("ids are checked, and linked after what they depend on")
+}
+
+// The ids, each after all those that it depends on.
+fn dependency_order<T>(kind: Str, defined: Map<Text, T>, needs: fn(T) -> References) -> List<Text> {
+  var edges = List<(Text, Text)>()
+  for id, definition in defined {
+    references = needs(definition)
+    check_known(kind, references, defined)
+    for needed in references.ids { edges.push((id, needed)) }
+  }
+
+  match graph.dependency_order(defined.keys(), edges) {
+    :sorted(ids) => ids
+    :cycle(ids) => {
+      place = needs(known(defined, ids[0])).place
+      fail place.mistake("circular definition of {kind} {ids.join(" -> ")} -> {ids[0]}")
+    }
+  }
+}
+
+fn link_calendars(written: Map<Text, CalendarDefinition>) -> Linked<Calendar> {
+  _ = dependency_order("calendar", written, definition => definition.holidays_from)
+  var linked = Linked<Calendar>()
+  for id, definition in written {
+    // A calendar that's reached by two routes gives its holidays once.
+    sources = graph.reachable([copy id], source => known(written, source).holidays_from.ids)
+    holidays = sources.keys().flat_map(source => known(written, source).calendar.holidays)
+    linked[id] = Frozen.of(Calendar { ..definition.calendar, holidays })
+  }
+
+  linked
+}
+
+fn link_deadlines(
+  written: Map<Text, DeadlineDefinition>,
+  all_calendars: Linked<Calendar>,
+) -> Linked<Deadline> {
+  var linked = Linked<Deadline>()
+  for id in dependency_order("deadline", written, needs_of_deadline) {
+    deadline = link_deadline(known(written, id), all_calendars, linked)
+    linked[id] = Frozen.of(deadline)
+  }
+
+  linked
+}
+
+fn needs_of_deadline(definition: DeadlineDefinition) -> References {
+  References {
+    place: definition.place,
+    ids: if definition.anchor is :deadline(id) { [id] } else { [] },
+  }
+}
+
+fn link_deadline(
+  definition: DeadlineDefinition,
+  all_calendars: Linked<Calendar>,
+  earlier: Linked<Deadline>,
+) -> Deadline {
+  // It lands by the calendars that it names, whichever ones the deadline before it had.
+  claim if succeeds {
+    are_named(result.markets(), definition.calendars.ids, all_calendars)
+  }
+
+  markets = link_markets(definition.calendars, all_calendars)
+  check_possible(definition, markets)
+  var chain = List<Frozen<Step>>()
+  recurrence: Recurrence = match definition.anchor {
+    :on(pattern) => :on(pattern)
+    :every_business_day => :business_days(markets)
+    :deadline(id) => {
+      chain = known(earlier, id).steps
+      known(earlier, id).recurrence
+    }
+  }
+
+  chain.append(definition.moves.map(move => Frozen.of(Step {
+    deadline_id: definition.id,
+    markets,
+    move,
+  })))
+
+  Deadline {
+    id: definition.id,
+    title: definition.title,
+    recurrence,
+    steps: chain,
+    time: definition.time,
+  }
+}
+
+spec fn are_named(markets: Markets, ids: [Text], all_calendars: Linked<Calendar>) -> Bool {
+  markets.calendars.size == ids.size
+    and every at, id in ids { all_calendars.get(id) == markets.calendars[at] }
+}
+
+fn link_markets(named: References, all_calendars: Linked<Calendar>) -> Markets {
+  claim if succeeds { are_named(result, named.ids, all_calendars) }
+
+  check_known("calendar", named, all_calendars)
+  Markets { calendars: named.ids.map(id => known(all_calendars, id)) }
+}
+
+fn check_possible(definition: DeadlineDefinition, markets: Markets) {
+  if Weekday.all.all(weekday => markets.calendars.any(calendar => calendar.weekend.has(weekday))) {
+    fail definition.calendars.place.mistake(
+      "every day of the week is a weekend in {markets.show()}"
+    )
+  }
+
+  if definition.time is some(time) and time.usual(markets) is none {
+    fail definition.place.mistake(
+      "deadline {definition.id} is due outside the usual hours of {markets.show()}"
+    )
+  }
+}

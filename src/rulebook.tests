@@ -1,0 +1,76 @@
+import ./days { year_span }
+import ./helpers { day, rules }
+
+fn refusal(text: Str) -> Text {
+  _ = load(rules(text)) catch mistake { return mistake.show() }
+  "accepted"
+}
+
+fn after(id: Str, other: Str) -> Text {
+  "deadline {id} \"T\"; calendars br; due 1 business day after deadline {other};"
+}
+
+test "a deadline counts from the moved date of one that's defined later" {
+  book = load(rules("""
+    {after("b", "a")}
+    deadline a "A"; calendars us; due 2027-05-29; if closed forward
+    calendar br; holiday "Feast" jun 2
+    calendar us; holiday "Memorial Day" last mon of may
+    """))
+  dates = book.deadlines.flat_map(
+    deadline => deadline.occurrences(year_span(2027)).map(found => found.day)
+  )
+  expect dates == [day("2027-06-03"), day("2027-06-01")]
+}
+
+test "of all the ways to link four deadlines, exactly the circular ones are refused" {
+  root = 4
+  for number in 0..625 {
+    parents = [number % 5, number / 5 % 5, number / 25 % 5, number / 125]
+    var text = "calendar br; deadline d4 \"T\"; calendars br; due last business day;"
+    var is_circular = false
+    for id, parent in parents {
+      text += after("d{id}", "d{parent}")
+      var reached = id
+      for _ in 0..4 {
+        if reached != root { reached = parents[reached] }
+      }
+
+      if reached != root { is_circular = true }
+    }
+
+    expect refusal(text).contains(if is_circular { "circular definition" } else { "accepted" })
+  }
+}
+
+test "a circle is spelled out" {
+  expect refusal("calendar br;" + after("a", "b") + after("b", "c") + after("c", "a"))
+    == "rules:2: circular definition of deadline a -> b -> c -> a"
+  expect refusal("calendar a; holidays from b; calendar b; holidays from a")
+    == "rules:2: circular definition of calendar a -> b -> a"
+}
+
+test "holidays are taken from other calendars, and from theirs, once each" {
+  book = load(rules("""
+    calendar top; weekend none; holidays from left right
+    calendar left; holidays from base
+    calendar right; holidays from base
+    calendar base; holiday "Natal" dec 25
+    """))
+  expect book.calendars[0].closures(day("2027-12-25")) == ["Natal"]
+}
+
+test "an unknown id is refused" {
+  expect refusal("calendar br;" + after("a", "b")) == "rules:2: there's no deadline called b"
+  expect refusal(`deadline a "A"; calendars br; due last business day`)
+    == "rules:2: there's no calendar called br"
+  expect refusal("calendar a; holidays from b") == "rules:2: there's no calendar called b"
+}
+
+test "a deadline that could never be met is refused" {
+  daily = `deadline d "D"; calendars a b; due every business day;`
+  expect refusal(daily + "calendar a; calendar b; weekend mon tue wed thu fri")
+    == "rules:2: every day of the week is a weekend in a+b"
+  expect refusal(daily + "at 19:00; calendar a; calendar b; hours 09:00-18:00")
+    == "rules:1: deadline d is due outside the usual hours of a+b"
+}
