@@ -226,7 +226,7 @@ fn read_due(edit line: Line) -> Due {
   }
 
   if line.eat("last business day") {
-    month_end = phrases.read_limits(edit line, :monthly(31))
+    month_end = phrases.read_limits(edit line, :month_end)
     return Due { distance, anchor: :on(month_end), anchor_move: :last_business_day }
   }
 

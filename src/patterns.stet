@@ -14,6 +14,7 @@ pub type Shape =
   | yearly(month: time.Month, day: time.Day)
   | easter(Offset)
   | monthly(time.Day)  // In a month that's too short for it, this is the last day.
+  | month_end
   | weekly(Weekday)
   | nth_weekday(Week, Weekday)
   | last_weekday(Weekday)
@@ -40,6 +41,7 @@ fn Shape.matches(self, day: Day) -> Bool {
     :yearly(month, number) => date_of(day).month == month and date_of(day).day == number
     :easter(offset) => Day.of(day - offset) is some(sunday) and is_easter(sunday)
     :monthly(number) => date_of(day).day == min(number, month_length(day))
+    :month_end => date_of(day).day == month_length(day)
     :weekly(weekday) => weekday_of(day) == weekday
     :nth_weekday(week, weekday) => weekday_of(day) == weekday and (date_of(day).day + 6) / 7 == week
     :last_weekday(weekday) =>

@@ -28,7 +28,7 @@ fn read_shape(edit line: Line) -> Shape {
   }
 
   if line.eat("easter") { return :easter(line.accept(to_offset) else 0) }
-  if line.eat("month end") { return :monthly(31) }
+  if line.eat("month end") { return :month_end }
   if line.eat("day") { return :monthly(read_day_of_month(edit line)) }
   if line.eat("every") { return :weekly(read_weekday(edit line)) }
   if line.eat("last") { return :last_weekday(read_weekday(edit line)) }

@@ -15,7 +15,7 @@ test "each way to name a day" {
   expect parsed("easter -47").pattern.shape == :easter(-47)
   expect parsed("easter +60").pattern.shape == :easter(60)
   expect parsed("day 15").pattern.shape == :monthly(15)
-  expect parsed("month end").pattern.shape == :monthly(31)
+  expect parsed("month end").pattern.shape == :month_end
   expect parsed("every friday").pattern.shape == :weekly(:friday)
   expect parsed("last mon").pattern.shape == :last_weekday(:monday)
   expect parsed("2027-02-06 to 2027-02-12").pattern.shape

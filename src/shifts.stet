@@ -1,0 +1,161 @@
+// Whether a deadline was shifted, and the explanation of how it got its date.
+import time
+import ./business { Direction, Roll }
+import ./calendars { Markets, show_time }
+import ./days { Day, date_of, month_span, show }
+import ./deadlines { Deadline, Occurrence }
+import ./steps { Step }
+
+pub table Shift | label: Str {
+  short_month   | "month too short"
+  inherited     | "follows a shifted date"
+  holiday       | "holiday not counted"
+  closed_day    | "moved off a closed day"
+  short_day     | "time changed by a short day"
+}
+
+// A step, as it was taken for one occurrence.
+data Stage { step: Frozen<Step>, start: Day, landed: Day }
+
+fn retrace(deadline: Deadline, reference: Day) -> List<Stage> {
+  var stages = List<Stage>(), start = reference
+  for step in deadline.steps {
+    landed = step.apply(start) else panic("an occurrence's steps have been taken before")
+    stages.push(Stage { step, start, landed })
+    start = landed
+  }
+
+  stages
+}
+
+// The ways in which an occurrence was shifted, if there are any.
+pub fn shifts_of(deadline: Deadline, occurrence: Occurrence) -> List<Shift> {
+  var found = List<Shift>()
+  if missing_day(deadline, occurrence.reference) is not none { found.push(:short_month) }
+  for stage in retrace(deadline, occurrence.reference) {
+    if stage.obstacles().is_empty() { continue }
+    own: Shift = if stage.step.move is :calendar_days(_, _) { :closed_day } else { :holiday }
+    found.push_unique(if stage.step.deadline_id == deadline.id { own } else { :inherited })
+  }
+
+  if time_change(deadline, occurrence.day) is not none { found.push(:short_day) }
+  found
+}
+
+// The closed days that made a difference to where the step landed. A count of business days is
+// expected to pass over weekends, so only holidays shift it.
+fn Stage.obstacles(self) -> List<Day> {
+  markets = @step.markets
+  passed = match @step.move {
+    :calendar_days(offset, _) => return closed_between(markets, @start + offset, @landed)
+    :business_days(:forward, _) => closed_between(markets, @start + 1, @landed)
+    :business_days(:backward, _) => closed_between(markets, @start - 1, @landed)
+    :nth_business_day(_) => closed_between(markets, month_span(@start).first, @landed)
+    :last_business_day => closed_between(markets, month_span(@start).last, @landed)
+  }
+
+  passed.filter(day => not markets.is_weekend(day))
+}
+
+// The ends are included, and may be in either order.
+fn closed_between(markets: Markets, one: Day, other: Day) -> List<Day> {
+  var closed = List<Day>()
+  for day in min(one, other)..=max(one, other) {
+    if not markets.is_open(day) { closed.push(day) }
+  }
+
+  closed
+}
+
+// The day of the month that the deadline asks for, if this month is too short to have it.
+fn missing_day(deadline: Deadline, reference: Day) -> Int? {
+  :on(pattern) = deadline.recurrence else return none
+  if pattern.shape is :monthly(number) and number != date_of(reference).day { number } else { none }
+}
+
+data TimeChange { usual: calendars.Minute, actual: calendars.Minute }
+
+fn time_change(deadline: Deadline, day: Day) -> TimeChange? {
+  due = try deadline.time
+  usual = try due.usual(deadline.markets())
+  actual = try due.on(deadline.markets(), day)
+  if actual == usual { none } else { TimeChange { usual, actual } }
+}
+
+// The whole way from the reference day, a line at a time. It includes the deadlines that this one
+// depends on, since those may be in another year's calendar, or not in this participant's.
+pub fn explain(deadline: Deadline, occurrence: Occurrence) -> List<Text> {
+  var lines: List<Text> = ["The reference day is {show(occurrence.reference)}."]
+  if missing_day(deadline, occurrence.reference) is some(number) {
+    lines.push("  {month_name(occurrence.reference)} has no day {number}, so its last day is used.")
+  }
+
+  for stage in retrace(deadline, occurrence.reference) {
+    lines.push("{stage.step.deadline_id}: {stage.describe()}.")
+    for day in stage.obstacles() { lines.push("  {why_closed(stage.step.markets, day)}.") }
+  }
+
+  if time_change(deadline, occurrence.day) is some(change) {
+    lines.push(
+      "{deadline.id}: the time moves from {show_time(change.usual)} to {show_time(change.actual)}."
+    )
+    lines.append(why_short(deadline.markets(), occurrence.day))
+  }
+
+  lines
+}
+
+fn Stage.describe(self) -> Text {
+  markets = @step.markets.show()
+  match @step.move {
+    :calendar_days(0, roll) => "{show(@start)} {@describe_roll(roll, @start)}"
+    :calendar_days(offset, roll) => {
+      distance = "{offset.abs().with_noun("day", "days")} {preposition(direction_of(offset))}"
+      "{distance} {show(@start)} is {show(@start + offset)}, which {@describe_roll(roll, @start + offset)}"
+    }
+    :business_days(direction, count) => {
+      distance =
+        "{count.with_noun("business day", "business days")} of {markets} {preposition(direction)}"
+      "{distance} {show(@start)} is {show(@landed)}"
+    }
+    :nth_business_day(count) =>
+      "business day {count} of {month_name(@start)} in {markets} is {show(@landed)}"
+    :last_business_day =>
+      "the last business day of {month_name(@start)} in {markets} is {show(@landed)}"
+  }
+}
+
+table preposition(direction: Direction) -> Str {
+  :forward  => "after"
+  :backward => "before"
+}
+
+fn Stage.describe_roll(self, roll: Roll, nominal: Day) -> Text {
+  if @landed == nominal { return "is open in {@step.markets.show()}" }
+  taken = direction_of(@landed - nominal)
+  outcome = "so it moves {taken.name} to {show(@landed)}"
+  if taken == roll.direction { return "is closed, {outcome}" }
+  "is closed. Moving {roll.direction.name} would leave {month_name(nominal)}, {outcome}"
+}
+
+fn direction_of(offset: Int) -> Direction {
+  if offset > 0 { :forward } else { :backward }
+}
+
+fn month_name(day: Day) -> Str { time.month_names[date_of(day).month - 1] }
+
+fn why_closed(markets: Markets, day: Day) -> Text {
+  reasons = markets.calendars
+    .filter(calendar => not calendar.is_open(day))
+    .map(calendar => "{calendar.id} ({calendar.closures(day).join(", ")})")
+  "{show(day)} is closed in {reasons.join(" and ")}"
+}
+
+fn why_short(markets: Markets, day: Day) -> List<Text> {
+  markets.calendars.filter_map(calendar => {
+    names = calendar.short_day_names(day)
+    if names.is_empty() { return none }
+    hours = calendar.hours_on(day) else panic("the deadline has a time on this day")
+    "  {calendar.id} is open only {hours.show()} ({names.join(", ")})."
+  })
+}
