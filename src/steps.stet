@@ -31,6 +31,18 @@ pub fn Step.apply(self, day: Day) -> Day? {
   }
 }
 
+// Why `apply` found nowhere to land.
+pub fn Step.why_stuck(self, day: Day) -> Text {
+  confined_to: Day? = match @move {
+    :calendar_days(offset, roll) => if roll.within_month { Day.of(day + offset) } else { none }
+    :business_days(_, _) => none
+    :nth_business_day(_) | :last_business_day => day
+  }
+
+  month = confined_to else return "there's no such day in the years 0 to 9999"
+  "{days.date_of(month).year_month()} has too few business days in {@markets.show()}"
+}
+
 fn nth_open(markets: Markets, span: days.Span, count: Count) -> Day? {
   claim never panics
   claim if result is some(found) { span.has(found) and markets.is_open(found) }

@@ -1,0 +1,66 @@
+// The year as plain text, for people to read.
+import unicode
+import ./agenda { Agenda, AgendaDay, Due, MarketDay }
+import ./calendars { all_day, show_time }
+import ./days { date_of, show }
+import ./shifts
+
+pub fn timetable(year: Agenda, title: Str = "Daily timetable") -> Text {
+  var text = heading(title, year)
+  for page in year.days {
+    if page.markets.is_empty() and page.due.is_empty() { continue }
+    text += "\n{show(page.day)}\n"
+    text += indented(market_lines(page))
+    text += indented(unicode.format_table(page.due.map(due_row), []).lines().map(line => copy line))
+  }
+
+  text
+}
+
+pub fn explanations(year: Agenda) -> Text {
+  var text = ""
+  for page in year.days {
+    for due in page.due {
+      if due.shifts.is_empty() { continue }
+      time = if due.time is some(minute) { " {show_time(minute)}" } else { "" }
+      text += "\n{show(page.day)}{time}  {name(due)}: {shift_labels(due)}\n"
+      text += indented(shifts.explain(due.deadline.value, due.occurrence))
+    }
+  }
+
+  heading("Shifted dates", year) + if text.is_empty() { "\nNo date was shifted.\n" } else { text }
+}
+
+fn heading(title: Str, year: Agenda) -> Text { "{title}, {year.year} (Brasília time)\n" }
+
+fn indented(lines: [Text]) -> Text { lines.map(line => "  {line}\n").join("") }
+
+// Markets whose days are alike share a line.
+fn market_lines(page: AgendaDay) -> List<Text> {
+  var ids_by_state = Map<Text, List<Text>>()
+  for market in page.markets {
+    ids_by_state.get_or_insert(state(market), []).push(market.calendar_id)
+  }
+
+  ids_by_state.map((shared, ids) => "{ids.join(", ")}: {shared}")
+}
+
+pub fn state(market: MarketDay) -> Text {
+  match market.status {
+    :open(hours) => if hours == all_day { "open" } else { "open {hours.show()}" }
+    :short(hours) => "short day {hours.show()} ({market.reason})"
+    :holiday | :weekend => "closed ({market.reason})"
+  }
+}
+
+fn due_row(due: Due) -> List<Text> {
+  var notes = List<Text>()
+  reference = due.occurrence.reference
+  if reference != due.occurrence.day { notes.push("for {date_of(reference)}") }
+  if not due.shifts.is_empty() { notes.push(shift_labels(due)) }
+  [due.time.map(show_time) else "due", name(due), notes.join(", ")]
+}
+
+fn name(due: Due) -> Text { "{due.deadline.title} [{due.deadline.id}]" }
+
+pub fn shift_labels(due: Due) -> Text { due.shifts.map(shift => shift.label).join(", ") }
