@@ -1,21 +1,28 @@
-// The command line. Only this module reads files or prints.
+// The command line.
 import cli
 import io
 import system
 import ./agenda { Agenda, Year }
 import ./definitions { Source }
+import ./publication
 import ./reports
 import ./rulebook { Rulebook }
 import ./words
 
 // Expands holiday rules and linked deadlines into a year of operating calendars.
 type Command =
-  | timetable(year: Year, rules: RuleFiles)  // print each day's hours and deadlines
-  | explain(year: Year, rules: RuleFiles)    // print why each shifted date was shifted
+  | publish(year: Year, rules: RuleFiles, Publish)  // write all of the year's files
+  | timetable(year: Year, rules: RuleFiles)         // print each day's hours and deadlines
+  | explain(year: Year, rules: RuleFiles)           // print why each shifted date was shifted
 
 type RuleFiles = List<cli.File> where it.size > 0
 
+data Publish {
+  out: cli.File,  // the folder to create, which has to be new or empty
+}
+
 Command is cli.Cli
+Publish is cli.Cli { out as "-o --out FOLDER" }
 
 const rules_refused: u8 = 1
 const unreadable_input: u8 = 2
@@ -33,8 +40,16 @@ fn print(text: Str) {
   }
 }
 
+fn publish(book: Rulebook, year: Year, folder: cli.File) {
+  documents = publication.documents(Agenda(book, year))
+  publication.save(folder.path(), documents) catch e {
+    fail OutputFailed { message: "couldn't create the folder {folder.text()}: {e}" }
+  }
+}
+
 fn run(command: Command) {
   match command {
+    :publish(year, files, options) => publish(load(files), year, options.out)
     :timetable(year, files) => print(reports.timetable(Agenda(load(files), year)))
     :explain(year, files) => print(reports.explanations(Agenda(load(files), year)))
   }

@@ -1,5 +1,9 @@
 // These tests run the real main on a simulated machine.
-import server/scenarios { CommandResult, run_command, start_command, write_file }
+import csv
+import server/scenarios {
+  CommandResult, check_all_or_nothing, check_concurrent, read_file, run_command, start_command,
+  write_file,
+}
 
 const markets = """
   calendar br
@@ -24,6 +28,12 @@ const fees = """
 
 fn with_tool(scene: fn()) {
   scenarios.run(main, autostart: false, files: [("markets", markets), ("fees", fees)], scene)
+}
+
+fn published(path: Str) -> Text { read_file(path) else panic("{path} wasn't published") }
+
+fn read_rows(path: Str) -> List<Text> {
+  csv.rows(published(path), ',').map(cells => cells.join("|"))
 }
 
 fn refused(exit_code: u8, message: Str) -> CommandResult {
@@ -115,4 +125,49 @@ test "a reader that goes away ends the tool with 141" with scenarios {
     process.close_output()
     expect process.wait_for_exit(1m) == 141
   })
+}
+
+test "publish writes the timetable, as text and as CSV, and the explanations" with scenarios {
+  with_tool(() => {
+    expect run_command("publish 2027 markets fees -o out") == CommandResult {}
+    expect read_file("out/timetable.txt") == run_command("timetable 2027 markets fees").stdout
+    expect read_file("out/shifts.txt") == run_command("explain 2027 markets fees").stdout
+
+    rows = read_rows("out/timetable.csv")
+    expect rows[0] == "date|kind|id|description|opens|closes|due|calendars|reference|shifted"
+    expect rows[1] == "2027-01-01|closed|br|Ano Novo||||||"
+    expect rows.filter(row => row.starts_with("2027-12-24")) == [
+      "2027-12-24|short|br|Véspera de Natal|06:30|13:00||||",
+      "2027-12-24|open|us|||||||",
+      "2027-12-24|deadline|fee|Fee, in reais|||13:00|br+us|2027-12-24|time changed by a short day",
+      "2027-12-24|deadline|notice|Notice||||br|2027-12-24|",
+    ]
+  })
+}
+
+test "publish replaces nothing, and writes nothing for rules that are refused" with scenarios {
+  with_tool(() => {
+    expect run_command("publish 2027 fees -o out").exit_code == 1
+    expect read_file("out/timetable.txt") is none
+
+    expect run_command("publish 2027 markets -o out").exit_code == 0
+    first = read_file("out/timetable.txt")
+    expect run_command("publish 2028 markets -o out")
+      == refused(3, "couldn't create the folder out: it already exists")
+    expect read_file("out/timetable.txt") == first
+    expect run_command("publish 2027 markets -o markets").exit_code == 3
+    expect read_file("markets") == markets
+  })
+}
+
+test "whatever fails, a year is published whole or not at all" with scenarios {
+  with_tool(() => check_all_or_nothing("publish 2027 markets fees -o out"))
+}
+
+test "two runs that publish to one folder never mix their files" with scenarios {
+  with_tool(
+    () => check_concurrent("publish 2027 markets -o out", "publish 2028 markets -o out", busy: [
+      "in progress",
+    ])
+  )
 }

@@ -1,0 +1,30 @@
+// The folder of files that's published for a year.
+import file_trees
+import system
+import ./agenda { Agenda }
+import ./reports
+import ./sheet
+
+pub data Document { name: Text, contents: Text }
+
+pub fn documents(year: Agenda) -> List<Document> {
+  [
+    Document { name: "timetable.txt", contents: reports.timetable(year) },
+    Document { name: "timetable.csv", contents: sheet.write(year) },
+    Document { name: "shifts.txt", contents: reports.explanations(year) },
+  ]
+}
+
+// The folder appears whole or not at all, and has to be new or empty. So it never mixes two
+// editions, and publishing can't destroy an earlier one or the rules.
+pub fn save(folder: Path, files: [Document]) {
+  options = system.TreeOptions {
+    max_total_bytes: Size.largest(),
+    mode: 0o666,
+    allow_empty_target: true,
+  }
+
+  file_trees.save_tree_with(folder, options, tree => {
+    for file in files { tree.add_file(file.name, fill: add => add(file.contents)) }
+  })
+}
