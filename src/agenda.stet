@@ -3,7 +3,7 @@
 import ./calendars { Calendar, Hours, Minute }
 import ./days { Day, show }
 import ./deadlines { Deadline, Occurrence }
-import ./rulebook { Rulebook }
+import ./rulebook { Participant, Rulebook }
 import ./shifts { Shift }
 
 // The Gregorian calendar's first whole year is 1583, and a year needs the dates just after it.
@@ -50,6 +50,19 @@ pub fn Agenda.new(book: Rulebook, year: Year) -> Agenda {
 
   for edit page in pages { page.due.sort_by(due => due.time else (24 * 60)) }
   Agenda { year, days: pages }
+}
+
+// A participant's own deadlines, and the days on which its markets depart from their usual week.
+pub fn Agenda.for_participant(self, participant: Participant) -> Agenda {
+  pages = @days.map(page => AgendaDay {
+    day: page.day,
+    markets: page.markets.filter(market => {
+      market.status is :short(_) | :holiday and participant.calendar_ids.has(market.calendar_id)
+    }),
+    due: page.due.filter(due => participant.deadline_ids.has(due.deadline.id)),
+  })
+
+  Agenda { year: @year, days: pages }
 }
 
 fn market_day(calendar: Calendar, day: Day) -> MarketDay {

@@ -28,13 +28,16 @@ pub data DeadlineDefinition {
   time: DueTime?,
 } where moves.size > 0
 
+pub data ParticipantDefinition { title: Text, calendars: References, deadlines: References }
+
 // Each Map is in the order that its definitions were written.
 pub data Definitions {
   calendars: Map<Text, CalendarDefinition> = Map(),
   deadlines: Map<Text, DeadlineDefinition> = Map(),
+  participants: Map<Text, ParticipantDefinition> = Map(),
 }
 
-type Kind = calendar | deadline
+type Kind = calendar | deadline | participant
 
 // A heading, read as far as its id, and the lines up to the next one.
 type Block { kind: Kind, id: Text, heading: Line, lines: List<Line> = [] }
@@ -54,6 +57,7 @@ pub fn parse(sources: [Source]) -> Definitions {
       match block.kind {
         :calendar => all.calendars[id] = read_calendar(edit block)
         :deadline => all.deadlines[id] = read_deadline(edit block)
+        :participant => all.participants[id] = read_participant(edit block)
       }
 
       block.heading.finish()
@@ -87,6 +91,7 @@ fn keywords_of(kind: Kind) -> List<Str> {
   match kind {
     :calendar => ["weekend", "hours", "holiday", "holidays from", "short"]
     :deadline => ["calendars", "due", "if closed", "at"]
+    :participant => ["calendars", "deadlines"]
   }
 }
 
@@ -133,6 +138,10 @@ fn Block.mistake(self, message: Str) -> words.Mistake {
   @heading.place.mistake("{@kind.name} {@id} {message}")
 }
 
+fn Block.optional_references(edit self, keyword: Str) -> References {
+  @optional(keyword, read_references) else References { place: @heading.place }
+}
+
 fn read_references(edit line: Line) -> References {
   var references = References { place: line.place }
   for id in line.ids() {
@@ -149,8 +158,7 @@ fn read_calendar(edit block: Block) -> CalendarDefinition {
   if block.optional("hours", phrases.read_hours) is some(hours) { calendar.hours = hours }
   calendar.holidays = block.repeated("holiday", read_holiday)
   calendar.short_days = block.repeated("short", read_short_day)
-  holidays_from = block.optional("holidays from", read_references)
-    else References { place: block.heading.place }
+  holidays_from = block.optional_references("holidays from")
   CalendarDefinition { calendar, holidays_from }
 }
 
@@ -171,6 +179,14 @@ fn read_short_day(edit line: Line) -> ShortDay {
   name = line.title()
   hours = phrases.read_hours(edit line)
   ShortDay { occasion: phrases.read_occasion(edit line, name), hours }
+}
+
+fn read_participant(edit block: Block) -> ParticipantDefinition {
+  ParticipantDefinition {
+    title: block.heading.title(),
+    calendars: block.required("calendars", read_references),
+    deadlines: block.optional_references("deadlines"),
+  }
 }
 
 // The "2 business days before" of a `due` line.

@@ -24,6 +24,9 @@ const fees = """
     due day 24 of jan dec
     if closed forward
     at 16:00
+  participant banks "Bancos"
+    calendars br
+    deadlines fee
   """
 
 fn with_tool(scene: fn()) {
@@ -142,6 +145,21 @@ test "publish writes the timetable, as text and as CSV, and the explanations" wi
       "2027-12-24|deadline|fee|Fee, in reais|||13:00|br+us|2027-12-24|time changed by a short day",
       "2027-12-24|deadline|notice|Notice||||br|2027-12-24|",
     ]
+  })
+}
+
+test "a participant gets its own holidays, short days and deadlines, and no others" with scenarios {
+  with_tool(() => {
+    expect run_command("publish 2027 markets fees -o out") == CommandResult {}
+    expect read_rows("out/participants/banks.csv")[1..] == [
+      "2027-01-01|closed|br|Ano Novo||||||",
+      "2027-01-25|deadline|fee|Fee, in reais|||16:00|br+us|2027-01-24|moved off a closed day",
+      "2027-12-24|short|br|Véspera de Natal|06:30|13:00||||",
+      "2027-12-24|deadline|fee|Fee, in reais|||13:00|br+us|2027-12-24|time changed by a short day",
+    ]
+    text = published("out/participants/banks.txt")
+    expect text.starts_with("Bancos, 2027") and not text.contains("Notice")
+    expect text.contains("Sun 2027-01-24 is closed, so it moves forward to Mon 2027-01-25")
   })
 }
 

@@ -3,11 +3,17 @@ import graph
 import ./calendars { Calendar, Markets }
 import ./days { Weekday }
 import ./deadlines { Deadline, Recurrence }
-import ./definitions { CalendarDefinition, DeadlineDefinition, References, Source }
+import ./definitions { CalendarDefinition, DeadlineDefinition, Definitions, References, Source }
 import ./steps { Step }
 
+pub data Participant { id: Text, title: Text, calendar_ids: Set<Text>, deadline_ids: Set<Text> }
+
 // Each list is in the order that its definitions were written.
-pub data Rulebook { calendars: List<Frozen<Calendar>>, deadlines: List<Frozen<Deadline>> }
+pub data Rulebook {
+  calendars: List<Frozen<Calendar>>,
+  deadlines: List<Frozen<Deadline>>,
+  participants: List<Participant>,
+}
 
 type Linked<T> = Map<Text, Frozen<T>>
 
@@ -18,6 +24,7 @@ pub fn load(sources: [Source]) -> Rulebook {
   Rulebook {
     calendars: linked_calendars.values(),
     deadlines: written.deadlines.keys().map(id => known(linked_deadlines, id)),
+    participants: link_participants(written),
   }
 }
 
@@ -145,4 +152,17 @@ fn check_possible(definition: DeadlineDefinition, markets: Markets) {
       "deadline {definition.id} is due outside the usual hours of {markets.show()}"
     )
   }
+}
+
+fn link_participants(written: Definitions) -> List<Participant> {
+  written.participants.map((id, definition) => {
+    check_known("calendar", definition.calendars, written.calendars)
+    check_known("deadline", definition.deadlines, written.deadlines)
+    Participant {
+      id,
+      title: definition.title,
+      calendar_ids: Set.of(definition.calendars.ids),
+      deadline_ids: Set.of(definition.deadlines.ids),
+    }
+  })
 }

@@ -61,6 +61,9 @@ test "holidays are taken from other calendars, and from theirs, once each" {
 }
 
 test "an unknown id is refused" {
+  expect refusal(`participant p "P"; calendars b`) == "rules:2: there's no calendar called b"
+  expect refusal(`calendar b; participant p "P"; calendars b; deadlines b`)
+    == "rules:4: there's no deadline called b"
   expect refusal("calendar br;" + after("a", "b")) == "rules:2: there's no deadline called b"
   expect refusal(`deadline a "A"; calendars br; due last business day`)
     == "rules:2: there's no calendar called br"
