@@ -41,7 +41,7 @@ fn print(text: Str) {
 }
 
 fn publish(book: Rulebook, year: Year, folder: cli.File) {
-  documents = publication.documents(Agenda(book, year), book.participants)
+  documents = publication.documents(Agenda(book, year), book.participants, Clock.now())
   publication.save(folder.path(), documents) catch e {
     fail OutputFailed { message: "couldn't create the folder {folder.text()}: {e}" }
   }

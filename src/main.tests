@@ -157,6 +157,7 @@ test "a participant gets its own holidays, short days and deadlines, and no othe
       "2027-12-24|short|br|Véspera de Natal|06:30|13:00||||",
       "2027-12-24|deadline|fee|Fee, in reais|||13:00|br+us|2027-12-24|time changed by a short day",
     ]
+    expect published("out/participants/banks.ics").count("BEGIN:VEVENT") == 4
     text = published("out/participants/banks.txt")
     expect text.starts_with("Bancos, 2027") and not text.contains("Notice")
     expect text.contains("Sun 2027-01-24 is closed, so it moves forward to Mon 2027-01-25")

@@ -2,28 +2,30 @@
 import file_trees
 import system
 import ./agenda { Agenda }
+import ./icalendar
 import ./reports
 import ./rulebook { Participant }
 import ./sheet
 
 pub data Document { name: Text, contents: Text }
 
-pub fn documents(year: Agenda, participants: [Participant]) -> List<Document> {
+pub fn documents(year: Agenda, participants: [Participant], now: Moment) -> List<Document> {
   general: List<Document> = [
     Document { name: "timetable.txt", contents: reports.timetable(year) },
     Document { name: "timetable.csv", contents: sheet.write(year) },
     Document { name: "shifts.txt", contents: reports.explanations(year) },
   ]
-  general + participants.flat_map(participant => participant_documents(year, participant))
+  general + participants.flat_map(participant => participant_documents(year, participant, now))
 }
 
-fn participant_documents(year: Agenda, participant: Participant) -> List<Document> {
+fn participant_documents(year: Agenda, participant: Participant, now: Moment) -> List<Document> {
   own = year.for_participant(participant)
   stem = "participants/{participant.id}"
   text = "{reports.timetable(own, participant.title)}\n\n{reports.explanations(own)}"
   [
     Document { name: "{stem}.txt", contents: text },
     Document { name: "{stem}.csv", contents: sheet.write(own) },
+    Document { name: "{stem}.ics", contents: icalendar.write(own, participant.title, now) },
   ]
 }
 
