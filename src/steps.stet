@@ -46,8 +46,12 @@ pub fn Step.why_stuck(self, day: Day) -> Text {
 fn nth_open(markets: Markets, span: days.Span, count: Count) -> Day? {
   claim never panics
   claim if result is some(found) { span.has(found) and markets.is_open(found) }
+  claim if result is some(found) {
+    business.open_before(markets, found + 1) - business.open_before(markets, span.first) == count
+  }
 
   first = try first_open(markets, span.first, span.last)
+  proof closed_days_add_nothing(markets, span.first, first)
   if count == 1 { return first }
   found = try count_forward(markets, first, count - 1)
   if span.has(found) { found } else { none }

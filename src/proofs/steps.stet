@@ -1,4 +1,4 @@
-// Why each kind of step keeps days in order.
+// Why each kind of step keeps days in order, and facts about counting open days.
 part of steps
 
 proof fn step_keeps_order(step: Step, earlier: Day, later: Day) {
@@ -63,4 +63,16 @@ proof fn months_are_in_order(earlier: Day, later: Day) {
   prove a.has(earlier) and b.has(later)
   prove month_of(a.first) == month_of(earlier) and month_of(a.last) == month_of(earlier)
   prove month_of(b.first) == month_of(later) and month_of(b.last) == month_of(later)
+}
+
+proof fn closed_days_add_nothing(markets: Markets, first: Day, end: Day) {
+  require first <= end
+  require every day: Day {
+    if first <= day < end { not markets.is_open(day) }
+  }
+
+  claim business.open_before(markets, first) == business.open_before(markets, end)
+  decreases end - first
+
+  if first < end { closed_days_add_nothing(markets, first, end - 1) }
 }
