@@ -147,6 +147,10 @@ fn check_possible(definition: DeadlineDefinition, markets: Markets) {
     )
   }
 
+  if definition.time is some(:before_close(_)) and markets.usual_hours() == calendars.all_day {
+    fail definition.place.mistake("deadline {definition.id} needs a calendar with a closing time")
+  }
+
   if definition.time is some(time) and time.usual(markets) is none {
     fail definition.place.mistake(
       "deadline {definition.id} is due outside the usual hours of {markets.show()}"

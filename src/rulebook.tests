@@ -74,6 +74,8 @@ test "a deadline that could never be met is refused" {
   daily = `deadline d "D"; calendars a b; due every business day;`
   expect refusal(daily + "calendar a; calendar b; weekend mon tue wed thu fri")
     == "rules:2: every day of the week is a weekend in a+b"
+  expect refusal(daily + "at 30 minutes before close; calendar a; calendar b")
+    == "rules:1: deadline d needs a calendar with a closing time"
   expect refusal(daily + "at 19:00; calendar a; calendar b; hours 09:00-18:00")
     == "rules:1: deadline d is due outside the usual hours of a+b"
 }
