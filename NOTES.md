@@ -18,3 +18,24 @@
    years, and none is published in both.
 6. Circular definitions are refused.
 7. Every shifted date is explained.
+
+## Other rules
+- The year is from 1583 to 9998.
+- `day 30` is the last day of a month that's shorter, but `feb 29` is only in leap years.
+- A count of business days never counts the day that it starts from, open or not.
+- A deadline depends on at most one other. It recurs with that one, and counts from its date after
+  any move. Its own rule then wins, even if that takes a deadline "after" another back to or past it.
+- A deadline's `of`, `from` and `until` choose its reference days, and not where it lands.
+- If two recurrences of a deadline land on the same day, both are listed.
+- A date counts as shifted if it was moved off a closed day, its count skipped a holiday, its month
+  was too short, it follows such a date, or a short day changed its time. Skipping a weekend in a
+  count isn't a shift.
+- A holiday or a weekend beats a short day. A short day only narrows the usual hours, and several on
+  one day leave the hours that they share. Hours can't run past midnight.
+- A deadline whose time is outside its calendars' usual hours is refused.
+- A deadline is never dropped. The year is refused if one has no date (a month has too few business
+  days) or no time (its calendars share no hours that day). A recurrence near the year that has no
+  date can refuse it too, where it can't be ruled out of the year.
+- A participant's calendar leaves out ordinary days, weekends, and holidays that fall at a weekend.
+- Ids have only lower-case letters, digits and hyphens. Each is defined once for its kind, across all
+  the files. Only the first mistake in the rules is reported.
