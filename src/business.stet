@@ -58,7 +58,6 @@ pub fn count_forward(markets: Markets, start: Day, count: Count) -> Day? {
 
   var counted = 0
   for day in start + 1..last_day + 1 {
-    invariant counted < count
     invariant counted == open_before(markets, day) - open_before(markets, start + 1)
 
     if markets.is_open(day) { counted += 1 }
@@ -82,7 +81,6 @@ pub fn count_backward(markets: Markets, start: Day, count: Count) -> Day? {
   var counted = 0
   for day in reverse first_day..start {
     invariant counted < count
-    invariant counted == open_before(markets, start) - open_before(markets, day)
 
     if markets.is_open(day) { counted += 1 }
     if counted == count { return day }

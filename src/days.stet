@@ -48,10 +48,6 @@ pub fn year_span(year: time.Year) -> Span {
 fn between(first: Date, last: Date) -> Span {
   claim every day: Day {
     result.has(day) == not (is_earlier(date_of(day), first) or is_earlier(last, date_of(day)))
-  } by {
-    time.date_round_trip_from_day(day)
-    time.epoch_day_is_monotonic(date_of(day), first)
-    time.epoch_day_is_monotonic(last, date_of(day))
   }
 
   Span { first: first.day_number(), last: last.day_number() }

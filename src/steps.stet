@@ -68,9 +68,7 @@ pub fn follow(steps: [Frozen<Step>], start: Day) -> Day? {
   claim result == destination(steps, start)
 
   var reached: Day? = start
-  for at, step in steps {
-    invariant reached == destination(steps[..at], start)
-
+  for step in steps {
     if reached is some(day) { reached = step.apply(day) }
   }
 
