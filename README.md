@@ -102,8 +102,8 @@ These are proved of the dates that are worked out, for any rules once they've be
   they don't depend on which year was asked for.
 
 These are only tested:
-- Reading the rules, and which days a holiday matches. Easter is compared with a second method for
-  every year.
+- Reading the rules, taking holidays from other calendars, and which days a holiday matches. Easter
+  is compared with a second method for every year.
 - That circular definitions are refused, which is tried for every way to link four deadlines.
 - That a deadline starts from the one that it names, that rules which can be met aren't refused,
   and that the timetable has each date and marks those that were shifted. Generated rules are

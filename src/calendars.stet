@@ -15,6 +15,10 @@ pub const all_day = Hours { opens: 0, closes: 24 * 60 - 1 }
 pub fn Hours.has(self, time: Minute) -> Bool { @opens <= time <= @closes }
 pub fn Hours.show(self) -> Text { "{show_time(@opens)}-{show_time(@closes)}" }
 
+spec fn is_within(inner: Hours, outer: Hours) -> Bool {
+  outer.opens <= inner.opens and inner.closes <= outer.closes
+}
+
 fn Hours.overlap(self, other: Hours) -> Hours? {
   opens = max(@opens, other.opens)
   closes = min(@closes, other.closes)
@@ -78,6 +82,11 @@ pub fn Calendar.short_day_names(self, day: Day) -> List<Text> {
 // time at all.
 pub fn Calendar.hours_on(self, day: Day) -> Hours? {
   claim never panics
+  claim if result is some(left) {
+    is_within(left, @hours) and every short in @short_days {
+      if short.occasion.is_kept_on(day) { is_within(left, short.hours) }
+    }
+  }
 
   var hours = @hours
   for short in @short_days {
@@ -110,9 +119,7 @@ pub fn Markets.usual_hours(self) -> Hours? {
 pub fn Markets.hours_on(self, day: Day) -> Hours? {
   claim if result is some(common) {
     every calendar in @calendars {
-      calendar.hours_on(day) is some(own)
-        and own.opens <= common.opens
-        and common.closes <= own.closes
+      calendar.hours_on(day) is some(own) and is_within(common, own)
     }
   }
 

@@ -20,7 +20,7 @@ pub data Step {
 
 pub fn Step.apply(self, day: Day) -> Day? {
   claim never panics
-  claim if result is some(landed) { @markets.is_open(landed) }
+  claim if result is some(landed) { @markets.is_open(landed) and is_as_stated(self, day, landed) }
 
   match @move {
     :calendar_days(offset, roll) => roll.apply(@markets, try Day.of(day + offset))
@@ -29,6 +29,28 @@ pub fn Step.apply(self, day: Day) -> Day? {
     :nth_business_day(count) => nth_open(@markets, month_span(day), count)
     :last_business_day => last_open(@markets, month_span(day).first, month_span(day).last)
   }
+}
+
+spec fn is_as_stated(step: Step, day: Day, landed: Day) -> Bool {
+  markets = step.markets
+  month = month_span(day)
+  match step.move {
+    :calendar_days(offset, roll) => days.first_day <= day + offset <= days.last_day
+      and roll.apply(markets, day + offset) == landed
+    :business_days(:forward, count) => day < landed and open_days(markets, day + 1, landed) == count
+    :business_days(:backward, count) =>
+      landed < day and open_days(markets, landed, day - 1) == count
+    :nth_business_day(count) =>
+      month.has(landed) and open_days(markets, month.first, landed) == count
+    :last_business_day => month.has(landed) and every later: Day {
+      if landed < later <= month.last { not markets.is_open(later) }
+    }
+  }
+}
+
+// How many there are from `first` to `last`, including both.
+spec fn open_days(markets: Markets, first: Int, last: Int) -> Int {
+  business.open_before(markets, last + 1) - business.open_before(markets, first)
 }
 
 // Why `apply` found nowhere to land.
@@ -46,9 +68,7 @@ pub fn Step.why_stuck(self, day: Day) -> Text {
 fn nth_open(markets: Markets, span: days.Span, count: Count) -> Day? {
   claim never panics
   claim if result is some(found) { span.has(found) and markets.is_open(found) }
-  claim if result is some(found) {
-    business.open_before(markets, found + 1) - business.open_before(markets, span.first) == count
-  }
+  claim if result is some(found) { open_days(markets, span.first, found) == count }
 
   first = try first_open(markets, span.first, span.last)
   proof closed_days_add_nothing(markets, span.first, first)
