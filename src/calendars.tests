@@ -26,6 +26,21 @@ test "a New Year's Day on a Saturday can be observed in the year before" {
   expect us.closures(day("2028-01-01")) == ["New Year", "weekend"]
 }
 
+test "an occasion is observed as far away as it says, and nowhere between" {
+  sunday = day("2028-12-31")
+  offset = each(-400, -8, -3, -2, -1, 1, 2, 3, 8, 400)
+  feast = Occasion {
+    ..occasion(sunday, sunday),
+    observances: [
+      Observance { weekday: :saturday, offset: 5 },
+      Observance { weekday: :sunday, offset },
+    ],
+  }
+
+  nearby = List.filled_by(1000, at => sunday - 500 + at)
+  expect nearby.filter(other => feast.is_kept_on(other)) == [sunday, sunday + offset].sorted()
+}
+
 test "short days and other calendars only ever narrow the hours" {
   br = Calendar {
     id: "br",

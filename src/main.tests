@@ -164,6 +164,31 @@ test "a participant gets its own holidays, short days and deadlines, and no othe
   })
 }
 
+test "a participant's calendar reaches the first and the last day of the year" with scenarios {
+  with_tool(() => {
+    write_file(
+      "ends",
+      """
+        calendar a
+          holiday "First" jan 1
+          short "Last" 08:00-12:00 dec 31
+        calendar b
+          short "First" 08:00-12:00 jan 1
+          holiday "Last" dec 31
+        participant p "P"
+          calendars a b
+        """,
+    )
+    expect run_command("publish 2027 ends -o out") == CommandResult {}
+    expect read_rows("out/participants/p.csv")[1..] == [
+      "2027-01-01|closed|a|First||||||",
+      "2027-01-01|short|b|First|08:00|12:00||||",
+      "2027-12-31|short|a|Last|08:00|12:00||||",
+      "2027-12-31|closed|b|Last||||||",
+    ]
+  })
+}
+
 test "publish replaces nothing, and writes nothing for rules that are refused" with scenarios {
   with_tool(() => {
     expect run_command("publish 2027 fees -o out").exit_code == 1

@@ -23,6 +23,17 @@ test "a deadline counts from the moved date of one that's defined later" {
   expect dates == [day("2027-06-03"), day("2027-06-01")]
 }
 
+test "a deadline that depends on another has its own time, and never that one's" {
+  book = load(rules("""
+    calendar br; hours 06:30-18:30
+    deadline a "A"; calendars br; due last business day; at 09:00
+    {after("b", "a")} at 30 minutes before close
+    {after("c", "b")}
+    """))
+  times: List<deadlines.DueTime?> = [:at(540), :before_close(30), none]
+  expect book.deadlines.map(deadline => deadline.time) == times
+}
+
 test "of all the ways to link four deadlines, exactly the circular ones are refused" {
   root = 4
   for number in 0..625 {

@@ -72,6 +72,16 @@ test "a changed time is explained" {
     )
 }
 
+test "a time that a late opening pushes later is explained" {
+  ashes = `deadline d "D"; calendars br; due easter -46; if closed forward; at 09:00`
+  book = rulebook.load(rules(`calendar br; short "Cinzas" 12:00-18:30 easter -46; ` + ashes))
+  deadline = book.deadlines[0].value
+  first = deadline.occurrences(days.year_span(2027))[0]
+  expect shifts_of(deadline, first) == [:short_day]
+  expect explain(deadline, first)[2..]
+    == ["d: the time moves from 09:00 to 12:00.", "  br is open only 12:00-18:30 (Cinzas)."]
+}
+
 test "a day that the month doesn't have is explained, but its end needs no explaining" {
   expect account("due month end of apr; if closed forward").0.is_empty()
   (found, text) = account("due day 31 of apr; if closed forward")
