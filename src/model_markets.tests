@@ -1,5 +1,6 @@
 // A slow model of calendars, which shares no code with the program. The program asks of a day
 // whether a rule matches it, but this lists each rule's days.
+import random { Rng }
 import time { Date }
 
 // The first six are within days of each other around New Year, so that they collide with deadlines.
@@ -52,6 +53,24 @@ pub data Market {
   opening: UsualOpening? = none,
   takes_holidays: Bool = false,  // from the next calendar
 } where holidays.size <= 6 and short_days.size <= 3
+
+pub fn pick<T: Copy + Owned>(edit rng: Rng, choices: [T]) -> T { choices[rng.below(choices.size)] }
+
+fn any_kept(edit rng: Rng) -> Kept {
+  Kept { feast: pick(edit rng, Feast.all), observed: pick(edit rng, Observed.all) }
+}
+
+pub fn Market.crowded(edit rng: Rng) -> Market {
+  Market {
+    holidays: List.filled_by(3, _ => any_kept(edit rng)),
+    short_days: List.filled_by(3, _ => Short {
+      kept: any_kept(edit rng),
+      opening: pick(edit rng, Opening.all),
+    }),
+    opening: if rng.below(2) == 0 { :long_day } else { :office },
+    takes_holidays: rng.below(2) == 0,
+  }
+}
 
 pub table Place | weekend_line: Str  | weekend: [Int; 2] {
   br            | ""                 | [6, 7]
@@ -210,4 +229,10 @@ pub fn Almanac.row(self, day: Date) -> Text {
 
   names = @short_names.get(day) else return "{day}|open|{@place.name}||{times}||||"
   "{day}|short|{@place.name}|{names.join(", ")}|{times}||||"
+}
+
+pub fn rows(markets: Markets, year: Int) -> List<Text> {
+  almanacs = Place.all.map(place => Almanac(markets, place))
+  days = date("{year}-01-01").through(date("{year}-12-31"))
+  days.flat_map(day => almanacs.map(almanac => almanac.row(day)))
 }

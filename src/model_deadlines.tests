@@ -1,0 +1,221 @@
+// A slow model of a chain of deadlines, which shares no code with the program. It finds every date
+// in one sweep that knows nothing of years.
+import random
+import time { Date }
+import ./model_markets {
+  Almanac, Market, Markets, Place, Refused, Window, clock, date, markets_text, pick, plus,
+  whole_month,
+}
+
+pub table Named | text: Str | has_br: Bool | has_gulf: Bool {
+  br            | "br"      | true         | false
+  gulf          | "gulf"    | false        | true
+  both          | "br gulf" | true         | true
+}
+
+pub table Rule       | text: Str               | sign: Int | stays: Bool {
+  following          | "forward"               | 1         | false
+  preceding          | "backward"              | -1        | false
+  modified_following | "forward within month"  | 1         | true
+  modified_preceding | "backward within month" | -1        | true
+}
+
+pub table Start      | text: Str              | is_open: Bool {
+  month_start        | "day 1"                | false
+  month_end          | "month end"            | false
+  day_30             | "day 30"               | false
+  sundays            | "every sun of jan dec" | false
+  third_business_day | "3rd business day"     | true
+  last_business_day  | "last business day"    | true
+  business_days      | "every business day"   | true
+}
+
+pub table At | text: Str                 | minutes: Int | is_from_close: Bool {
+  nine       | "09:00"                   | 540          | false
+  half_noon  | "12:30"                   | 750          | false
+  four       | "16:00"                   | 960          | false
+  evening    | "18:30"                   | 1110         | false
+  close      | "close"                   | 0            | true
+  ahead      | "90 minutes before close" | 90           | true
+}
+
+type Distance = Int where -12 <= it <= 12
+
+// A link with no rule counts business days.
+pub data Link { named: Named, distance: Distance, rule: Rule?, at: At? }
+  where distance != 0 or rule is not none
+
+pub type Chain = List<Link> where 1 <= it.size <= 4
+pub data World { markets: Markets, start: Start, chain: Chain }
+
+// A generated World is usually too sparse for a deadline to meet a short day or a short month.
+pub fn World.crowded(seed: u64) -> World {
+  var rng = random.new(seed), chain = List<Link>()
+  for _ in 0..4 {
+    distance = pick(edit rng, [-12, -3, -1, 0, 0, 1, 2, 7])
+    rule: Rule? = if distance != 0 and rng.below(2) == 0 { none } else { pick(edit rng, Rule.all) }
+    at = pick(edit rng, At.all.filter(one => one is not :evening))
+    chain.push(Link { named: pick(edit rng, Named.all), distance, rule, at })
+  }
+
+  markets = [Market.crowded(edit rng), Market.crowded(edit rng), Market.crowded(edit rng)]
+  World { markets, start: pick(edit rng, Start.all), chain }
+}
+
+// Each deadline is written before the one that it depends on.
+pub fn World.text(self) -> Text {
+  var text = markets_text(@markets)
+  for depth, link in reverse @chain {
+    anchor: Text = if depth == 0 { @start.text } else { "deadline d{depth - 1}" }
+    unit = if link.rule is none { "business days" } else { "days" }
+    side = if link.distance > 0 { "after" } else { "before" }
+    distance: Text = if link.distance == 0 { "" } else { "{link.distance.abs()} {unit} {side}" }
+    text += "deadline d{depth} \"D\"; calendars {link.named.text}; due {distance} {anchor};"
+    is_always_open = depth == 0 and @start.is_open and link.distance == 0
+    if link.rule is some(rule) and not is_always_open { text += "if closed {rule.text};" }
+    if link.at is some(at) { text += "at {at.text};" }
+  }
+
+  text
+}
+
+// The calendars that one link names.
+data Joint { almanacs: List<Almanac> }
+
+fn Joint.new(markets: Markets, named: Named) -> Joint {
+  places =
+    Place.all.filter(place => place is :br and named.has_br or place is :gulf and named.has_gulf)
+  Joint { almanacs: places.map(place => Almanac(markets, place)) }
+}
+
+fn Joint.is_open(self, day: Date) -> Bool { @almanacs.all(almanac => almanac.is_open(day)) }
+
+fn Joint.without_holidays(self) -> Joint {
+  Joint { almanacs: @almanacs.map(almanac => Almanac { place: almanac.place }) }
+}
+
+fn Joint.next(self, start: Date, sign: Int) -> Date {
+  var day = plus(start, sign)
+  while not @is_open(day) { day = plus(day, sign) }
+  day
+}
+
+fn Joint.is_reference(self, start: Start, day: Date) -> Bool {
+  is_month_end = plus(day, 1).day == 1
+  match start {
+    :month_start | :third_business_day => day.day == 1
+    :month_end | :last_business_day => is_month_end
+    :day_30 => if day.month == 2 { is_month_end } else { day.day == 30 }
+    :sundays => day.weekday() == 7 and day.month is 1 | 12
+    :business_days => @is_open(day)
+  }
+}
+
+// Where the chain starts, for one of its reference days.
+fn Joint.anchor(self, start: Start, reference: Date) -> Date {
+  if start is not :third_business_day | :last_business_day { return reference }
+  open = whole_month(reference).filter(day => @is_open(day))
+  open[if start is :third_business_day { 2 } else { open.size - 1 }]
+}
+
+fn Joint.land(self, link: Link, start: Date) -> Date {
+  rule = link.rule else {
+    var day = start
+    for _ in 0..link.distance.abs() { day = @next(day, link.distance.sign()) }
+    return day
+  }
+
+  nominal = plus(start, link.distance)
+  if @is_open(nominal) { return nominal }
+  moved = @next(nominal, rule.sign)
+  if rule.stays and moved.month != nominal.month { @next(nominal, -rule.sign) } else { moved }
+}
+
+// With no day, these are the usual hours.
+fn Joint.hours(self, day: Date?) -> Window {
+  var shared = Window {}
+  for almanac in @almanacs {
+    own = if day is some(asked) { almanac.hours(asked) } else { almanac.usual }
+    shared = shared.narrowed(own.opens, own.closes)
+  }
+
+  shared
+}
+
+fn At.wanted(self, hours: Window) -> Int {
+  if @is_from_close { hours.closes - @minutes } else { @minutes }
+}
+
+fn At.within(self, hours: Window) -> Int {
+  if hours.opens > hours.closes { fail Refused {} }
+  max(hours.opens, min(hours.closes, @wanted(hours)))
+}
+
+// Whether every deadline's time makes sense on an ordinary day.
+pub fn World.is_well_formed(self) -> Bool {
+  @chain.all(link => {
+    at = link.at else return true
+    usual = Joint(@markets, link.named).hours(none)
+    usual.opens <= at.wanted(usual) <= usual.closes
+      and not (at.is_from_close and usual == Window {})
+  })
+}
+
+pub data Entry {
+  depth: Int,
+  named: Named,
+  reference: Date,
+  day: Date,
+  time: Int?,
+  shifts: List<Text>,
+}
+
+// What lands in the year, in the timetable's order. A link is shifted if it would have landed
+// elsewhere with no holidays and no rule for closed days.
+pub fn World.entries(self, year: Int) -> List<Entry> {
+  joints = @chain.map(link => Joint(@markets, link.named))
+  plain = joints.map(joint => joint.without_holidays())
+  var entries = List<Entry>()
+  for reference in date("2026-07-01").through(date("2029-06-30")) {
+    if not joints[0].is_reference(@start, reference) { continue }
+    var day = joints[0].anchor(@start, reference), follows_shift = false
+    for depth, link in @chain {
+      landed = joints[depth].land(link, day)
+      skipped_holiday = link.rule is none and landed != plain[depth].land(link, day)
+        or depth == 0 and day != plain[0].anchor(@start, reference)
+      was_moved = link.rule is not none and landed != plus(day, link.distance)
+      if landed.year == year {
+        var shifts = List<Text>(), time: Int? = none
+        if @start is :day_30 and reference.day != 30 { shifts.push("month too short") }
+        if follows_shift { shifts.push("follows a shifted date") }
+        if skipped_holiday { shifts.push("holiday not counted") }
+        if was_moved { shifts.push("moved off a closed day") }
+        if link.at is some(at) {
+          time = at.within(joints[depth].hours(landed))
+          if time != at.wanted(joints[depth].hours(none)) {
+            shifts.push("time changed by a short day")
+          }
+        }
+
+        entries.push(Entry { depth, named: link.named, reference, day: landed, time, shifts })
+      }
+
+      if skipped_holiday or was_moved { follows_shift = true }
+      day = landed
+    }
+  }
+
+  entries.sorted_by(entry => (entry.day, entry.time else 9999, -entry.depth))
+}
+
+// Its row in timetable.csv, with a bar between its cells.
+pub fn Entry.row(self) -> Text {
+  calendars = @named.text.replace(" ", "+")
+  "{@day}|deadline|d{@depth}|D|||{@time.map(clock) else ""}|{calendars}|{@reference}|{@shifts.join(", ")}"
+}
+
+// All the rows of the year's timetable.csv.
+pub fn World.rows(self, year: Int) -> List<Text> {
+  rows = model_markets.rows(@markets, year) + @entries(year).map(entry => entry.row())
+  rows.sorted_by(row => copy row[..10])
+}
