@@ -131,6 +131,20 @@ fn Joint.land(self, link: Link, start: Date) -> Date {
   if rule.stays and moved.month != nominal.month { @next(nominal, -rule.sign) } else { moved }
 }
 
+fn Joint.closed_days(self, one: Date, other: Date) -> List<Date> {
+  span = if one < other { one.through(other) } else { other.through(one) }
+  span.filter(day => not @is_open(day))
+}
+
+fn Joint.holidays(self, one: Date, other: Date) -> List<Date> {
+  @closed_days(one, other).filter(day => @almanacs.all(almanac => not almanac.is_weekend(day)))
+}
+
+fn Joint.obstacles(self, link: Link, start: Date, landed: Date) -> List<Date> {
+  if link.rule is none { return @holidays(start, landed).filter(day => day != start) }
+  @closed_days(plus(start, link.distance), landed)
+}
+
 // With no day, these are the usual hours.
 fn Joint.hours(self, day: Date?) -> Window {
   var shared = Window {}
@@ -168,6 +182,9 @@ pub data Entry {
   day: Date,
   time: Int?,
   shifts: List<Text>,
+  route: List<Date>,      // Where each link landed, up to this one.
+  obstacles: List<Date>,  // The closed days that made a difference on the way.
+  usual_time: Int?,
 }
 
 // What lands in the year, in the timetable's order. A link is shifted if it would have landed
@@ -179,25 +196,35 @@ pub fn World.entries(self, year: Int) -> List<Entry> {
   for reference in date("2026-07-01").through(date("2029-06-30")) {
     if not joints[0].is_reference(@start, reference) { continue }
     var day = joints[0].anchor(@start, reference), follows_shift = false
+    var route = List<Date>(), obstacles = joints[0].holidays(reference, day)
+    if not @start.is_open { obstacles.clear() }
     for depth, link in @chain {
       landed = joints[depth].land(link, day)
       skipped_holiday = link.rule is none and landed != plain[depth].land(link, day)
         or depth == 0 and day != plain[0].anchor(@start, reference)
       was_moved = link.rule is not none and landed != plus(day, link.distance)
+      route.push(landed)
+      obstacles.append(joints[depth].obstacles(link, day, landed))
       if landed.year == year {
-        var shifts = List<Text>(), time: Int? = none
+        usual_time = link.at.map(at => at.wanted(joints[depth].hours(none)))
+        time = link.at.map(at => at.within(joints[depth].hours(landed)))
+        var shifts = List<Text>()
         if @start is :day_30 and reference.day != 30 { shifts.push("month too short") }
         if follows_shift { shifts.push("follows a shifted date") }
         if skipped_holiday { shifts.push("holiday not counted") }
         if was_moved { shifts.push("moved off a closed day") }
-        if link.at is some(at) {
-          time = at.within(joints[depth].hours(landed))
-          if time != at.wanted(joints[depth].hours(none)) {
-            shifts.push("time changed by a short day")
-          }
-        }
-
-        entries.push(Entry { depth, named: link.named, reference, day: landed, time, shifts })
+        if time != usual_time { shifts.push("time changed by a short day") }
+        entries.push(Entry {
+          depth,
+          named: link.named,
+          reference,
+          day: landed,
+          time,
+          shifts,
+          route,
+          obstacles,
+          usual_time,
+        })
       }
 
       if skipped_holiday or was_moved { follows_shift = true }

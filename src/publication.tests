@@ -1,0 +1,134 @@
+// Reads each published file back, and compares what it says with the slow model.
+import csv
+import time { Date }
+import ./helpers { rules }
+import ./model_deadlines { Entry, Named, World }
+import ./model_markets { Refused, clock, date, plus }
+import ./rulebook
+
+const weekday_names: List<Text> = ["Mon", "Tue", "Wed", "Thu", "Fri", "Sat", "Sun"]
+
+fn show(day: Date) -> Text { "{weekday_names[day.weekday() - 1]} {day}" }
+fn cells(row: Str) -> List<Text> { row.split('|').map(cell => copy cell) }
+fn squeezed(line: Str) -> Text { line.words().map(word => copy word).join(" ") }
+
+fn check_sheet(written: Str, rows: [Text]) {
+  expect csv.rows(written, ',')[1..].map(row => row.join("|")) == rows
+}
+
+// What the text timetable says of a row, after its day.
+fn timetable_line(row: Str) -> Text {
+  [day, kind, id, description, opens, closes, due, _, reference, shifts] =
+    cells(row) else panic("a row has ten cells")
+  said = if kind == "deadline" {
+    origin: Text = if reference == day { "" } else { "for {reference}" }
+    notes = [origin, shifts].filter(note => not note.is_empty()).join(", ")
+    "{if due.is_empty() { "due" } else { due[..] }} D [{id}] {notes}"
+  } else if kind == "closed" {
+    "{id}: closed ({description})"
+  } else if kind == "short" {
+    "{id}: short day {opens}-{closes} ({description})"
+  } else {
+    "{id}: open {opens}{if opens.is_empty() { "" } else { "-" }}{closes}"
+  }
+
+  squeezed("{show(date(day))} {said}")
+}
+
+fn check_timetable(written: Str, rows: [Text]) {
+  var said = List<Text>()
+  for page in written.split_text("\n\n")[1..] {
+    lines = page.lines()
+    for line in lines[1..] {
+      (ids, some(state)) = line.cut_text(": ") else {
+        said.push(squeezed("{lines[0]} {line}"))
+        continue
+      }
+
+      for id in ids.split(',') { said.push(squeezed("{lines[0]} {id}: {state}")) }
+    }
+  }
+
+  expect said.sorted() == rows.map(row => timetable_line(row)).sorted()
+}
+
+fn check_explanation(paragraph: Str, entry: Entry) {
+  lines = paragraph.lines()
+  at = entry.time.map(minute => " {clock(minute)}") else ""
+  expect lines[0] == "{show(entry.day)}{at}  D [d{entry.depth}]: {entry.shifts.join(", ")}"
+  expect lines[1] == "  The reference day is {show(entry.reference)}."
+  expect paragraph.contains("has no day 30") == entry.shifts.has("month too short")
+  for depth, landed in entry.route {
+    expect lines.any(line => line.starts_with("  d{depth}: ") and line.contains(show(landed)))
+  }
+
+  closed = lines.filter_map(line => {
+    (day, some(_)) = line.cut_text(" is closed in ") else return none
+    squeezed(day)
+  })
+
+  expect closed == entry.obstacles.map(show)
+  changes = lines.filter(line => line.contains("the time moves")).map(line => copy line)
+  if entry.usual_time is some(usual) and entry.time is some(actual) and usual != actual {
+    expect changes == ["  d{entry.depth}: the time moves from {clock(usual)} to {clock(actual)}."]
+    expect paragraph.contains(" is open only ")
+  } else {
+    expect changes.is_empty()
+  }
+}
+
+fn check_explanations(written: Str, entries: [Entry]) {
+  shifted = entries.filter(entry => not entry.shifts.is_empty())
+  paragraphs = written.split_text("\n\n")[1..].filter(text => text != "No date was shifted.\n")
+  expect paragraphs.size == shifted.size
+  for at, entry in shifted { check_explanation(paragraphs[at], entry) }
+}
+
+// The id and the start of a row's event. Brasília has been three hours behind UTC since 2019.
+fn event_lines(row: Str) -> List<Text> {
+  [day, kind, id, _, _, _, due, _, reference, _] = cells(row) else panic("a row has ten cells")
+  name = if kind == "deadline" { "deadline.{id}.{reference}" } else { "calendar.{id}.{day}" }
+  start = if due.is_empty() {
+    "DTSTART;VALUE=DATE:{day.replace("-", "")}"
+  } else {
+    hour = due[..2].to_int() else panic("it's a time")
+    "DTSTART:{day.replace("-", "")}T{(hour + 3).zero_pad(2)}{due[3..]}00Z"
+  }
+
+  ["UID:{name}@settlecal", start]
+}
+
+fn check_events(written: Str, rows: [Text]) {
+  lines = written.lines().filter(line => line.starts_with("UID") or line.starts_with("DTSTART"))
+  expect lines.map(line => copy line) == rows.flat_map(row => event_lines(row))
+}
+
+// The participant has these calendars, and two of the four deadlines.
+test "every published file says what the model does" (seed: u64, named: Named, is_leap_year: Bool) {
+  world = World.crowded(seed)
+  year = if is_leap_year { 2028 } else { 2027 }
+  rows = world.rows(year) catch Refused(_) { return }
+  entries = world.entries(year)
+  book = rulebook.load(
+    rules(world.text() + "participant p \"P\"; calendars {named.text}; deadlines d3 d0")
+  )
+  files = documents(Agenda(book, year), book.participants, Moment.epoch())
+  expect files.map(file => file.name).join(" ")
+    == "timetable.txt timetable.csv shifts.txt participants/p.txt participants/p.csv participants/p.ics"
+  check_timetable(files[0].contents, rows)
+  check_sheet(files[1].contents, rows)
+  check_explanations(files[2].contents, entries)
+
+  own_rows = rows.filter(row => {
+    [_, kind, id, description, ..] = cells(row) else panic("a row has ten cells")
+    if kind == "deadline" { return id == "d0" or id == "d3" }
+    named.text.contains(id) and kind != "open" and not description.contains("weekend")
+  })
+
+  (timetable, some(explained)) =
+    files[3].contents.cut_text("\n\n\nShifted") else panic("it has two parts")
+  check_timetable(timetable, own_rows)
+  check_explanations(explained, entries.filter(entry => entry.depth is 0 | 3))
+  check_sheet(files[4].contents, own_rows)
+  check_events(files[5].contents, own_rows)
+}
