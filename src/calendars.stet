@@ -34,11 +34,27 @@ pub data Occasion { name: Text, pattern: Pattern, observances: List<Observance> 
 pub fn Occasion.is_kept_on(self, day: Day) -> Bool {
   claim never panics
 
+  // It's kept on its own days and where they're observed, however far away that is, and no others.
+  claim if @pattern.matches(day) { result }
+  claim every actual: Day {
+    if @pattern.matches(actual) and is_observed(self, actual, day) { result }
+  }
+
+  claim if result and not @pattern.matches(day) {
+    any actual: Day { @pattern.matches(actual) and is_observed(self, actual, day) }
+  }
+
   @pattern.matches(day) or @observances.any(observance => {
     Day.of(day - observance.offset) is some(actual)
       and weekday_of(actual) == observance.weekday
       and @pattern.matches(actual)
   })
+}
+
+spec fn is_observed(occasion: Occasion, actual: Day, day: Day) -> Bool {
+  any observance in occasion.observances {
+    weekday_of(actual) == observance.weekday and actual + observance.offset == day
+  }
 }
 
 fn Occasion.name_on(self, day: Day) -> Text? {
@@ -78,6 +94,13 @@ pub fn Calendar.short_day_names(self, day: Day) -> List<Text> {
   @short_days.filter_map(short => short.occasion.name_on(day))
 }
 
+// Whether the market's hours on this day include this minute.
+pub spec fn is_trading(calendar: Calendar, day: Day, time: Minute) -> Bool {
+  calendar.hours.has(time) and every short in calendar.short_days {
+    if short.occasion.is_kept_on(day) { short.hours.has(time) }
+  }
+}
+
 // The usual hours, narrowed by each short day that's kept on this day. It's none if they leave no
 // time at all.
 pub fn Calendar.hours_on(self, day: Day) -> Hours? {
@@ -86,6 +109,10 @@ pub fn Calendar.hours_on(self, day: Day) -> Hours? {
     is_within(left, @hours) and every short in @short_days {
       if short.occasion.is_kept_on(day) { is_within(left, short.hours) }
     }
+  }
+
+  claim every time: Minute {
+    (result is some(left) and left.has(time)) == is_trading(self, day, time)
   }
 
   var hours = @hours
@@ -111,12 +138,25 @@ pub fn Markets.is_weekend(self, day: Day) -> Bool {
 }
 
 pub fn Markets.usual_hours(self) -> Hours? {
+  claim every time: Minute {
+    (result is some(common) and common.has(time))
+      == every calendar in @calendars { calendar.hours.has(time) }
+  }
+
   var shared = all_day
   for calendar in @calendars { shared = try shared.overlap(calendar.hours) }
   shared
 }
 
+pub spec fn are_trading(markets: Markets, day: Day, time: Minute) -> Bool {
+  every calendar in markets.calendars { is_trading(calendar.value, day, time) }
+}
+
 pub fn Markets.hours_on(self, day: Day) -> Hours? {
+  claim every time: Minute {
+    (result is some(common) and common.has(time)) == are_trading(self, day, time)
+  }
+
   claim if result is some(common) {
     every calendar in @calendars {
       calendar.hours_on(day) is some(own) and is_within(common, own)

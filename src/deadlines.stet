@@ -3,7 +3,7 @@
 // Each recurrence of a deadline has a *reference day*, such as the end of January 2027, and its
 // date depends on nothing else. A year has the recurrences whose dates land in it, wherever their
 // reference days are.
-import ./calendars { Markets, Minute }
+import ./calendars { Markets, Minute, are_trading }
 import ./days { Day, Span, first_day, last_day }
 import ./patterns { Pattern }
 import ./steps { Step, destination, follow, never_overtakes }
@@ -158,6 +158,22 @@ pub fn DueTime.on(self, markets: Markets, day: Day) -> Minute? {
     every calendar in markets.calendars {
       calendar.hours_on(day) is some(hours) and hours.has(time)
     }
+  }
+
+  // There's a time whenever the markets share a minute, and no shared minute is nearer to the one
+  // that's wanted.
+  claim every other: Minute {
+    if are_trading(markets, day, other) {
+      result is some(time) and match self {
+        :at(stated) => (time - stated).abs() <= (other - stated).abs()
+        :before_close(minutes) => other <= time + minutes
+      }
+    }
+  }
+
+  // One that counts from the close is that far before it, or else at the opening.
+  claim if self is :before_close(minutes) and result is some(time) {
+    markets.hours_on(day) is some(hours) and time == max(hours.opens, hours.closes - minutes)
   }
 
   shared = try markets.hours_on(day)
