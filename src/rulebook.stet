@@ -5,6 +5,9 @@ import ./days { Weekday }
 import ./deadlines { Deadline, Recurrence }
 import ./definitions { CalendarDefinition, DeadlineDefinition, Definitions, References, Source }
 import ./steps { Step }
+import ./words
+
+part proofs/rulebook
 
 pub data Participant { id: Text, title: Text, calendar_ids: Set<Text>, deadline_ids: Set<Text> }
 
@@ -17,8 +20,18 @@ pub data Rulebook {
 
 type Linked<T> = Map<Text, Frozen<T>>
 
-pub fn load(sources: [Source]) -> Rulebook {
-  written = definitions.parse(sources)
+pub fn load(sources: [Source]) -> Rulebook { link(definitions.parse(sources)) }
+
+fn link(written: Definitions) -> Rulebook {
+  // Circular definitions are refused, however long the circle is and whatever else is defined.
+  claim every ids: List<Text> {
+    if are_circular_deadlines(ids, written.deadlines) { fails }
+  }
+
+  claim every ids: List<Text> {
+    if are_circular_calendars(ids, written.calendars) { fails }
+  }
+
   linked_calendars = link_calendars(written.calendars)
   linked_deadlines = link_deadlines(written.deadlines, linked_calendars)
   Rulebook {
@@ -28,37 +41,111 @@ pub fn load(sources: [Source]) -> Rulebook {
   }
 }
 
-fn check_known<T>(kind: Str, references: References, defined: Map<Text, T>) {
-  for id in references.ids {
-    if not defined.has(id) {
-      fail references.place.mistake("there's no {kind} called {id}")
-    }
+spec fn are_circular_deadlines(ids: [Text], written: Map<Text, DeadlineDefinition>) -> Bool {
+  ids.size > 0 and every id in ids {
+    written.get(id) is some(definition) and definition.anchor is :deadline(other) and ids.has(other)
   }
+}
+
+spec fn are_circular_calendars(ids: [Text], written: Map<Text, CalendarDefinition>) -> Bool {
+  ids.size > 0 and every id in ids {
+    written.get(id) is some(definition)
+      and any other in definition.holidays_from.ids { ids.has(other) }
+  }
+}
+
+fn check_known<T>(kind: Str, references: References, defined: Map<Text, T>) {
+  for id in references.ids { _ = position_of(kind, id, references.place, defined) }
 }
 
 fn known<T>(defined: Map<Text, T>, id: Str) -> read T {
   defined.get(id) else panic("ids are checked, and linked after what they depend on")
 }
 
-// The ids, each after all those that it depends on.
-fn dependency_order<T>(kind: Str, defined: Map<Text, T>, needs: fn(T) -> References) -> List<Text> {
-  var edges = List<(Text, Text)>()
-  for id, definition in defined {
-    references = needs(definition)
-    check_known(kind, references, defined)
-    for needed in references.ids { edges.push((id, needed)) }
+// Each of these ids depends on one of them, so following them never comes to an end.
+spec fn is_circular<T>(ids: [Text], defined: Map<Text, T>, needs: fn(T) -> References) -> Bool {
+  ids.size > 0 and every id in ids {
+    defined.get(id) is some(definition) and any needed in needs(definition).ids { ids.has(needed) }
   }
+}
 
-  match graph.dependency_order(defined.keys(), edges) {
-    :sorted(ids) => ids
-    :cycle(ids) => {
-      place = needs(known(defined, ids[0])).place
-      fail place.mistake("circular definition of {kind} {ids.join(" -> ")} -> {ids[0]}")
+// It has all the ids, each after all those that it depends on.
+spec fn is_in_order<T>(order: [Text], defined: Map<Text, T>, needs: fn(T) -> References) -> Bool {
+  (every id, _ in defined { order.has(id) }) and every at, id in order {
+    defined.get(id) is some(definition) and every needed in needs(definition).ids {
+      any earlier in 0..at { order[earlier] == needed }
     }
   }
 }
 
+fn dependency_order<T>(kind: Str, defined: Map<Text, T>, needs: fn(T) -> References) -> List<Text> {
+  claim if succeeds { is_in_order(result, defined, needs) }
+  claim every ids: List<Text> {
+    if is_circular(ids, defined, needs) { fails }
+  }
+
+  edges = dependencies(kind, defined, needs)
+  links = graph.Graph.from_edges(defined.size, edges) else panic("there are fewer than 2^30 links")
+  order = links.reverse_toposort() catch cycle {
+    ids = cycle.nodes.map(at => defined.key_at(at))
+    place = needs(known(defined, ids[0])).place
+    fail place.mistake("circular definition of {kind} {ids.join(" -> ")} -> {ids[0]}")
+  }
+
+  prove every node in order {
+    every needed in needs(defined.value_at(node)).ids {
+      defined.position(needed) is some(to) and links.has_edge(node, u32.wrap(to))
+    }
+  }
+
+  prove every at, node in order {
+    every needed in needs(defined.value_at(node)).ids {
+      defined.position(needed) is some(to) and any earlier in 0..at { order[earlier] == to }
+    }
+  }
+
+  sorted = order.map(at => copy defined.key_at(at))
+  prove every at, node in order { defined.position(sorted[at]) == Int(node) }
+  prove is_in_order(sorted, defined, needs)
+  prove every ids: List<Text> { not is_circular(ids, defined, needs) } by {
+    order_rules_out_circle(sorted, ids, defined, needs)
+  }
+
+  sorted
+}
+
+// The position of each definition, paired with that of each one that it depends on.
+fn dependencies<T>(
+  kind: Str,
+  defined: Map<Text, T>,
+  needs: fn(T) -> References,
+) -> List<(Int, Int)> {
+  claim if succeeds {
+    every from in 0..defined.size {
+      every needed in needs(defined.value_at(from)).ids {
+        defined.position(needed) is some(to) and result.has((from, to))
+      }
+    }
+  }
+
+  var edges = List<(Int, Int)>()
+  for from in 0..defined.size {
+    references = needs(defined.value_at(from))
+    edges.append(references.ids.map(id => (from, position_of(kind, id, references.place, defined))))
+  }
+
+  edges
+}
+
+fn position_of<T>(kind: Str, id: Str, place: words.Place, defined: Map<Text, T>) -> Int {
+  defined.position(id) else fail place.mistake("there's no {kind} called {id}")
+}
+
 fn link_calendars(written: Map<Text, CalendarDefinition>) -> Linked<Calendar> {
+  claim every ids: List<Text> {
+    if are_circular_calendars(ids, written) { fails }
+  }
+
   _ = dependency_order("calendar", written, definition => definition.holidays_from)
   var linked = Linked<Calendar>()
   for id, definition in written {
@@ -75,6 +162,10 @@ fn link_deadlines(
   written: Map<Text, DeadlineDefinition>,
   all_calendars: Linked<Calendar>,
 ) -> Linked<Deadline> {
+  claim every ids: List<Text> {
+    if are_circular_deadlines(ids, written) { fails }
+  }
+
   var linked = Linked<Deadline>()
   for id in dependency_order("deadline", written, needs_of_deadline) {
     deadline = link_deadline(known(written, id), all_calendars, linked)

@@ -54,6 +54,26 @@ test "of all the ways to link four deadlines, exactly the circular ones are refu
   }
 }
 
+test "of all the ways to link three calendars, exactly the circular ones are refused" {
+  for links in 0..512 {
+    var text = "", reaches = List.filled_by(9, at => (links >> at) % 2 == 1)
+    for id in 0..3 {
+      sources = [0, 1, 2].filter(other => reaches[3 * id + other]).map(other => "c{other}")
+      text += "calendar c{id};"
+      if not sources.is_empty() { text += "holidays from {sources.join(" ")};" }
+    }
+
+    for via in 0..3 {
+      for at in 0..9 {
+        if reaches[at / 3 * 3 + via] and reaches[3 * via + at % 3] { reaches[at] = true }
+      }
+    }
+
+    is_circular = reaches[0] or reaches[4] or reaches[8]
+    expect refusal(text).contains(if is_circular { "circular definition" } else { "accepted" })
+  }
+}
+
 test "a circle is spelled out" {
   expect refusal("calendar br;" + after("a", "b") + after("b", "c") + after("c", "a"))
     == "rules:2: circular definition of deadline a -> b -> c -> a"
