@@ -32,13 +32,87 @@ fn link(written: Definitions) -> Rulebook {
     if are_circular_calendars(ids, written.calendars) { fails }
   }
 
+  // It has each deadline that was written, and no other.
+  claim if succeeds { result.deadlines.size == written.deadlines.size }
+  claim if succeeds {
+    every at, deadline in result.deadlines {
+      is_as_written(
+        deadline.value,
+        written.deadlines.value_at(at),
+        id => linked_as(id, written.calendars, result.calendars),
+        id => linked_as(id, written.deadlines, result.deadlines),
+      )
+    }
+  }
+
   linked_calendars = link_calendars(written.calendars)
   linked_deadlines = link_deadlines(written.deadlines, linked_calendars)
-  Rulebook {
+  book = Rulebook {
     calendars: linked_calendars.values(),
     deadlines: written.deadlines.keys().map(id => known(linked_deadlines, id)),
     participants: link_participants(written),
   }
+
+  prove every id: Text {
+    linked_as(id, written.calendars, book.calendars) == linked_calendars.get(id)
+  }
+
+  prove every id: Text {
+    linked_as(id, written.deadlines, book.deadlines) == linked_deadlines.get(id)
+  }
+
+  prove every at, deadline in book.deadlines {
+    is_as_written(
+      deadline.value,
+      written.deadlines.value_at(at),
+      id => linked_calendars.get(id),
+      id => linked_deadlines.get(id),
+    )
+  }
+
+  book
+}
+
+// What became of the definition that has this id.
+spec fn linked_as<D, T: Owned>(id: Text, written: Map<Text, D>, linked: [Frozen<T>]) -> Frozen<T>? {
+  linked.get(try written.position(id))
+}
+
+// It ends with its own moves, in the calendars that it names. If it depends on another deadline, it
+// recurs with that one and begins with all of its steps.
+spec fn is_as_written(
+  deadline: Deadline,
+  definition: DeadlineDefinition,
+  calendar_called: fn(Text) -> Frozen<Calendar>?,
+  deadline_called: fn(Text) -> Frozen<Deadline>?,
+) -> Bool {
+  inherited = deadline.steps.size - definition.moves.size
+  deadline.id == definition.id
+    and deadline.title == definition.title
+    and deadline.time == definition.time
+    and inherited >= 0
+    and are_named(deadline.markets(), definition.calendars.ids, calendar_called)
+    and (every at, move in definition.moves {
+      deadline.steps[inherited + at].value
+        == Step { deadline_id: definition.id, markets: deadline.markets(), move }
+    })
+    and match definition.anchor {
+      :on(pattern) => inherited == 0 and deadline.recurrence == :on(pattern)
+      :every_business_day =>
+        inherited == 0 and deadline.recurrence == :business_days(deadline.markets())
+      :deadline(id) => deadline_called(id) is some(other)
+        and deadline.recurrence == other.recurrence
+        and deadline.steps[..inherited] == other.steps
+    }
+}
+
+spec fn are_named(
+  markets: Markets,
+  ids: [Text],
+  calendar_called: fn(Text) -> Frozen<Calendar>?,
+) -> Bool {
+  markets.calendars.size == ids.size
+    and every at, id in ids { calendar_called(id) == markets.calendars[at] }
 }
 
 spec fn are_circular_deadlines(ids: [Text], written: Map<Text, DeadlineDefinition>) -> Bool {
@@ -79,7 +153,10 @@ spec fn is_in_order<T>(order: [Text], defined: Map<Text, T>, needs: fn(T) -> Ref
 }
 
 fn dependency_order<T>(kind: Str, defined: Map<Text, T>, needs: fn(T) -> References) -> List<Text> {
-  claim if succeeds { is_in_order(result, defined, needs) }
+  claim if succeeds {
+    is_in_order(result, defined, needs) and result.all_distinct(id => id)
+  }
+
   claim every ids: List<Text> {
     if is_circular(ids, defined, needs) { fails }
   }
@@ -107,6 +184,7 @@ fn dependency_order<T>(kind: Str, defined: Map<Text, T>, needs: fn(T) -> Referen
   sorted = order.map(at => copy defined.key_at(at))
   prove every at, node in order { defined.position(sorted[at]) == Int(node) }
   prove is_in_order(sorted, defined, needs)
+  proof pigeonhole(defined.keys(), id => id, sorted)
   prove every ids: List<Text> { not is_circular(ids, defined, needs) } by {
     order_rules_out_circle(sorted, ids, defined, needs)
   }
@@ -146,6 +224,11 @@ fn link_calendars(written: Map<Text, CalendarDefinition>) -> Linked<Calendar> {
     if are_circular_calendars(ids, written) { fails }
   }
 
+  claim if succeeds {
+    result.size == written.size
+      and every at in 0..written.size { result.key_at(at) == written.key_at(at) }
+  }
+
   _ = dependency_order("calendar", written, definition => definition.holidays_from)
   var linked = Linked<Calendar>()
   for id, definition in written {
@@ -166,8 +249,38 @@ fn link_deadlines(
     if are_circular_deadlines(ids, written) { fails }
   }
 
+  claim if succeeds {
+    every id, definition in written {
+      result.get(id) is some(deadline)
+        and is_as_written(
+          deadline.value,
+          definition,
+          other => all_calendars.get(other),
+          other => result.get(other),
+        )
+    }
+  }
+
+  claim if succeeds {
+    every id, _ in result { written.has(id) }
+  }
+
+  order = dependency_order("deadline", written, needs_of_deadline)
   var linked = Linked<Deadline>()
-  for id in dependency_order("deadline", written, needs_of_deadline) {
+  for at, id in order {
+    invariant every done, _ in linked { order[..at].has(done) }
+    invariant every done in order[..at] {
+      written.get(done) is some(definition)
+        and linked.get(done) is some(deadline)
+        and is_as_written(
+          deadline.value,
+          definition,
+          other => all_calendars.get(other),
+          other => linked.get(other),
+        )
+    }
+
+    prove not linked.has(id)
     deadline = link_deadline(known(written, id), all_calendars, linked)
     linked[id] = Frozen.of(deadline)
   }
@@ -189,7 +302,11 @@ fn link_deadline(
 ) -> Deadline {
   // It lands by the calendars that it names, whichever ones the deadline before it had.
   claim if succeeds {
-    are_named(result.markets(), definition.calendars.ids, all_calendars)
+    are_named(result.markets(), definition.calendars.ids, id => all_calendars.get(id))
+  }
+
+  claim if succeeds {
+    is_as_written(result, definition, id => all_calendars.get(id), id => earlier.get(id))
   }
 
   markets = link_markets(definition.calendars, all_calendars)
@@ -219,13 +336,8 @@ fn link_deadline(
   }
 }
 
-spec fn are_named(markets: Markets, ids: [Text], all_calendars: Linked<Calendar>) -> Bool {
-  markets.calendars.size == ids.size
-    and every at, id in ids { all_calendars.get(id) == markets.calendars[at] }
-}
-
 fn link_markets(named: References, all_calendars: Linked<Calendar>) -> Markets {
-  claim if succeeds { are_named(result, named.ids, all_calendars) }
+  claim if succeeds { are_named(result, named.ids, id => all_calendars.get(id)) }
 
   check_known("calendar", named, all_calendars)
   Markets { calendars: named.ids.map(id => known(all_calendars, id)) }
