@@ -215,6 +215,19 @@ fn read_deadline(edit block: Block) -> DeadlineDefinition {
 // There's no default rule for a closed day. Nor is a rule allowed where it could never apply, since
 // its `within month` would promise something that the count doesn't keep.
 fn plan_moves(block: Block, due: Due, roll: Roll?) -> List<Move> {
+  // The stated rule or count is the last move, so nothing can undo it.
+  claim if succeeds and roll is some(rule) {
+    result.last() is some(:calendar_days(_, kept)) and kept == rule
+  }
+
+  claim if succeeds and due.distance is some(:calendar_days(stated)) and stated != 0 {
+    result.last() is some(:calendar_days(kept, _)) and kept == stated
+  }
+
+  claim if succeeds and due.distance is some(:business_days(direction, count)) {
+    result.last() == :business_days(direction, count)
+  }
+
   var moves = List<Move>()
   if due.anchor_move is some(move) { moves.push(move) }
   if due.distance is some(:business_days(direction, count)) {

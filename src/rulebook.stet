@@ -1,9 +1,11 @@
 // Links definitions together, and refuses those that are circular or name something unknown.
 import graph
-import ./calendars { Calendar, Markets }
+import ./calendars { Calendar, Markets, Occasion }
 import ./days { Weekday }
 import ./deadlines { Deadline, Recurrence }
-import ./definitions { CalendarDefinition, DeadlineDefinition, Definitions, References, Source }
+import ./definitions {
+  CalendarDefinition, DeadlineDefinition, Definitions, ParticipantDefinition, References, Source,
+}
 import ./steps { Step }
 import ./words
 
@@ -32,7 +34,14 @@ fn link(written: Definitions) -> Rulebook {
     if are_circular_calendars(ids, written.calendars) { fails }
   }
 
-  // It has each deadline that was written, and no other.
+  // It has each calendar, deadline and participant that was written, and no other.
+  claim if succeeds { result.calendars.size == written.calendars.size }
+  claim if succeeds {
+    every at, calendar in result.calendars {
+      is_with_sources(calendar.value, written.calendars.key_at(at), written.calendars)
+    }
+  }
+
   claim if succeeds { result.deadlines.size == written.deadlines.size }
   claim if succeeds {
     every at, deadline in result.deadlines {
@@ -44,6 +53,8 @@ fn link(written: Definitions) -> Rulebook {
       )
     }
   }
+
+  claim if succeeds { are_as_written(result.participants, written.participants) }
 
   linked_calendars = link_calendars(written.calendars)
   linked_deadlines = link_deadlines(written.deadlines, linked_calendars)
@@ -71,6 +82,49 @@ fn link(written: Definitions) -> Rulebook {
   }
 
   book
+}
+
+// It's as it was written, but has the holidays of all the calendars that it takes them from,
+// however indirectly.
+spec fn is_with_sources(
+  calendar: Calendar,
+  id: Text,
+  written: Map<Text, CalendarDefinition>,
+) -> Bool {
+  written.get(id) is some(own)
+    and calendar == Calendar { ..own.calendar, holidays: calendar.holidays }
+    and has_holidays_of_sources(calendar.holidays, id, written)
+}
+
+spec fn has_holidays_of_sources(
+  holidays: [Occasion],
+  id: Text,
+  written: Map<Text, CalendarDefinition>,
+) -> Bool {
+  every route: List<Text> {
+    if is_route(route, id, written) and written.get(route[route.size - 1]) is some(source) {
+      every holiday in source.calendar.holidays { holidays.has(holiday) }
+    }
+  }
+}
+
+// It starts at `id`, and each of its calendars takes holidays from the next.
+spec fn is_route(route: [Text], id: Text, written: Map<Text, CalendarDefinition>) -> Bool {
+  route.size > 0 and route[0] == id and every at in 1..route.size {
+    written.get(route[at - 1]) is some(taker) and taker.holidays_from.ids.has(route[at])
+  }
+}
+
+spec fn are_as_written(
+  participants: [Participant],
+  written: Map<Text, ParticipantDefinition>,
+) -> Bool {
+  participants.size == written.size and every at, participant in participants {
+    participant.id == written.key_at(at) and every id: Text {
+      participant.calendar_ids.has(id) == written.value_at(at).calendars.ids.has(id)
+        and participant.deadline_ids.has(id) == written.value_at(at).deadlines.ids.has(id)
+    }
+  }
 }
 
 // What became of the definition that has this id.
@@ -229,16 +283,37 @@ fn link_calendars(written: Map<Text, CalendarDefinition>) -> Linked<Calendar> {
       and every at in 0..written.size { result.key_at(at) == written.key_at(at) }
   }
 
+  claim if succeeds {
+    every id, calendar in result { is_with_sources(calendar.value, id, written) }
+  }
+
   _ = dependency_order("calendar", written, definition => definition.holidays_from)
   var linked = Linked<Calendar>()
   for id, definition in written {
-    // A calendar that's reached by two routes gives its holidays once.
-    sources = graph.reachable([copy id], source => known(written, source).holidays_from.ids)
-    holidays = sources.keys().flat_map(source => known(written, source).calendar.holidays)
-    linked[id] = Frozen.of(Calendar { ..definition.calendar, holidays })
+    linked[id] = Frozen.of(Calendar { ..definition.calendar, holidays: all_holidays(id, written) })
   }
 
   linked
+}
+
+// A calendar that's reached by two routes gives its holidays once.
+fn all_holidays(id: Text, written: Map<Text, CalendarDefinition>) -> List<Occasion> {
+  claim has_holidays_of_sources(result, id, written)
+
+  sources = graph.reachable([copy id], source => known(written, source).holidays_from.ids)
+  prove every route: List<Text> {
+    if is_route(route, id, written) { sources.has(route[route.size - 1]) }
+  } by {
+    routes_stay_within(route, id, written, sources, route.size - 1)
+  }
+
+  ids = sources.keys()
+  holidays = ids.flat_map(source => known(written, source).calendar.holidays)
+  prove every source in ids {
+    every holiday in known(written, source).calendar.holidays { holidays.has(holiday) }
+  }
+
+  holidays
 }
 
 fn link_deadlines(
@@ -362,6 +437,8 @@ fn check_possible(definition: DeadlineDefinition, markets: Markets) {
 }
 
 fn link_participants(written: Definitions) -> List<Participant> {
+  claim if succeeds { are_as_written(result, written.participants) }
+
   written.participants.map((id, definition) => {
     check_known("calendar", definition.calendars, written.calendars)
     check_known("deadline", definition.deadlines, written.deadlines)

@@ -19,3 +19,23 @@ proof fn order_rules_out_circle<T>(
     }
   }
 }
+
+proof fn routes_stay_within(
+  route: [Text],
+  id: Text,
+  written: Map<Text, CalendarDefinition>,
+  sources: Set<Text>,
+  at: Int,
+) {
+  require is_route(route, id, written) and 0 <= at < route.size and sources.has(id)
+  require every source in sources {
+    if written.get(source) is some(taker) {
+      every next in taker.holidays_from.ids { sources.has(next) }
+    }
+  }
+
+  claim sources.has(route[at])
+  decreases at
+
+  if at > 0 { routes_stay_within(route, id, written, sources, at - 1) }
+}
