@@ -9,7 +9,7 @@ import ./definitions {
 import ./steps { Step }
 import ./words
 
-part proofs/rulebook
+part rulebook_terms, proofs/rulebook
 
 pub data Participant { id: Text, title: Text, calendar_ids: Set<Text>, deadline_ids: Set<Text> }
 
@@ -84,126 +84,12 @@ fn link(written: Definitions) -> Rulebook {
   book
 }
 
-// It's as it was written, but has the holidays of all the calendars that it takes them from,
-// however indirectly.
-spec fn is_with_sources(
-  calendar: Calendar,
-  id: Text,
-  written: Map<Text, CalendarDefinition>,
-) -> Bool {
-  written.get(id) is some(own)
-    and calendar == Calendar { ..own.calendar, holidays: calendar.holidays }
-    and has_holidays_of_sources(calendar.holidays, id, written)
-}
-
-spec fn has_holidays_of_sources(
-  holidays: [Occasion],
-  id: Text,
-  written: Map<Text, CalendarDefinition>,
-) -> Bool {
-  every route: List<Text> {
-    if is_route(route, id, written) and written.get(route[route.size - 1]) is some(source) {
-      every holiday in source.calendar.holidays { holidays.has(holiday) }
-    }
-  }
-}
-
-// It starts at `id`, and each of its calendars takes holidays from the next.
-spec fn is_route(route: [Text], id: Text, written: Map<Text, CalendarDefinition>) -> Bool {
-  route.size > 0 and route[0] == id and every at in 1..route.size {
-    written.get(route[at - 1]) is some(taker) and taker.holidays_from.ids.has(route[at])
-  }
-}
-
-spec fn are_as_written(
-  participants: [Participant],
-  written: Map<Text, ParticipantDefinition>,
-) -> Bool {
-  participants.size == written.size and every at, participant in participants {
-    participant.id == written.key_at(at) and every id: Text {
-      participant.calendar_ids.has(id) == written.value_at(at).calendars.ids.has(id)
-        and participant.deadline_ids.has(id) == written.value_at(at).deadlines.ids.has(id)
-    }
-  }
-}
-
-// What became of the definition that has this id.
-spec fn linked_as<D, T: Owned>(id: Text, written: Map<Text, D>, linked: [Frozen<T>]) -> Frozen<T>? {
-  linked.get(try written.position(id))
-}
-
-// It ends with its own moves, in the calendars that it names. If it depends on another deadline, it
-// recurs with that one and begins with all of its steps.
-spec fn is_as_written(
-  deadline: Deadline,
-  definition: DeadlineDefinition,
-  calendar_called: fn(Text) -> Frozen<Calendar>?,
-  deadline_called: fn(Text) -> Frozen<Deadline>?,
-) -> Bool {
-  inherited = deadline.steps.size - definition.moves.size
-  deadline.id == definition.id
-    and deadline.title == definition.title
-    and deadline.time == definition.time
-    and inherited >= 0
-    and are_named(deadline.markets(), definition.calendars.ids, calendar_called)
-    and (every at, move in definition.moves {
-      deadline.steps[inherited + at].value
-        == Step { deadline_id: definition.id, markets: deadline.markets(), move }
-    })
-    and match definition.anchor {
-      :on(pattern) => inherited == 0 and deadline.recurrence == :on(pattern)
-      :every_business_day =>
-        inherited == 0 and deadline.recurrence == :business_days(deadline.markets())
-      :deadline(id) => deadline_called(id) is some(other)
-        and deadline.recurrence == other.recurrence
-        and deadline.steps[..inherited] == other.steps
-    }
-}
-
-spec fn are_named(
-  markets: Markets,
-  ids: [Text],
-  calendar_called: fn(Text) -> Frozen<Calendar>?,
-) -> Bool {
-  markets.calendars.size == ids.size
-    and every at, id in ids { calendar_called(id) == markets.calendars[at] }
-}
-
-spec fn are_circular_deadlines(ids: [Text], written: Map<Text, DeadlineDefinition>) -> Bool {
-  ids.size > 0 and every id in ids {
-    written.get(id) is some(definition) and definition.anchor is :deadline(other) and ids.has(other)
-  }
-}
-
-spec fn are_circular_calendars(ids: [Text], written: Map<Text, CalendarDefinition>) -> Bool {
-  ids.size > 0 and every id in ids {
-    written.get(id) is some(definition)
-      and any other in definition.holidays_from.ids { ids.has(other) }
-  }
-}
-
 fn check_known<T>(kind: Str, references: References, defined: Map<Text, T>) {
   for id in references.ids { _ = position_of(kind, id, references.place, defined) }
 }
 
 fn known<T>(defined: Map<Text, T>, id: Str) -> read T {
   defined.get(id) else panic("ids are checked, and linked after what they depend on")
-}
-
-// Each of these ids depends on one of them, so following them never comes to an end.
-spec fn is_circular<T>(ids: [Text], defined: Map<Text, T>, needs: fn(T) -> References) -> Bool {
-  ids.size > 0 and every id in ids {
-    defined.get(id) is some(definition) and any needed in needs(definition).ids { ids.has(needed) }
-  }
-}
-
-// It has all the ids, each after all those that it depends on.
-spec fn is_in_order<T>(order: [Text], defined: Map<Text, T>, needs: fn(T) -> References) -> Bool {
-  (every id, _ in defined { order.has(id) }) and every at, id in order {
-    defined.get(id) is some(definition) and every needed in needs(definition).ids {
-      any earlier in 0..at { order[earlier] == needed }
-    }
-  }
 }
 
 fn dependency_order<T>(kind: Str, defined: Map<Text, T>, needs: fn(T) -> References) -> List<Text> {
