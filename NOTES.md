@@ -34,8 +34,9 @@
   one day leave the hours that they share. Hours can't run past midnight.
 - A deadline whose time is outside its calendars' usual hours is refused.
 - A deadline is never dropped. The year is refused if one has no date (a month has too few business
-  days) or no time (its calendars share no hours that day). A recurrence near the year that has no
-  date can refuse it too, where it can't be ruled out of the year.
+  days) or no time (its calendars share no hours that day). A recurrence from another year that
+  has no date can refuse it too, but not if a later one lands before the year or an earlier one lands
+  after it.
 - A participant's calendar leaves out ordinary days, weekends, and holidays that fall at a weekend.
 - Ids have only lower-case letters, digits and hyphens. Each is defined once for its kind, across all
   the files. Only the first mistake in the rules is reported.

@@ -41,7 +41,40 @@ pub spec fn is_occurrence(deadline: Deadline, reference: Day, day: Day) -> Bool 
   deadline.recurrence.has(reference) and destination(deadline.steps, reference) == day
 }
 
+pub spec fn has_no_date(deadline: Deadline, reference: Day) -> Bool {
+  deadline.recurrence.has(reference) and destination(deadline.steps, reference) is none
+}
+
+// Steps keep days in order, so where `other` leads shows that `reference` can't lead into the span.
+pub spec fn rules_out(deadline: Deadline, span: Span, other: Day, reference: Day) -> Bool {
+  destination(deadline.steps, other) is some(day)
+    and (reference <= other and day < span.first or other <= reference and span.last < day)
+}
+
+// It has no date, and it's either in the span, or no other recurrence rules it out of it.
+pub spec fn is_stranded(deadline: Deadline, span: Span, reference: Day) -> Bool {
+  has_no_date(deadline, reference)
+    and (span.has(reference) or every other: Day {
+      if deadline.recurrence.has(other) { not rules_out(deadline, span, other, reference) }
+    })
+}
+
+// Every recurrence that has no date is outside the span, and couldn't have landed in it.
+pub spec fn drops_none(deadline: Deadline, span: Span) -> Bool {
+  every reference: Day {
+    if has_no_date(deadline, reference) {
+      not span.has(reference) and any other: Day { rules_out(deadline, span, other, reference) }
+    }
+  }
+}
+
 pub fn Deadline.occurrences(self, span: Span) -> List<Occurrence> {
+  require span.first <= span.last
+
+  // It refuses only for a recurrence that has no date and may belong here, and never drops one.
+  claim if fails NoDate { reference } { is_stranded(self, span, reference) }
+  claim if succeeds { drops_none(self, span) }
+
   // Each one is right, and `is_occurrence` doesn't know which span was asked for.
   claim if succeeds {
     every found in result {
@@ -71,7 +104,11 @@ pub fn Deadline.occurrences(self, span: Span) -> List<Occurrence> {
 
   first = earliest_reference(@steps, span)
   last = latest_reference(@steps, span)
-  var listed = List<Occurrence>()
+  var listed = List<Occurrence>(), dateless = List<Day>()
+
+  // The search overshoots. This leaves out the reference days up to one that lands before the span,
+  // and from one that lands after it.
+  var near_first: Int = first, near_last: Int = last
   for reference in first..last + 1 {
     invariant every found in listed {
       is_occurrence(self, found.reference, found.day)
@@ -87,18 +124,55 @@ pub fn Deadline.occurrences(self, span: Span) -> List<Occurrence> {
       }
     }
 
+    invariant every other in dateless {
+      has_no_date(self, other) and not span.has(other) and first <= other <= last
+    }
+
+    invariant every other: Day {
+      if first <= other < reference and has_no_date(self, other) { dateless.has(other) }
+    }
+
+    invariant first <= near_first <= reference and first - 1 <= near_last <= last
+    invariant near_first == first_day or leads_before(@steps, near_first - 1, span)
+    invariant near_last == last_day or leads_after(@steps, near_last + 1, span)
+    invariant every other: Day {
+      if other < reference and @recurrence.has(other) and destination(@steps, other) is some(day) {
+        (span.first <= day or other < near_first) and (day <= span.last or near_last < other)
+      }
+    }
+
     if not @recurrence.has(reference) { continue }
-    day = follow(@steps, reference) else fail NoDate { reference }
+    day = follow(@steps, reference) else {
+      if span.has(reference) { fail NoDate { reference } }
+      dateless.push(reference)
+      continue
+    }
+
+    if day < span.first { near_first = reference + 1 }
+    if span.last < day { near_last = min(near_last, reference - 1) }
     if span.has(day) { listed.push(Occurrence { reference, day }) }
   }
 
+  for reference in dateless {
+    if near_first <= reference <= near_last { fail NoDate { reference } }
+  }
+
   listed
+}
+
+spec fn leads_before(chain: [Frozen<Step>], start: Int, span: Span) -> Bool {
+  first_day <= start <= last_day and destination(chain, start) is some(day) and day < span.first
+}
+
+spec fn leads_after(chain: [Frozen<Step>], start: Int, span: Span) -> Bool {
+  first_day <= start <= last_day and destination(chain, start) is some(day) and span.last < day
 }
 
 // Steps keep days in order, so once a day leads to before the span, all earlier days do too.
 // There's no fixed margin, because a chain can carry a date any number of years from its reference
 // day.
 fn earliest_reference(chain: [Frozen<Step>], span: Span) -> Day {
+  claim result <= span.first and (result == first_day or leads_before(chain, result - 1, span))
   claim every start: Day {
     if start < result and destination(chain, start) is some(day) { day < span.first }
   }
@@ -122,6 +196,7 @@ fn earliest_reference(chain: [Frozen<Step>], span: Span) -> Day {
 }
 
 fn latest_reference(chain: [Frozen<Step>], span: Span) -> Day {
+  claim span.last <= result and (result == last_day or leads_after(chain, result + 1, span))
   claim every start: Day {
     if result < start and destination(chain, start) is some(day) { span.last < day }
   }

@@ -45,6 +45,30 @@ test "a recurrence with no date is refused, and not dropped" {
   expect late.occurrences(year_span(2027)) fails NoDate { .. }
 }
 
+// Its first step has no date in the month of the strike, and its second goes `offset` days further.
+fn around_strike(month: Str, offset: Int) -> Deadline {
+  strike = days.month_span(day("{month}-01"))
+  markets = markets_of([Calendar { id: "br", holidays: [occasion(strike.first, strike.last)] }])
+  moves: List<Move> = [:nth_business_day(8), :calendar_days(offset, Roll { direction: :forward })]
+  Deadline {
+    ..deadline(:monthly(1), :last_business_day),
+    steps: moves.map(move => Frozen.of(Step { deadline_id: "pay", markets, move })),
+  }
+}
+
+test "a recurrence with no date doesn't refuse a year that another rules it out of" {
+  // September's lands in December 2026, so August's couldn't have been in 2027.
+  expect around_strike("2026-08", 85).occurrences(year_span(2027)).size == 12
+
+  // April's lands in January 2028, so May's couldn't have been in 2027.
+  expect around_strike("2028-05", -85).occurrences(year_span(2027)).size == 12
+}
+
+test "a recurrence with no date refuses its own year, and one that it might have landed in" {
+  (month, offset) = each(("2026-11", 70), ("2028-02", -65), ("2027-12", 400), ("2027-01", -400))
+  expect around_strike(month, offset).occurrences(year_span(2027)) fails NoDate { .. }
+}
+
 test "a short day pulls a time into its hours" {
   eve = day("2027-12-24")
   short = ShortDay { occasion: occasion(eve, eve), hours: Hours { opens: 600, closes: 780 } }

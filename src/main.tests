@@ -88,6 +88,10 @@ test "a year in which the rules can't be met is refused, with the reason" with s
       "deadline d has no date for 2027-02-01: 2027-02 has too few business days in br",
     ),
     (
+      `calendars br; due 24th business day`,
+      "deadline d has no date for 2027-01-01: 2027-01 has too few business days in br",
+    ),
+    (
       `calendars x; due mar 5; if closed forward within month; calendar x; holiday "Strike" 2027-03-01 to 2027-03-31`,
       "deadline d has no date for 2027-03-05: 2027-03 has too few business days in x",
     ),
