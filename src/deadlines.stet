@@ -221,6 +221,14 @@ fn latest_reference(chain: [Frozen<Step>], span: Span) -> Day {
 
 // The time on an ordinary day. It's none if that's outside the hours that the markets share.
 pub fn DueTime.usual(self, markets: Markets) -> Minute? {
+  claim every time: Minute {
+    (result == time)
+      == (markets.usual_hours() is some(hours) and hours.has(time) and match self {
+        :at(stated) => time == stated
+        :before_close(minutes) => time + minutes == hours.closes
+      })
+  }
+
   hours = try markets.usual_hours()
   time = try Minute.of(@wanted(hours.closes))
   if hours.has(time) { time } else { none }

@@ -4,7 +4,9 @@ import ./business { Direction, Roll }
 import ./calendars { Markets, show_time }
 import ./days { Day, date_of, month_span, show }
 import ./deadlines { Deadline, Occurrence }
-import ./steps { Step }
+import ./steps { Step, destination }
+
+part shifts_terms
 
 pub table Shift | label: Str {
   short_month   | "month too short"
@@ -18,8 +20,15 @@ pub table Shift | label: Str {
 data Stage { step: Frozen<Step>, start: Day, landed: Day }
 
 fn retrace(deadline: Deadline, reference: Day) -> List<Stage> {
+  claim result.size == deadline.steps.size
+  claim every at, stage in result { stage_at(deadline, reference, at) == stage }
+
   var stages = List<Stage>(), start = reference
-  for step in deadline.steps {
+  for at, step in deadline.steps {
+    invariant destination(deadline.steps[..at], reference) == start
+    invariant stages.size == at
+      and every done, stage in stages { stage_at(deadline, reference, done) == stage }
+
     landed = step.apply(start) else panic("an occurrence's steps have been taken before")
     stages.push(Stage { step, start, landed })
     start = landed
@@ -30,9 +39,18 @@ fn retrace(deadline: Deadline, reference: Day) -> List<Stage> {
 
 // The ways in which an occurrence was shifted, if there are any.
 pub fn shifts_of(deadline: Deadline, occurrence: Occurrence) -> List<Shift> {
+  claim are_its_shifts(result, deadline, occurrence)
+
   var found = List<Shift>()
   if missing_day(deadline, occurrence.reference) is not none { found.push(:short_month) }
-  for stage in retrace(deadline, occurrence.reference) {
+  stages = retrace(deadline, occurrence.reference)
+  for at, stage in stages {
+    invariant every shift: Shift {
+      found.has(shift)
+        == (shift is :short_month and is_month_too_short(deadline, occurrence.reference)
+          or any done in 0..at { shift_at(deadline, occurrence.reference, done) == shift })
+    }
+
     if stage.obstacles().is_empty() { continue }
     own: Shift = if stage.step.move is :calendar_days(_, _) { :closed_day } else { :holiday }
     found.push_unique(if stage.step.deadline_id == deadline.id { own } else { :inherited })
@@ -45,6 +63,9 @@ pub fn shifts_of(deadline: Deadline, occurrence: Occurrence) -> List<Shift> {
 // The closed days that made a difference to where the step landed. A count of business days is
 // expected to pass over weekends, so only holidays shift it.
 fn Stage.obstacles(self) -> List<Day> {
+  claim every day: Day { result.has(day) == is_obstacle(self, day) }
+  claim if @step.apply(@start) == @landed { result.is_empty() == not is_shifted(self) }
+
   markets = @step.markets
   passed = match @step.move {
     :calendar_days(offset, _) => return closed_between(markets, @start + offset, @landed)
@@ -59,6 +80,10 @@ fn Stage.obstacles(self) -> List<Day> {
 
 // The ends are included, and may be in either order.
 fn closed_between(markets: Markets, one: Day, other: Day) -> List<Day> {
+  claim every day: Day {
+    result.has(day) == (is_between(day, one, other) and not markets.is_open(day))
+  }
+
   var closed = List<Day>()
   for day in min(one, other)..=max(one, other) {
     if not markets.is_open(day) { closed.push(day) }
@@ -76,6 +101,8 @@ fn missing_day(deadline: Deadline, reference: Day) -> Int? {
 data TimeChange { usual: calendars.Minute, actual: calendars.Minute }
 
 fn time_change(deadline: Deadline, day: Day) -> TimeChange? {
+  claim (result is not none) == is_time_changed(deadline, day)
+
   due = try deadline.time
   usual = try due.usual(deadline.markets())
   actual = try due.on(deadline.markets(), day)

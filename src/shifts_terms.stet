@@ -1,0 +1,66 @@
+// What counts as shifted, for the claims about it. None of this runs.
+part of shifts
+
+// An occurrence is marked with each way in which it was shifted, and with no other.
+pub spec fn are_its_shifts(marks: [Shift], deadline: Deadline, occurrence: Occurrence) -> Bool {
+  every shift: Shift {
+    marks.has(shift) == match shift {
+      :short_month => is_month_too_short(deadline, occurrence.reference)
+      :short_day => is_time_changed(deadline, occurrence.day)
+      :inherited | :holiday | :closed_day => any at in 0..deadline.steps.size {
+        shift_at(deadline, occurrence.reference, at) == shift
+      }
+    }
+  }
+}
+
+spec fn is_month_too_short(deadline: Deadline, reference: Day) -> Bool {
+  deadline.recurrence is :on(pattern)
+    and pattern.shape is :monthly(number)
+    and date_of(reference).day != number
+}
+
+// It's due at another time than on an ordinary day, whether that's earlier or later.
+spec fn is_time_changed(deadline: Deadline, day: Day) -> Bool {
+  deadline.time is some(due)
+    and due.usual(deadline.markets()) is some(usual)
+    and due.on(deadline.markets(), day) is some(actual)
+    and actual != usual
+}
+
+spec fn stage_at(deadline: Deadline, reference: Day, at: Int) -> Stage? {
+  step = try deadline.steps.get(at)
+  start = try destination(deadline.steps[..at], reference)
+  Stage { step, start, landed: try step.apply(start) }
+}
+
+spec fn shift_at(deadline: Deadline, reference: Day, at: Int) -> Shift? {
+  stage = try stage_at(deadline, reference, at)
+  if not is_shifted(stage) { return none }
+  if stage.step.deadline_id != deadline.id { return :inherited }
+  if stage.step.move is :calendar_days(_, _) { :closed_day } else { :holiday }
+}
+
+// It left the day that it fell on, or its count passed a holiday.
+spec fn is_shifted(stage: Stage) -> Bool {
+  if stage.step.move is :calendar_days(offset, _) { return stage.landed != stage.start + offset }
+  any day: Day { is_obstacle(stage, day) }
+}
+
+spec fn is_obstacle(stage: Stage, day: Day) -> Bool {
+  markets = stage.step.markets
+  is_holiday = not markets.is_open(day) and not markets.is_weekend(day)
+  match stage.step.move {
+    :calendar_days(offset, _) =>
+      not markets.is_open(day) and is_between(day, stage.start + offset, stage.landed)
+    :business_days(:forward, _) => is_holiday and is_between(day, stage.start + 1, stage.landed)
+    :business_days(:backward, _) => is_holiday and is_between(day, stage.landed, stage.start - 1)
+    :nth_business_day(_) =>
+      is_holiday and is_between(day, month_span(stage.start).first, stage.landed)
+    :last_business_day => is_holiday and is_between(day, stage.landed, month_span(stage.start).last)
+  }
+}
+
+spec fn is_between(day: Int, one: Int, other: Int) -> Bool {
+  one <= day <= other or other <= day <= one
+}
