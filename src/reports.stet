@@ -2,7 +2,7 @@
 import unicode
 import ./agenda { Agenda, AgendaDay, Due, MarketDay }
 import ./calendars { all_day, show_time }
-import ./days { date_of, show }
+import ./days { Day, date_of, show }
 import ./shifts
 
 pub fn timetable(year: Agenda, title: Str = "Daily timetable") -> Text {
@@ -18,17 +18,32 @@ pub fn timetable(year: Agenda, title: Str = "Daily timetable") -> Text {
 }
 
 pub fn explanations(year: Agenda) -> Text {
-  var text = ""
-  for page in year.days {
-    for due in page.due {
-      if due.shifts.is_empty() { continue }
-      time = if due.time is some(minute) { " {show_time(minute)}" } else { "" }
-      text += "\n{show(page.day)}{time}  {name(due)}: {shift_labels(due)}\n"
-      text += indented(shifts.explain(due.deadline.value, due.occurrence))
+  text = explanation_entries(year).join("")
+  heading("Shifted dates", year) + if text.is_empty() { "\nNo date was shifted.\n" } else { text }
+}
+
+fn explanation_entries(year: Agenda) -> List<Text> {
+  // Every shifted date is explained.
+  claim every page in year.days {
+    every due in page.due {
+      if not due.shifts.is_empty() { result.has(explanation(page.day, due)) }
     }
   }
 
-  heading("Shifted dates", year) + if text.is_empty() { "\nNo date was shifted.\n" } else { text }
+  var entries = List<Text>()
+  for page in year.days {
+    for due in page.due {
+      if not due.shifts.is_empty() { entries.push(explanation(page.day, due)) }
+    }
+  }
+
+  entries
+}
+
+fn explanation(day: Day, due: Due) -> Text {
+  time = if due.time is some(minute) { " {show_time(minute)}" } else { "" }
+  lines = shifts.explain(due.deadline.value, due.occurrence)
+  "\n{show(day)}{time}  {name(due)}: {shift_labels(due)}\n{indented(lines)}"
 }
 
 fn heading(title: Str, year: Agenda) -> Text { "{title}, {year.year} (Brasília time)\n" }

@@ -112,25 +112,62 @@ fn time_change(deadline: Deadline, day: Day) -> TimeChange? {
 // The whole way from the reference day, a line at a time. It includes the deadlines that this one
 // depends on, since those may be in another year's calendar, or not in this participant's.
 pub fn explain(deadline: Deadline, occurrence: Occurrence) -> List<Text> {
-  var lines: List<Text> = ["The reference day is {show(occurrence.reference)}."]
-  if missing_day(deadline, occurrence.reference) is some(number) {
-    lines.push("  {month_name(occurrence.reference)} has no day {number}, so its last day is used.")
+  // It tells of each step, and of everything that shifted the date.
+  claim every at in 0..deadline.steps.size {
+    if stage_at(deadline, occurrence.reference, at) is some(stage) {
+      result.has(stage.line()) and every day: Day {
+        if is_obstacle(stage, day) { result.has(stage.obstacle_line(day)) }
+      }
+    }
   }
 
-  for stage in retrace(deadline, occurrence.reference) {
-    lines.push("{stage.step.deadline_id}: {stage.describe()}.")
-    for day in stage.obstacles() { lines.push("  {why_closed(stage.step.markets, day)}.") }
+  claim if is_month_too_short(deadline, occurrence.reference) {
+    missing_day(deadline, occurrence.reference) is some(number)
+      and result.has(short_month_line(occurrence.reference, number))
+  }
+
+  claim if is_time_changed(deadline, occurrence.day) {
+    time_change(deadline, occurrence.day) is some(change) and result.has(change.line(deadline))
+  }
+
+  var lines: List<Text> = ["The reference day is {show(occurrence.reference)}."]
+  if missing_day(deadline, occurrence.reference) is some(number) {
+    lines.push(short_month_line(occurrence.reference, number))
+  }
+
+  stages = retrace(deadline, occurrence.reference)
+  spec opening = lines
+  for at, stage in stages {
+    invariant every line in opening { lines.has(line) }
+    invariant every done in stages[..at] {
+      lines.has(done.line()) and every day: Day {
+        if is_obstacle(done, day) { lines.has(done.obstacle_line(day)) }
+      }
+    }
+
+    lines.push(stage.line())
+    lines.append(stage.obstacles().map(day => stage.obstacle_line(day)))
   }
 
   if time_change(deadline, occurrence.day) is some(change) {
-    lines.push(
-      "{deadline.id}: the time moves from {show_time(change.usual)} to {show_time(change.actual)}."
-    )
+    lines.push(change.line(deadline))
     lines.append(why_short(deadline.markets(), occurrence.day))
   }
 
   lines
 }
+
+fn short_month_line(reference: Day, number: Int) -> Text {
+  "  {month_name(reference)} has no day {number}, so its last day is used."
+}
+
+fn TimeChange.line(self, deadline: Deadline) -> Text {
+  "{deadline.id}: the time moves from {show_time(@usual)} to {show_time(@actual)}."
+}
+
+fn Stage.line(self) -> Text { "{@step.deadline_id}: {@describe()}." }
+
+fn Stage.obstacle_line(self, day: Day) -> Text { "  {why_closed(@step.markets, day)}." }
 
 fn Stage.describe(self) -> Text {
   markets = @step.markets.show()
