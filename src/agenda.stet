@@ -6,6 +6,8 @@ import ./deadlines { Deadline, Occurrence }
 import ./rulebook { Participant, Rulebook }
 import ./shifts { Shift }
 
+part agenda_terms
+
 // The Gregorian calendar's first whole year is 1583, and a year needs the dates just after it.
 pub type Year = Int where 1583 <= it <= 9998
 
@@ -54,6 +56,9 @@ pub fn Agenda.new(book: Rulebook, year: Year) -> Agenda {
 
 // A participant's own deadlines, and the days on which its markets depart from their usual week.
 pub fn Agenda.for_participant(self, participant: Participant) -> Agenda {
+  claim result.year == @year and result.days.size == @days.size
+  claim every at, page in result.days { is_own_part(page, @days[at], participant) }
+
   pages = @days.map(page => AgendaDay {
     day: page.day,
     markets: page.markets.filter(market => {
