@@ -1,10 +1,10 @@
 // A year, worked out day by day. Everything that's published is written from this one value, so no
 // two outputs can disagree.
-import ./calendars { Calendar, Hours, Minute }
-import ./days { Day, show }
-import ./deadlines { Deadline, Occurrence }
+import ./calendars { Calendar, Hours, Minute, are_trading, is_trading }
+import ./days { Day, Span, show, year_span }
+import ./deadlines { Deadline, Occurrence, drops_none, is_occurrence, is_stranded }
 import ./rulebook { Participant, Rulebook }
-import ./shifts { Shift }
+import ./shifts { Shift, are_its_shifts }
 
 part agenda_terms
 
@@ -31,27 +31,118 @@ pub data Agenda { year: Year, days: List<AgendaDay> }
 pub data Impossible { message: Text }
 
 pub fn Agenda.new(book: Rulebook, year: Year) -> Agenda {
-  span = days.year_span(year)
-  var pages = List<AgendaDay>()
-  for day in span.first..=span.last {
-    pages.push(AgendaDay {
-      day,
-      markets: book.calendars.map(calendar => market_day(calendar.value, day)),
-    })
+  // It's refused only if it can't be met, and no deadline is dropped in order to meet it.
+  claim if fails { is_impossible(book, year_span(year)) }
+  claim if succeeds {
+    every deadline in book.deadlines { drops_none(deadline.value, year_span(year)) }
   }
 
-  for deadline in book.deadlines {
-    occurrences = deadline.occurrences(span) catch missing {
-      fail no_date(deadline.value, missing.reference)
+  // It has a page for each day, which says what each market does on it.
+  claim if succeeds {
+    result.year == year and has_each_day(result.days, year_span(year))
+  }
+
+  claim if succeeds {
+    every page in result.days { has_each_market(page, book.calendars) }
+  }
+
+  // A page has just the deadlines that land on its day. None is invented, lost or listed twice.
+  claim if succeeds {
+    every page in result.days { has_only_due(page, book.deadlines) }
+  }
+
+  claim if succeeds {
+    every page in result.days {
+      every deadline in book.deadlines { has_all_due(page, deadline) }
+    }
+  }
+
+  claim if succeeds and book.deadlines.all_distinct(deadline => deadline.id) {
+    every page in result.days { has_no_repeats(page) }
+  }
+
+  claim if succeeds {
+    every page in result.days { is_in_order_of_time(page.due) }
+  }
+
+  span = year_span(year)
+  var pages = market_pages(book.calendars, span)
+  for at, deadline in book.deadlines {
+    invariant has_each_day(pages, span)
+    invariant every page in pages { has_each_market(page, book.calendars) }
+    invariant every page in pages { has_only_due(page, book.deadlines[..at]) }
+    invariant every done in book.deadlines[..at] { drops_none(done.value, span) }
+    invariant every page in pages {
+      every done in book.deadlines[..at] { has_all_due(page, done) }
     }
 
-    for occurrence in occurrences {
-      pages[occurrence.day - span.first].due.push(schedule(deadline, occurrence))
+    invariant if book.deadlines.all_distinct(each => each.id) {
+      every page in pages { has_no_repeats(page) }
     }
+
+    enter(edit pages, deadline, span)
   }
 
   for edit page in pages { page.due.sort_by(due => due.time else (24 * 60)) }
   Agenda { year, days: pages }
+}
+
+fn market_pages(all: [Frozen<Calendar>], span: Span) -> List<AgendaDay> {
+  proved require span.first <= span.last
+  claim if fails {
+    any calendar in all { runs_out_of_hours(calendar.value, span) }
+  }
+
+  claim if succeeds { has_each_day(result, span) }
+  claim if succeeds {
+    every page in result { has_each_market(page, all) and page.due.is_empty() }
+  }
+
+  var pages = List<AgendaDay>()
+  for day in span.first..span.last + 1 {
+    invariant pages.size == day - span.first
+    invariant every at, page in pages { page.day == span.first + at }
+    invariant every page in pages { has_each_market(page, all) and page.due.is_empty() }
+
+    pages.push(AgendaDay { day, markets: all.map(calendar => market_day(calendar.value, day)) })
+  }
+
+  pages
+}
+
+// Adds each of a deadline's dates to its day's page.
+fn enter(edit pages: List<AgendaDay>, deadline: Frozen<Deadline>, span: Span) {
+  proved require has_each_day(pages, span) and span.first <= span.last
+  claim if fails { cant_be_met(deadline.value, span) }
+  claim if succeeds {
+    drops_none(deadline.value, span) and pages.size == (old pages).size
+  }
+
+  claim if succeeds {
+    every at, page in pages {
+      adds_only(page, (old pages)[at], deadline) and has_all_due(page, deadline)
+    }
+  }
+
+  occurrences = deadline.occurrences(span) catch missing {
+    fail no_date(deadline.value, missing.reference)
+  }
+
+  for at, occurrence in occurrences {
+    invariant pages.size == (old pages).size
+    invariant every i, page in pages { adds_only(page, (old pages)[i], deadline) }
+    invariant every i, page in pages {
+      every k in (old pages)[i].due.size..page.due.size {
+        occurrences[..at].has(page.due[k].occurrence)
+      }
+    }
+
+    invariant every done in occurrences[..at] {
+      lists(pages[done.day - span.first], deadline, done.reference)
+    }
+
+    pages[occurrence.day - span.first].due.push(schedule(deadline, occurrence))
+  }
 }
 
 // A participant's own deadlines, and the days on which its markets depart from their usual week.
@@ -71,25 +162,34 @@ pub fn Agenda.for_participant(self, participant: Participant) -> Agenda {
 }
 
 fn market_day(calendar: Calendar, day: Day) -> MarketDay {
+  claim fails == has_no_hours(calendar, day)
+  claim if succeeds { is_market_day(result, calendar, day) }
+
   calendar_id = calendar.id
   if not calendar.is_open(day) {
     status: Status = if calendar.is_weekend(day) { :weekend } else { :holiday }
     return MarketDay { calendar_id, status, reason: calendar.closures(day).join(", ") }
   }
 
-  reason = calendar.short_day_names(day).join(", ")
+  short_days = calendar.short_day_names(day)
+  reason = short_days.join(", ")
   hours = calendar.hours_on(day) else fail Impossible {
     message: "calendar {calendar_id} has no hours left on {show(day)} ({reason})",
   }
 
   MarketDay {
     calendar_id,
-    status: if reason.is_empty() { :open(hours) } else { :short(hours) },
+    status: if short_days.is_empty() { :open(hours) } else { :short(hours) },
     reason,
   }
 }
 
 fn schedule(deadline: Frozen<Deadline>, occurrence: Occurrence) -> Due {
+  claim fails == has_no_time(deadline.value, occurrence.day)
+  claim if succeeds {
+    result.deadline == deadline and result.occurrence == occurrence and is_timed_and_marked(result)
+  }
+
   time = time_on(deadline.value, occurrence.day)
   Due { deadline, occurrence, time, shifts: shifts.shifts_of(deadline.value, occurrence) }
 }

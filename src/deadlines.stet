@@ -69,7 +69,7 @@ pub spec fn drops_none(deadline: Deadline, span: Span) -> Bool {
 }
 
 pub fn Deadline.occurrences(self, span: Span) -> List<Occurrence> {
-  require span.first <= span.last
+  proved require span.first <= span.last
 
   // It refuses only for a recurrence that has no date and may belong here, and never drops one.
   claim if fails NoDate { reference } { is_stranded(self, span, reference) }
