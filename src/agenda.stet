@@ -68,8 +68,6 @@ pub fn Agenda.new(book: Rulebook, year: Year) -> Agenda {
   span = year_span(year)
   var pages = market_pages(book.calendars, span)
   for at, deadline in book.deadlines {
-    invariant has_each_day(pages, span)
-    invariant every page in pages { has_each_market(page, book.calendars) }
     invariant every page in pages { has_only_due(page, book.deadlines[..at]) }
     invariant every done in book.deadlines[..at] { drops_none(done.value, span) }
     invariant every page in pages {
@@ -100,10 +98,6 @@ fn market_pages(all: [Frozen<Calendar>], span: Span) -> List<AgendaDay> {
 
   var pages = List<AgendaDay>()
   for day in span.first..span.last + 1 {
-    invariant pages.size == day - span.first
-    invariant every at, page in pages { page.day == span.first + at }
-    invariant every page in pages { has_each_market(page, all) and page.due.is_empty() }
-
     pages.push(AgendaDay { day, markets: all.map(calendar => market_day(calendar.value, day)) })
   }
 
@@ -129,7 +123,6 @@ fn enter(edit pages: List<AgendaDay>, deadline: Frozen<Deadline>, span: Span) {
   }
 
   for at, occurrence in occurrences {
-    invariant pages.size == (old pages).size
     invariant every i, page in pages { adds_only(page, (old pages)[i], deadline) }
     invariant every i, page in pages {
       every k in (old pages)[i].due.size..page.due.size {

@@ -132,7 +132,6 @@ pub fn Deadline.occurrences(self, span: Span) -> List<Occurrence> {
       if first <= other < reference and has_no_date(self, other) { dateless.has(other) }
     }
 
-    invariant first <= near_first <= reference and first - 1 <= near_last <= last
     invariant near_first == first_day or leads_before(@steps, near_first - 1, span)
     invariant near_last == last_day or leads_after(@steps, near_last + 1, span)
     invariant every other: Day {

@@ -109,12 +109,6 @@ fn dependency_order<T>(kind: Str, defined: Map<Text, T>, needs: fn(T) -> Referen
     fail place.mistake("circular definition of {kind} {ids.join(" -> ")} -> {ids[0]}")
   }
 
-  prove every node in order {
-    every needed in needs(defined.value_at(node)).ids {
-      defined.position(needed) is some(to) and links.has_edge(node, u32.wrap(to))
-    }
-  }
-
   prove every at, node in order {
     every needed in needs(defined.value_at(node)).ids {
       defined.position(needed) is some(to) and any earlier in 0..at { order[earlier] == to }

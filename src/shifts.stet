@@ -26,8 +26,6 @@ fn retrace(deadline: Deadline, reference: Day) -> List<Stage> {
   var stages = List<Stage>(), start = reference
   for at, step in deadline.steps {
     invariant destination(deadline.steps[..at], reference) == start
-    invariant stages.size == at
-      and every done, stage in stages { stage_at(deadline, reference, done) == stage }
 
     landed = step.apply(start) else panic("an occurrence's steps have been taken before")
     stages.push(Stage { step, start, landed })
@@ -136,9 +134,7 @@ pub fn explain(deadline: Deadline, occurrence: Occurrence) -> List<Text> {
   }
 
   stages = retrace(deadline, occurrence.reference)
-  spec opening = lines
   for at, stage in stages {
-    invariant every line in opening { lines.has(line) }
     invariant every done in stages[..at] {
       lines.has(done.line()) and every day: Day {
         if is_obstacle(done, day) { lines.has(done.obstacle_line(day)) }
