@@ -134,6 +134,8 @@ pub fn Markets.is_open(self, day: Day) -> Bool {
 }
 
 pub fn Markets.is_weekend(self, day: Day) -> Bool {
+  claim result == any calendar in @calendars { calendar.weekend.has(weekday_of(day)) }
+
   @calendars.any(calendar => calendar.is_weekend(day))
 }
 

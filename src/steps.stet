@@ -22,6 +22,13 @@ pub fn Step.apply(self, day: Day) -> Day? {
   claim never panics
   claim if result is some(landed) { @markets.is_open(landed) and is_as_stated(self, day, landed) }
 
+  // It gives up only if there's no such day.
+  claim if result is none {
+    every other: Day {
+      not (@markets.is_open(other) and is_as_stated(self, day, other))
+    }
+  }
+
   match @move {
     :calendar_days(offset, roll) => roll.apply(@markets, try Day.of(day + offset))
     :business_days(:forward, count) => count_forward(@markets, day, count)
@@ -69,6 +76,13 @@ fn nth_open(markets: Markets, span: days.Span, count: Count) -> Day? {
   claim never panics
   claim if result is some(found) { span.has(found) and markets.is_open(found) }
   claim if result is some(found) { open_days(markets, span.first, found) == count }
+  claim if result is none {
+    every other: Day {
+      if span.has(other) and markets.is_open(other) {
+        open_days(markets, span.first, other) != count
+      }
+    }
+  }
 
   first = try first_open(markets, span.first, span.last)
   proof closed_days_add_nothing(markets, span.first, first)
