@@ -7,6 +7,9 @@
 - **Which month is a deadline's own?** Here it's the month of the date that it would have had if that
   day were open, as in the "modified following" convention. So 5 days after 29 January belongs to
   February.
+- **Should a recurrence with no date refuse the year next to its own?** Here it can, since it might
+  have landed there. If January 2027 has 20 business days, `21st business day of jan` refuses 2026 as
+  well as 2027, though all of 2026's dates exist. Add `until 2026` to publish that year.
 
 ## Rules that must always hold
 1. A deadline always lands on a day that's open in every calendar it names.
@@ -18,6 +21,7 @@
    years, and none is published in both.
 6. Circular definitions are refused.
 7. Every shifted date is explained.
+8. A deadline is never dropped. If it can't be met, the year is refused.
 
 ## Other rules
 - The year is from 1583 to 9998.
@@ -33,10 +37,10 @@
 - A holiday or a weekend beats a short day. A short day only narrows the usual hours, and several on
   one day leave the hours that they share. Hours can't run past midnight.
 - A deadline whose time is outside its calendars' usual hours is refused.
-- A deadline is never dropped. The year is refused if one has no date (a month has too few business
-  days) or no time (its calendars share no hours that day). A recurrence from another year that
-  has no date can refuse it too, but not if a later one lands before the year or an earlier one lands
-  after it.
+- A year is refused if short days leave an open market no hours, or if a deadline has no date (a month
+  has too few business days) or no time (its calendars share no hours that day). A recurrence from
+  another year that has no date can refuse it too, but not if a later one lands before the year or an
+  earlier one lands after it.
 - A participant's calendar leaves out ordinary days, weekends, and holidays that fall at a weekend.
 - Ids have only lower-case letters, digits and hyphens. Each is defined once for its kind, across all
   the files. Only the first mistake in the rules is reported.

@@ -90,26 +90,57 @@ falls on a Saturday, and a day later when it falls on a Sunday.
 A participant has a `calendars` line, and may have a `deadlines` line.
 
 ## What's proved, and what's tested
-These are proved of the dates that are worked out, for any rules once they've been read:
-- A deadline lands on a day that's open in every calendar it names: not at a weekend, and not on a
-  day that one of its holidays matches. A time, if it's given one, is within each one's hours that day.
+The proofs begin once the rules have been read, and hold for any rules. They end at the *agenda* and
+its explanations. That's the year, worked out day by day, from which every file is written.
+
+**Linking the rules**
+- Circular deadlines and circular calendars are refused, however long the circle. This relies on
+  what the graph library claims of its sort.
+- A deadline keeps its own calendars, time, count and rule for closed days. One that depends on
+  another recurs with that one, and begins with all of its steps.
+- A calendar has the holidays of all those that it takes them from, however indirectly, and keeps
+  its own weekend, hours and short days.
+
+**A day and a date**
+- A holiday or a short day is kept on the days that it matches and where those are observed, and on
+  no others. A day's hours are just those that the usual hours and its short days share.
+- A deadline lands on a day that's open in every calendar it names.
 - A day that's open isn't moved. A closed one moves the stated way if it can, and never past an open
   day.
 - One that has to stay within its month does, turning around if need be. That fails only if the
   whole month is closed.
-- A count of business days counts exactly the shared open days.
-- A deadline's dates for a year are all those that land in it, once for each reference day, and
-  they don't depend on which year was asked for.
+- A count of business days counts exactly the shared open days, and gives up only if there are too
+  few.
+- A deadline's time is within each of its calendars' hours that day, and as near to the stated time
+  as those allow.
+
+**The agenda**
+- It has every day of the year, with each market's state and hours.
+- A day has just the deadlines that land on it, in order of time, whichever year their reference
+  days are in. So no date depends on which year was asked for. No recurrence is listed twice, given
+  that ids differ.
+- A date is marked with each way in which it was shifted, and no other. Each marked date gets an
+  explanation, with a line for every step, for every closed day that shifted it, and for a short
+  month or a changed time.
+- A participant's share has just its own holidays, short days and deadlines, on every day.
+- A year is refused only if an open market has no hours left, a deadline with a time lands on a day
+  when its markets share no hours, or a recurrence has no date and isn't ruled out of that year, as
+  NOTES.md describes. No recurrence that might belong to the year is dropped.
 
 These are only tested:
-- Reading the rules, taking holidays from other calendars, and which days a holiday matches. Easter
-  is compared with a second method for every year.
-- That circular definitions are refused, which is tried for every way to link four deadlines.
-- That a deadline starts from the one that it names, that rules which can be met aren't refused,
-  and that the timetable has each date and marks those that were shifted. Generated rules are
-  compared with a separate model for this.
-- The wording of explanations, the formats of the files, and that a folder is published whole or not
-  at all, even after a power cut.
+- Reading the rules, which includes refusing a repeated id, and turning `5th business day` or `last
+  business day` into a step.
+- Which days a DAY such as `3rd wed` matches. Easter is compared with a second method for every year.
+- That rules with no circle or other mistake are accepted. That's tried for every way to link four
+  deadlines, and three calendars.
+- That a calendar has no holidays but its own and those that it takes.
+- The wording of explanations and messages, and writing the agenda out as text, CSV and iCalendar.
+- That a folder is published whole or not at all, even after a power cut.
+- That the command finishes without a panic. Most of the proofs say nothing of a run that doesn't.
+
+For most of these, generated rules are compared with a slow model that shares no code with the
+program. They have fixed, Easter and observed holidays, `holidays from`, hours, short days, times,
+short months, chains and participants, and every published file is read back.
 
 test/large.py checks 1,000 deadlines, in chains of 20, over 30 markets with 200 holidays each. That
 takes about 8 seconds.
