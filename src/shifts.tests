@@ -28,6 +28,19 @@ test "turning back at the end of a month is explained" {
     )
 }
 
+test "turning around names the closed days that barred the stated way" {
+  expect account("due may 29; if closed forward within month").1 == """
+    The reference day is Sat 2027-05-29.
+    d: Sat 2027-05-29 is closed. Moving forward would leave May, so it moves backward to Fri 2027-05-28.
+      Sat 2027-05-29 is closed in br (weekend) and us (weekend).
+      Sun 2027-05-30 is closed in br (weekend) and us (weekend).
+      Mon 2027-05-31 is closed in us (Memorial Day).
+    """
+  expect account("due aug 1; if closed backward within month").1.count(" is closed in ") == 1
+  expect account("due may 2; if closed backward within month").1
+    .contains("Sat 2027-05-01 is closed")
+}
+
 test "a count is shifted by a holiday, but not by a weekend or by the day that it starts from" {
   expect account("due 1 business day before may 31").0.is_empty()
   expect account("due last business day of jan").0.is_empty()
