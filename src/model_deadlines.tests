@@ -141,8 +141,14 @@ fn Joint.holidays(self, one: Date, other: Date) -> List<Date> {
 }
 
 fn Joint.obstacles(self, link: Link, start: Date, landed: Date) -> List<Date> {
-  if link.rule is none { return @holidays(start, landed).filter(day => day != start) }
-  @closed_days(plus(start, link.distance), landed)
+  rule = link.rule else return @holidays(start, landed).filter(day => day != start)
+
+  // It tried the stated way first, as far as an open day or the edge of its month.
+  nominal = plus(start, link.distance)
+  if @is_open(nominal) { return [] }
+  tried = @closed_days(nominal, @next(nominal, rule.sign))
+    .filter(day => not rule.stays or day.month == nominal.month)
+  Set.of(tried + @closed_days(nominal, landed)).keys().sorted()
 }
 
 // With no day, these are the usual hours.
