@@ -66,7 +66,8 @@ fn Stage.obstacles(self) -> List<Day> {
 
   markets = @step.markets
   passed = match @step.move {
-    :calendar_days(offset, _) => return closed_between(markets, @start + offset, @landed)
+    :calendar_days(offset, roll) =>
+      return closed_between(markets, @far_end(roll, @start + offset), @landed)
     :business_days(:forward, _) => closed_between(markets, @start + 1, @landed)
     :business_days(:backward, _) => closed_between(markets, @start - 1, @landed)
     :nth_business_day(_) => closed_between(markets, month_span(@start).first, @landed)
@@ -74,6 +75,17 @@ fn Stage.obstacles(self) -> List<Day> {
   }
 
   passed.filter(day => not markets.is_weekend(day))
+}
+
+// One that turned around was barred all the way to the edge of its month.
+fn Stage.far_end(self, roll: Roll, nominal: Day) -> Day {
+  if not @has_turned(roll, nominal) { return nominal }
+  month = month_span(nominal)
+  if roll.direction is :forward { month.last } else { month.first }
+}
+
+fn Stage.has_turned(self, roll: Roll, nominal: Day) -> Bool {
+  @landed != nominal and direction_of(@landed - nominal) != roll.direction
 }
 
 // The ends are included, and may be in either order.
@@ -192,9 +204,8 @@ table preposition(direction: Direction) -> Str {
 
 fn Stage.describe_roll(self, roll: Roll, nominal: Day) -> Text {
   if @landed == nominal { return "is open in {@step.markets.show()}" }
-  taken = direction_of(@landed - nominal)
-  outcome = "so it moves {taken.name} to {show(@landed)}"
-  if taken == roll.direction { return "is closed, {outcome}" }
+  outcome = "so it moves {direction_of(@landed - nominal).name} to {show(@landed)}"
+  if not @has_turned(roll, nominal) { return "is closed, {outcome}" }
   "is closed. Moving {roll.direction.name} would leave {month_name(nominal)}, {outcome}"
 }
 

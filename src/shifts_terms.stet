@@ -51,14 +51,25 @@ spec fn is_obstacle(stage: Stage, day: Day) -> Bool {
   markets = stage.step.markets
   is_holiday = not markets.is_open(day) and not markets.is_weekend(day)
   match stage.step.move {
-    :calendar_days(offset, _) =>
-      not markets.is_open(day) and is_between(day, stage.start + offset, stage.landed)
+    :calendar_days(offset, roll) => not markets.is_open(day)
+      and (is_between(day, stage.start + offset, stage.landed)
+        or turned_it_around(day, roll, stage.start + offset, stage.landed))
     :business_days(:forward, _) => is_holiday and is_between(day, stage.start + 1, stage.landed)
     :business_days(:backward, _) => is_holiday and is_between(day, stage.landed, stage.start - 1)
     :nth_business_day(_) =>
       is_holiday and is_between(day, month_span(stage.start).first, stage.landed)
     :last_business_day => is_holiday and is_between(day, stage.landed, month_span(stage.start).last)
   }
+}
+
+// It landed on the other side, and this is one of its month's days on the stated side.
+spec fn turned_it_around(day: Day, roll: Roll, nominal: Int, landed: Day) -> Bool {
+  days.first_day <= nominal <= days.last_day
+    and month_span(nominal).has(day)
+    and match roll.direction {
+      :forward => landed < nominal <= day
+      :backward => day <= nominal < landed
+    }
 }
 
 spec fn is_between(day: Int, one: Int, other: Int) -> Bool {
