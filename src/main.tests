@@ -107,6 +107,15 @@ test "a year in which the rules can't be met is refused, with the reason" with s
       `calendars br; due every business day; calendar x; hours 14:00-20:00; short "Eve" 08:00-12:00 dec 24`,
       "calendar x has no hours left on Fri 2027-12-24 (Eve)",
     ),
+    // In these two, one span of hours ends just as the other begins.
+    (
+      `calendars br; due every business day; calendar x; short "Cinzas" 12:00-18:30 easter -46; short "Upkeep" 06:30-12:00 2nd wed`,
+      "calendar x has no hours left on Wed 2027-02-10 (Cinzas, Upkeep)",
+    ),
+    (
+      `calendars br x; due every business day; at 15:00; calendar x; hours 13:00-20:00`,
+      "deadline d falls on Fri 2027-12-24, when br+x share no hours",
+    ),
   )
   with_tool(() => {
     write_file("more", "deadline d \"D\"\n{rules.replace(";", "\n")}")

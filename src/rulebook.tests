@@ -109,4 +109,6 @@ test "a deadline that could never be met is refused" {
     == "rules:1: deadline d needs a calendar with a closing time"
   expect refusal(daily + "at 19:00; calendar a; calendar b; hours 09:00-18:00")
     == "rules:1: deadline d is due outside the usual hours of a+b"
+  expect refusal(daily + "at 13:00; calendar a; hours 09:00-13:00; calendar b; hours 13:00-18:00")
+    == "rules:1: deadline d is due outside the usual hours of a+b"
 }
