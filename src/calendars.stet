@@ -8,7 +8,7 @@ pub type Minute = Int where 0 <= it < 24 * 60
 
 pub fn show_time(time: Minute) -> Text { "{(time / 60).zero_pad(2)}:{(time % 60).zero_pad(2)}" }
 
-pub data Hours { opens: Minute, closes: Minute } where opens <= closes
+pub data Hours { opens: Minute, closes: Minute } where opens < closes
 
 pub const all_day = Hours { opens: 0, closes: 24 * 60 - 1 }
 

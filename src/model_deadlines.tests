@@ -167,7 +167,7 @@ fn At.wanted(self, hours: Window) -> Int {
 }
 
 fn At.within(self, hours: Window) -> Int {
-  if hours.opens > hours.closes { fail Refused {} }
+  if hours.opens >= hours.closes { fail Refused {} }
   max(hours.opens, min(hours.closes, @wanted(hours)))
 }
 

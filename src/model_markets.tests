@@ -39,6 +39,7 @@ pub table Opening | text: Str     | opens: Int | closes: Int {
   morning         | "06:30-13:00" | 390        | 780
   from_noon       | "12:00-20:00" | 720        | 1200
   afternoon       | "14:00-19:00" | 840        | 1140
+  after_morning   | "13:00-18:30" | 780        | 1110
 }
 
 // Usual hours always overlap, so that most generated rules can be met.
@@ -161,7 +162,7 @@ fn Kept.names(self) -> Map<Date, Text> {
   names
 }
 
-// If it opens after it closes, there are no hours left.
+// Unless it opens before it closes, there are no hours left.
 pub data Window { opens: Int = 0, closes: Int = 1439 }
 
 pub fn Window.narrowed(self, opens: Int, closes: Int) -> Window {
@@ -220,7 +221,7 @@ pub fn Almanac.row(self, day: Date) -> Text {
   }
 
   window = @hours(day)
-  if window.opens > window.closes { fail Refused {} }
+  if window.opens >= window.closes { fail Refused {} }
   times: Text = if window == Window {} {
     "|"
   } else {
