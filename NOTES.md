@@ -36,6 +36,7 @@
   count isn't a shift.
 - A holiday or a weekend beats a short day. A short day only narrows the usual hours, and several on
   one day leave the hours that they share. Hours can't run past midnight.
+- Hours that only touch, such as 06:30-13:00 and 13:00-18:30, share no time.
 - A deadline whose time is outside its calendars' usual hours is refused.
 - A year is refused if short days leave an open market no hours, or if a deadline has no date (a month
   has too few business days) or no time (its calendars share no hours that day). A recurrence from

@@ -15,6 +15,10 @@ pub const all_day = Hours { opens: 0, closes: 24 * 60 - 1 }
 pub fn Hours.has(self, time: Minute) -> Bool { @opens <= time <= @closes }
 pub fn Hours.show(self) -> Text { "{show_time(@opens)}-{show_time(@closes)}" }
 
+// The hours include the whole minute that begins at this time. A deadline may be at the close, but
+// no time is left then, so hours that only touch have nothing in common.
+spec fn covers(hours: Hours, minute: Minute) -> Bool { hours.opens <= minute < hours.closes }
+
 spec fn is_within(inner: Hours, outer: Hours) -> Bool {
   outer.opens <= inner.opens and inner.closes <= outer.closes
 }
@@ -22,7 +26,7 @@ spec fn is_within(inner: Hours, outer: Hours) -> Bool {
 fn Hours.overlap(self, other: Hours) -> Hours? {
   opens = max(@opens, other.opens)
   closes = min(@closes, other.closes)
-  if opens <= closes { Hours { opens, closes } } else { none }
+  if opens < closes { Hours { opens, closes } } else { none }
 }
 
 // When an occasion falls on this weekday, it's also kept `offset` days away.
@@ -96,8 +100,8 @@ pub fn Calendar.short_day_names(self, day: Day) -> List<Text> {
 
 // Whether the market's hours on this day include this minute.
 pub spec fn is_trading(calendar: Calendar, day: Day, time: Minute) -> Bool {
-  calendar.hours.has(time) and every short in calendar.short_days {
-    if short.occasion.is_kept_on(day) { short.hours.has(time) }
+  covers(calendar.hours, time) and every short in calendar.short_days {
+    if short.occasion.is_kept_on(day) { covers(short.hours, time) }
   }
 }
 
@@ -112,7 +116,7 @@ pub fn Calendar.hours_on(self, day: Day) -> Hours? {
   }
 
   claim every time: Minute {
-    (result is some(left) and left.has(time)) == is_trading(self, day, time)
+    (result is some(left) and covers(left, time)) == is_trading(self, day, time)
   }
 
   var hours = @hours
@@ -141,8 +145,8 @@ pub fn Markets.is_weekend(self, day: Day) -> Bool {
 
 pub fn Markets.usual_hours(self) -> Hours? {
   claim every time: Minute {
-    (result is some(common) and common.has(time))
-      == every calendar in @calendars { calendar.hours.has(time) }
+    (result is some(common) and covers(common, time))
+      == (covers(all_day, time) and every calendar in @calendars { covers(calendar.hours, time) })
   }
 
   var shared = all_day
@@ -151,12 +155,13 @@ pub fn Markets.usual_hours(self) -> Hours? {
 }
 
 pub spec fn are_trading(markets: Markets, day: Day, time: Minute) -> Bool {
-  every calendar in markets.calendars { is_trading(calendar.value, day, time) }
+  covers(all_day, time)
+    and every calendar in markets.calendars { is_trading(calendar.value, day, time) }
 }
 
 pub fn Markets.hours_on(self, day: Day) -> Hours? {
   claim every time: Minute {
-    (result is some(common) and common.has(time)) == are_trading(self, day, time)
+    (result is some(common) and covers(common, time)) == are_trading(self, day, time)
   }
 
   claim if result is some(common) {

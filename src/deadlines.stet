@@ -242,13 +242,14 @@ pub fn DueTime.on(self, markets: Markets, day: Day) -> Minute? {
     }
   }
 
-  // There's a time whenever the markets share a minute, and no shared minute is nearer to the one
-  // that's wanted.
+  // There's a time whenever the markets share a minute, and neither end of a shared minute is
+  // nearer to the one that's wanted.
   claim every other: Minute {
     if are_trading(markets, day, other) {
       result is some(time) and match self {
-        :at(stated) => (time - stated).abs() <= (other - stated).abs()
-        :before_close(minutes) => other <= time + minutes
+        :at(stated) =>
+          (time - stated).abs() <= min((other - stated).abs(), (other + 1 - stated).abs())
+        :before_close(minutes) => other + 1 <= time + minutes
       }
     }
   }
