@@ -123,6 +123,22 @@ test "a year in which the rules can't be met is refused, with the reason" with s
   })
 }
 
+test "a recurrence with no date doesn't refuse a year that it couldn't have landed in"
+    with scenarios {
+  // January 2027 has 20 business days, August 2030 has 22, and no month has 24.
+  (due, year, listed) = each(
+    ("21st business day of jan", 2026, 1),
+    ("23rd business day of aug", 2029, 1),
+    ("24th business day from 2030", 2020, 0),
+  )
+  with_tool(() => {
+    write_file("more", "deadline d \"D\"\ncalendars br\ndue {due}")
+    run = run_command("timetable {year} markets more")
+    expect run.stderr == "" and run.exit_code == 0
+    expect run.stdout.count("D [d]") == listed
+  })
+}
+
 test "each kind of failure has its exit code" with scenarios {
   with_tool(() => {
     expect run_command("timetable 2027 fees") == refused(1, "fees:6: there's no calendar called br")

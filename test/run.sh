@@ -22,6 +22,19 @@ printf 'calendar br\n  holiday "Carnaval" easter -47\n' > rules
 expect_exit 0 "$PROGRAM" timetable 2027 rules
 expect_text out 'br: closed (Carnaval)'
 
+# A market that's shut to either end of the calendar doesn't send the search there.
+cat > shut <<'END'
+calendar x
+  holiday "Not yet open" 0000-01-01 to 2020-11-15
+  holiday "Shut for good" 2030-01-01 to 9999-12-31
+END
+printf 'deadline d "Fee"\ncalendars x\ndue day 15 from 2021\nif closed forward\n' > forward
+expect_exit 0 timeout 30 "$PROGRAM" timetable 2029 shut forward
+expect_text out 'for 2029-12-15'
+printf 'deadline d "Fee"\ncalendars x\ndue 2 business days before month end\n' > backward
+expect_exit 1 timeout 30 "$PROGRAM" timetable 2020 shut backward
+expect_text err 'deadline d has no date for 2020-01-31'
+
 expect_exit 2 "$PROGRAM" timetable 2027 missing
 expect_text err 'no such file or folder'
 
