@@ -1,8 +1,11 @@
 import ./business { Roll }
 import ./calendars { Calendar, Hours, ShortDay }
 import ./days { year_span }
-import ./helpers { closed_on, day, markets_of, occasion }
+import ./helpers { closed_on, day, markets_of, occasion, rules }
+import ./model_gaps { Gaps }
+import ./model_markets { Refused }
 import ./patterns { Shape }
+import ./rulebook
 import ./steps { Move }
 
 fn deadline(shape: Shape, move: Move) -> Deadline {
@@ -67,6 +70,19 @@ test "a recurrence with no date doesn't refuse a year that another rules it out 
 test "a recurrence with no date refuses its own year, and one that it might have landed in" {
   (month, offset) = each(("2026-11", 70), ("2028-02", -65), ("2027-12", 400), ("2027-01", -400))
   expect around_strike(month, offset).occurrences(year_span(2027)) fails NoDate { .. }
+}
+
+test "a missing date refuses just its own year, and those that it could have landed in" (
+  seed: u64,
+) {
+  gaps = Gaps.drawn(seed)
+  last = rulebook.load(rules(gaps.text())).deadlines[0]
+  expected = gaps.dates() catch Refused(_) {
+    expect last.occurrences(year_span(2027)) fails NoDate { .. }
+    return
+  }
+
+  expect last.occurrences(year_span(2027)).map(found => days.date_of(found.day)) == expected
 }
 
 test "a short day pulls a time into its hours" {
