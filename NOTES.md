@@ -7,9 +7,6 @@
 - **Which month is a deadline's own?** Here it's the month of the date that it would have had if that
   day were open, as in the "modified following" convention. So 5 days after 29 January belongs to
   February.
-- **Should a recurrence with no date refuse the year next to its own?** Here it can, since it might
-  have landed there. If January 2027 has 20 business days, `21st business day of jan` refuses 2026 as
-  well as 2027, though all of 2026's dates exist. Add `until 2026` to publish that year.
 
 ## Rules that must always hold
 1. A deadline always lands on a day that's open in every calendar it names.
@@ -39,9 +36,10 @@
 - Hours that only touch, such as 06:30-13:00 and 13:00-18:30, share no time.
 - A deadline whose time is outside its calendars' usual hours is refused.
 - A year is refused if short days leave an open market no hours, or if a deadline has no date (a month
-  has too few business days) or no time (its calendars share no hours that day). A recurrence from
-  another year that has no date can refuse it too, but not if a later one lands before the year or an
-  earlier one lands after it.
+  has too few business days) or no time (its calendars share no hours that day).
+- A recurrence with no date refuses the year of its reference day. It refuses another only if it
+  could have landed there, had the month with too few business days given it one. So if January 2027
+  is too short, `21st business day of jan` refuses just 2027, but 30 days before that refuses 2026 too.
 - A participant's calendar leaves out ordinary days, weekends, and holidays that fall at a weekend.
 - Ids have only lower-case letters, digits and hyphens. Each is defined once for its kind, across all
   the files. Only the first mistake in the rules is reported.

@@ -124,8 +124,8 @@ its explanations. That's the year, worked out day by day, from which every file 
   month or a changed time.
 - A participant's share has just its own holidays, short days and deadlines, on every day.
 - A year is refused only if an open market has no hours left, a deadline with a time lands on a day
-  when its markets share no hours, or a recurrence has no date and isn't ruled out of that year, as
-  NOTES.md describes. No recurrence that might belong to the year is dropped.
+  when its markets share no hours, or a recurrence has no date and could belong to that year, as
+  NOTES.md describes. No such recurrence is dropped in silence.
 
 These are only tested:
 - Reading the rules, which includes refusing a repeated id, and turning `5th business day` or `last
@@ -140,7 +140,8 @@ These are only tested:
 
 For most of these, generated rules are compared with a slow model that shares no code with the
 program. They have fixed, Easter and observed holidays, `holidays from`, hours, short days, times,
-short months, chains and participants, and every published file is read back.
+short months, chains and participants, and every published file is read back. A second model says
+which years a missing date refuses.
 
 test/large.py checks 1,000 deadlines, in chains of 20, over 30 markets with 200 holidays each. That
 takes about 8 seconds.

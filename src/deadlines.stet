@@ -6,7 +6,7 @@
 import ./calendars { Markets, Minute, are_trading }
 import ./days { Day, Span, first_day, last_day }
 import ./patterns { Pattern }
-import ./steps { Step, destination, follow, never_overtakes }
+import ./steps { Step, destination, follow, follow_to_limit, limit_of, never_overtakes }
 
 pub type Recurrence = on(Pattern) | business_days(Markets)
 
@@ -45,27 +45,16 @@ pub spec fn has_no_date(deadline: Deadline, reference: Day) -> Bool {
   deadline.recurrence.has(reference) and destination(deadline.steps, reference) is none
 }
 
-// Steps keep days in order, so where `other` leads shows that `reference` can't lead into the span.
-pub spec fn rules_out(deadline: Deadline, span: Span, other: Day, reference: Day) -> Bool {
-  destination(deadline.steps, other) is some(day)
-    and (reference <= other and day < span.first or other <= reference and span.last < day)
-}
-
-// It has no date, and it's either in the span, or no other recurrence rules it out of it.
+// It has no date, and either it's in the span, or it could have landed there.
 pub spec fn is_stranded(deadline: Deadline, span: Span, reference: Day) -> Bool {
   has_no_date(deadline, reference)
-    and (span.has(reference) or every other: Day {
-      if deadline.recurrence.has(other) { not rules_out(deadline, span, other, reference) }
-    })
+    and (span.has(reference)
+      or limit_of(deadline.steps, reference, :earliest) <= span.last
+        and span.first <= limit_of(deadline.steps, reference, :latest))
 }
 
-// Every recurrence that has no date is outside the span, and couldn't have landed in it.
 pub spec fn drops_none(deadline: Deadline, span: Span) -> Bool {
-  every reference: Day {
-    if has_no_date(deadline, reference) {
-      not span.has(reference) and any other: Day { rules_out(deadline, span, other, reference) }
-    }
-  }
+  every reference: Day { not is_stranded(deadline, span, reference) }
 }
 
 pub fn Deadline.occurrences(self, span: Span) -> List<Occurrence> {
@@ -104,11 +93,7 @@ pub fn Deadline.occurrences(self, span: Span) -> List<Occurrence> {
 
   first = earliest_reference(@steps, span)
   last = latest_reference(@steps, span)
-  var listed = List<Occurrence>(), dateless = List<Day>()
-
-  // The search overshoots. This leaves out the reference days up to one that lands before the span,
-  // and from one that lands after it.
-  var near_first: Int = first, near_last: Int = last
+  var listed = List<Occurrence>()
   for reference in first..last + 1 {
     invariant every found in listed {
       is_occurrence(self, found.reference, found.day)
@@ -124,65 +109,43 @@ pub fn Deadline.occurrences(self, span: Span) -> List<Occurrence> {
       }
     }
 
-    invariant every other in dateless {
-      has_no_date(self, other) and not span.has(other) and first <= other <= last
-    }
-
     invariant every other: Day {
-      if first <= other < reference and has_no_date(self, other) { dateless.has(other) }
-    }
-
-    invariant near_first == first_day or leads_before(@steps, near_first - 1, span)
-    invariant near_last == last_day or leads_after(@steps, near_last + 1, span)
-    invariant every other: Day {
-      if other < reference and @recurrence.has(other) and destination(@steps, other) is some(day) {
-        (span.first <= day or other < near_first) and (day <= span.last or near_last < other)
-      }
+      if other < reference { not is_stranded(self, span, other) }
     }
 
     if not @recurrence.has(reference) { continue }
     day = follow(@steps, reference) else {
-      if span.has(reference) { fail NoDate { reference } }
-      dateless.push(reference)
+      if span.has(reference) or could_land_in(@steps, reference, span) { fail NoDate { reference } }
       continue
     }
 
-    if day < span.first { near_first = reference + 1 }
-    if span.last < day { near_last = min(near_last, reference - 1) }
     if span.has(day) { listed.push(Occurrence { reference, day }) }
-  }
-
-  for reference in dateless {
-    if near_first <= reference <= near_last { fail NoDate { reference } }
   }
 
   listed
 }
 
-spec fn leads_before(chain: [Frozen<Step>], start: Int, span: Span) -> Bool {
-  first_day <= start <= last_day and destination(chain, start) is some(day) and day < span.first
-}
-
-spec fn leads_after(chain: [Frozen<Step>], start: Int, span: Span) -> Bool {
-  first_day <= start <= last_day and destination(chain, start) is some(day) and span.last < day
+fn could_land_in(chain: [Frozen<Step>], start: Day, span: Span) -> Bool {
+  follow_to_limit(chain, start, :earliest) <= span.last
+    and span.first <= follow_to_limit(chain, start, :latest)
 }
 
 // Steps keep days in order, so once a day leads to before the span, all earlier days do too.
 // There's no fixed margin, because a chain can carry a date any number of years from its reference
 // day.
 fn earliest_reference(chain: [Frozen<Step>], span: Span) -> Day {
-  claim result <= span.first and (result == first_day or leads_before(chain, result - 1, span))
+  claim result <= span.first
   claim every start: Day {
-    if start < result and destination(chain, start) is some(day) { day < span.first }
+    if start < result { limit_of(chain, start, :latest) < span.first }
   }
 
   var distance = 1
   while Day.of(span.first - distance) is some(probe) {
-    if follow(chain, probe) is some(reached) and reached < span.first {
+    if follow_to_limit(chain, probe, :latest) < span.first {
       prove every start: Day {
-        if start <= probe and destination(chain, start) is some(day) { day <= reached }
+        if start <= probe { limit_of(chain, start, :latest) < span.first }
       } by {
-        if start <= probe { never_overtakes(chain, start, probe) }
+        if start <= probe { never_overtakes(chain, start, probe, :latest) }
       }
 
       return probe + 1
@@ -195,18 +158,18 @@ fn earliest_reference(chain: [Frozen<Step>], span: Span) -> Day {
 }
 
 fn latest_reference(chain: [Frozen<Step>], span: Span) -> Day {
-  claim span.last <= result and (result == last_day or leads_after(chain, result + 1, span))
+  claim span.last <= result
   claim every start: Day {
-    if result < start and destination(chain, start) is some(day) { span.last < day }
+    if result < start { span.last < limit_of(chain, start, :earliest) }
   }
 
   var distance = 1
   while Day.of(span.last + distance) is some(probe) {
-    if follow(chain, probe) is some(reached) and span.last < reached {
+    if span.last < follow_to_limit(chain, probe, :earliest) {
       prove every start: Day {
-        if probe <= start and destination(chain, start) is some(day) { reached <= day }
+        if probe <= start { span.last < limit_of(chain, start, :earliest) }
       } by {
-        if probe <= start { never_overtakes(chain, probe, start) }
+        if probe <= start { never_overtakes(chain, probe, start, :earliest) }
       }
 
       return probe - 1

@@ -60,16 +60,59 @@ spec fn open_days(markets: Markets, first: Int, last: Int) -> Int {
   business.open_before(markets, last + 1) - business.open_before(markets, first)
 }
 
-// Why `apply` found nowhere to land.
-pub fn Step.why_stuck(self, day: Day) -> Text {
-  confined_to: Day? = match @move {
+// A day of the month that the step has to land in, if it's held to one.
+fn Step.confined_to(self, day: Day) -> Day? {
+  match @move {
     :calendar_days(offset, roll) => if roll.within_month { Day.of(day + offset) } else { none }
     :business_days(_, _) => none
     :nth_business_day(_) | :last_business_day => day
   }
+}
 
-  month = confined_to else return "there's no such day in the years 0 to 9999"
+// Why `apply` found nowhere to land.
+pub fn Step.why_stuck(self, day: Day) -> Text {
+  month = @confined_to(day) else return "there's no such day in the years 0 to 9999"
   "{days.date_of(month).year_month()} has too few business days in {@markets.show()}"
+}
+
+pub type Side = earliest | latest
+
+// Where the step lands, or else the earliest or the latest that it could have. That's an end of the
+// month that has too few business days, or the end of the calendar that it ran off.
+fn Step.limit(self, day: Day, side: Side) -> Day {
+  claim never panics
+  claim if @apply(day) is some(landed) { result == landed }
+
+  // No day of the month is ruled out, and no other day is let in.
+  claim if @apply(day) is none and @confined_to(day) is some(inside) {
+    month_of(result) == month_of(inside) and every other: Day {
+      if month_of(other) == month_of(inside) {
+        if side is :earliest { result <= other } else { other <= result }
+      }
+    }
+  }
+
+  claim if @apply(day) is none and @confined_to(day) is none {
+    result == days.first_day or result == days.last_day
+  }
+
+  if @apply(day) is some(landed) { return landed }
+  match @move {
+    :calendar_days(offset, roll) => {
+      nominal = Day.of(day + offset) else return (day + offset).clamp(days.first_day, days.last_day)
+      if roll.within_month { end_of_month(nominal, side) } else { end_of_calendar(roll.direction) }
+    }
+    :business_days(direction, _) => end_of_calendar(direction)
+    :nth_business_day(_) | :last_business_day => end_of_month(day, side)
+  }
+}
+
+fn end_of_month(day: Day, side: Side) -> Day {
+  if side is :earliest { month_span(day).first } else { month_span(day).last }
+}
+
+fn end_of_calendar(direction: Direction) -> Day {
+  if direction is :forward { days.last_day } else { days.first_day }
 }
 
 fn nth_open(markets: Markets, span: days.Span, count: Count) -> Day? {
@@ -109,21 +152,38 @@ pub fn follow(steps: [Frozen<Step>], start: Day) -> Day? {
   reached
 }
 
+// The same as `destination` where there is one, and otherwise the earliest or the latest day that
+// the steps could have led to.
+pub spec fn limit_of(steps: [Frozen<Step>], start: Day, side: Side) -> Day {
+  claim if destination(steps, start) is some(day) { result == day }
+
+  last = steps.last() else return start
+  last.limit(limit_of(steps[..steps.size - 1], start, side), side)
+}
+
+pub fn follow_to_limit(steps: [Frozen<Step>], start: Day, side: Side) -> Day {
+  claim never panics
+  claim result == limit_of(steps, start, side)
+
+  var reached = start
+  for step in steps { reached = step.limit(reached, side) }
+  reached
+}
+
 // Starting later never leads to an earlier day. A new kind of Move has to keep this true, since the
 // search for a year's deadlines relies on it.
-pub proof fn never_overtakes(steps: [Frozen<Step>], earlier: Day, later: Day) {
+pub proof fn never_overtakes(steps: [Frozen<Step>], earlier: Day, later: Day, side: Side) {
   require earlier <= later
-  claim are_in_order(destination(steps, earlier), destination(steps, later))
+  claim limit_of(steps, earlier, side) <= limit_of(steps, later, side)
 
   if steps.last() is some(last) {
     before = steps[..steps.size - 1]
-    never_overtakes(before, earlier, later)
-    if destination(before, earlier) is some(a) and destination(before, later) is some(b) {
-      step_keeps_order(last.value, a, b)
-    }
+    never_overtakes(before, earlier, later, side)
+    step_keeps_order(
+      last.value,
+      limit_of(before, earlier, side),
+      limit_of(before, later, side),
+      side,
+    )
   }
-}
-
-pub spec fn are_in_order(earlier: Day?, later: Day?) -> Bool {
-  if earlier is some(a) and later is some(b) { a <= b } else { true }
 }

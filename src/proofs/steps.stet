@@ -1,9 +1,9 @@
 // Why each kind of step keeps days in order, and facts about counting open days.
 part of steps
 
-proof fn step_keeps_order(step: Step, earlier: Day, later: Day) {
+proof fn step_keeps_order(step: Step, earlier: Day, later: Day, side: Side) {
   require earlier <= later
-  claim are_in_order(step.apply(earlier), step.apply(later))
+  claim step.limit(earlier, side) <= step.limit(later, side)
 
   // Two moves off closed days can't cross, since one would have to jump over the open day that the
   // other lands on. Only counts need a lemma.
@@ -14,8 +14,10 @@ proof fn step_keeps_order(step: Step, earlier: Day, later: Day) {
 
 proof fn counts_keep_order(markets: Markets, count: Count, earlier: Day, later: Day) {
   require earlier <= later
-  claim are_in_order(count_forward(markets, earlier, count), count_forward(markets, later, count))
-  claim are_in_order(count_backward(markets, earlier, count), count_backward(markets, later, count))
+  claim (count_forward(markets, earlier, count) else days.last_day)
+    <= (count_forward(markets, later, count) else days.last_day)
+  claim (count_backward(markets, earlier, count) else days.first_day)
+    <= (count_backward(markets, later, count) else days.first_day)
 }
 
 proof fn closed_days_add_nothing(markets: Markets, first: Day, end: Day) {
