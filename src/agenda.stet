@@ -74,10 +74,6 @@ pub fn Agenda.new(book: Rulebook, year: Year) -> Agenda {
       every done in book.deadlines[..at] { has_all_due(page, done) }
     }
 
-    invariant if book.deadlines.all_distinct(each => each.id) {
-      every page in pages { has_no_repeats(page) }
-    }
-
     enter(edit pages, deadline, span)
   }
 

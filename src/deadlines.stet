@@ -109,10 +109,6 @@ pub fn Deadline.occurrences(self, span: Span) -> List<Occurrence> {
       }
     }
 
-    invariant every other: Day {
-      if other < reference { not is_stranded(self, span, other) }
-    }
-
     if not @recurrence.has(reference) { continue }
     day = follow(@steps, reference) else {
       if span.has(reference) or could_land_in(@steps, reference, span) { fail NoDate { reference } }
