@@ -7,6 +7,22 @@
 - **Which month is a deadline's own?** Here it's the month of the date that it would have had if that
   day were open, as in the "modified following" convention. So 5 days after 29 January belongs to
   February.
+- **May a deadline fall before the one that it's "after"?** Here it can, since its own rule wins. If
+  `a` is due on Friday 29 January 2027 at 16:00, then `1 day after deadline a`, `forward within
+  month`, at 09:00 turns back to that Friday morning. The alternative is to refuse the year.
+- **What happens to a deadline while one of its markets is shut for months, or for good?** Here it
+  still recurs, and every recurrence is listed. With a market shut from 2030 to 2035, `2 business days
+  before month end` is listed 72 extra times at the end of 2029. If it's shut until 9999, a run for
+  2029 or later doesn't finish in any useful time. End the deadline with `until 2029` to avoid both.
+  The alternative is to refuse such a year, or to let a calendar have a first and a last day.
+- **Should a market with no holidays in the year be refused?** Here it's taken to have none. So if a
+  partner's holidays are listed by date for 2027 alone, 2028 is published as if it never closed but
+  at weekends, with no warning. An empty rules file is published too, as an empty timetable.
+- **Should a year mention a date that was shifted out of it?** Here only the year where it lands does.
+  `dec 31`, moved forward, appears nowhere in 2028's files, and twice in 2029's.
+- **What should a participant with nothing in the year get?** Here its .ics file has no events.
+  RFC 5545 asks for at least one component, so a strict calendar program may reject it. The
+  alternative is to leave that file out.
 
 ## Rules that must always hold
 1. A deadline always lands on a day that's open in every calendar it names.
@@ -41,5 +57,6 @@
   could have landed there, had the month with too few business days given it one. So if January 2027
   is too short, `21st business day of jan` refuses just 2027, but 30 days before that refuses 2026 too.
 - A participant's calendar leaves out ordinary days, weekends, and holidays that fall at a weekend.
+- The folder for `--out` has to be inside one that exists, and can't be `.` or a link.
 - Ids have only lower-case letters, digits and hyphens. Each is defined once for its kind, across all
   the files. Only the first mistake in the rules is reported.

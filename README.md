@@ -121,7 +121,8 @@ its explanations. That's the year, worked out day by day, from which every file 
   that ids differ.
 - A date is marked with each way in which it was shifted, and no other. Each marked date gets an
   explanation, with a line for every step, for every closed day that shifted it, and for a short
-  month or a changed time.
+  month or a changed time. Those closed days are enough to work out each step's date, along with the
+  usual weekends for a count of business days.
 - A participant's share has just its own holidays, short days and deadlines, on every day.
 - A year is refused only if an open market has no hours left, a deadline with a time lands on a day
   when its markets share no hours, or a recurrence has no date and could belong to that year, as
@@ -130,7 +131,8 @@ its explanations. That's the year, worked out day by day, from which every file 
 These are only tested:
 - Reading the rules, which includes refusing a repeated id, and turning `5th business day` or `last
   business day` into a step.
-- Which days a DAY such as `3rd wed` matches. Easter is compared with a second method for every year.
+- Which weekday a date is, and which days a DAY such as `3rd wed` matches. Easter is compared with a
+  second method for every year.
 - That rules with no circle or other mistake are accepted. That's tried for every way to link four
   deadlines, and three calendars.
 - That a calendar has no holidays but its own and those that it takes.
