@@ -50,6 +50,7 @@ Among the explanations for those rules is this one:
       fx-report: 2 business days of br+us before Sun 2027-01-31 is Thu 2027-01-28.
       fx-fee: 2 days after Thu 2027-01-28 is Sat 2027-01-30, which is closed. Moving forward would leave January, so it moves backward to Fri 2027-01-29.
         Sat 2027-01-30 is closed in br (weekend).
+        Sun 2027-01-31 is closed in br (weekend).
 
 The *reference day* is the one that a chain of deadlines starts from. The timetable shows it as
 "for 2027-01-31". A year has the deadlines that land in it, even if their reference days are in
