@@ -1,12 +1,6 @@
 # Notes
 
 ## Open questions
-- **Is "month end" the last calendar day or the last business day?** Here it's the last calendar day.
-  When a month ends on a Sunday, `2 business days before month end` is the Thursday. For the
-  Wednesday, write `2 business days before last business day`.
-- **Which month is a deadline's own?** Here it's the month of the date that it would have had if that
-  day were open, as in the "modified following" convention. So 5 days after 29 January belongs to
-  February.
 - **May a deadline fall before the one that it's "after"?** Here it can, since its own rule wins. If
   `a` is due on Friday 29 January 2027 at 16:00, then `1 day after deadline a`, `forward within
   month`, at 09:00 turns back to that Friday morning. The alternative is to refuse the year.
@@ -38,6 +32,10 @@
 
 ## Other rules
 - The year is from 1583 to 9998.
+- `month end` is the last calendar day. When a month ends on a Sunday, `2 business days before month
+  end` is the Thursday. For the Wednesday, write `2 business days before last business day`.
+- A deadline's own month is that of its date before any move. So 5 days after 29 January belongs to
+  February.
 - `day 30` is the last day of a month that's shorter, but `feb 29` is only in leap years.
 - A count of business days never counts the day that it starts from, open or not.
 - A deadline depends on at most one other. It recurs with that one, and counts from its date after
