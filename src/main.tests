@@ -33,6 +33,12 @@ fn with_tool(scene: fn()) {
   scenarios.run(main, autostart: false, files: [("markets", markets), ("fees", fees)], scene)
 }
 
+// Runs a command on just these rules, in which a semicolon stands for a new line.
+fn run_on(rules: Str, command: Str) -> CommandResult {
+  write_file("rules", rules.replace(";", "\n"))
+  run_command("{command} rules")
+}
+
 fn published(path: Str) -> Text { read_file(path) else panic("{path} wasn't published") }
 
 fn read_rows(path: Str) -> List<Text> {
@@ -136,6 +142,26 @@ test "a recurrence with no date doesn't refuse a year that it couldn't have land
     run = run_command("timetable {year} markets more")
     expect run.stderr == "" and run.exit_code == 0
     expect run.stdout.count("D [d]") == listed
+  })
+}
+
+test "a list of holidays that has run out is warned of" with scenarios {
+  partner = """
+    calendar cn; holiday "New Year" 2028-01-01; holiday "National Day" 2028-10-02
+    deadline d "Report"; calendars cn; due 1 business day before jan 2
+    """
+  with_tool(() => {
+    expect run_on(partner, "explain 2029") == CommandResult {
+      stdout: "Shifted dates, 2029 (Brasília time)\n\nNo date was shifted.\n",
+      stderr: """
+        settlecal: warning: calendar cn lists no holiday in 2029
+        settlecal: warning: calendar cn lists no holiday in 2030
+
+        """,
+    }
+
+    // A command that fails says only why.
+    expect run_on(partner, "publish 2029 -o markets").stderr.lines().size == 1
   })
 }
 
