@@ -4,6 +4,7 @@ import server/scenarios {
   CommandResult, check_all_or_nothing, check_concurrent, read_file, run_command, start_command,
   write_file,
 }
+import ./model_listings { Listings }
 
 const markets = """
   calendar br
@@ -162,6 +163,17 @@ test "a list of holidays that has run out is warned of" with scenarios {
 
     // A command that fails says only why.
     expect run_on(partner, "publish 2029 -o markets").stderr.lines().size == 1
+  })
+}
+
+test "every command warns of just the lists that have run out" (seed: u64) with scenarios {
+  listings = Listings.drawn(seed)
+  year = listings.year
+  with_tool(() => {
+    for command in ["timetable {year}", "explain {year}", "publish {year} -o out"] {
+      run = run_on(listings.text(), command)
+      expect run.exit_code == 0 and run.stderr == listings.warnings()
+    }
   })
 }
 
