@@ -9,9 +9,6 @@
   before month end` is listed 72 extra times at the end of 2029. If it's shut until 9999, a run for
   2029 or later doesn't finish in any useful time. End the deadline with `until 2029` to avoid both.
   The alternative is to refuse such a year, or to let a calendar have a first and a last day.
-- **Should a market with no holidays in the year be refused?** Here it's taken to have none. So if a
-  partner's holidays are listed by date for 2027 alone, 2028 is published as if it never closed but
-  at weekends, with no warning. An empty rules file is published too, as an empty timetable.
 - **Should a year mention a date that was shifted out of it?** Here only the year where it lands does.
   `dec 31`, moved forward, appears nowhere in 2028's files, and twice in 2029's.
 - **What should a participant with nothing in the year get?** Here its .ics file has no events.
@@ -47,6 +44,8 @@
   count isn't a shift.
 - A holiday or a weekend beats a short day. A short day only narrows the usual hours, and several on
   one day leave the hours that they share. Hours can't run past midnight.
+- For the warning that a calendar lists no holiday in a year, a holiday falls on its listed dates,
+  even at a weekend, and not where it's observed. Calendars that no deadline names are warned of too.
 - Hours that only touch, such as 06:30-13:00 and 13:00-18:30, share no time.
 - A deadline whose time is outside its calendars' usual hours is refused.
 - A year is refused if short days leave an open market no hours, or if a deadline has no date (a month

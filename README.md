@@ -80,6 +80,14 @@ Follow a monthly or weekly day with `of jan jul` to choose its months. Follow an
 End a holiday or a short day with `observed sat -1 sun +1` to also keep it a day earlier when it
 falls on a Saturday, and a day later when it falls on a Sunday.
 
+If a calendar has holidays, counting those that it takes, and all are given by date, its list can run
+out. So for the year asked for and its two neighbors, a command that succeeds warns of each in which
+none falls, on standard error:
+
+    settlecal: warning: calendar cn lists no holiday in 2029
+
+A partly listed year, or a list that's mixed with recurring holidays, isn't noticed.
+
 ### A deadline's lines
 | Line | Meaning |
 |-|-|
@@ -137,6 +145,7 @@ These are only tested:
 - That rules with no circle or other mistake are accepted. That's tried for every way to link four
   deadlines, and three calendars.
 - That a calendar has no holidays but its own and those that it takes.
+- Which calendars are warned of for listing no holiday in a year.
 - The wording of explanations and messages, and writing the agenda out as text, CSV and iCalendar.
 - That a folder is published whole or not at all, even after a power cut.
 - That the command finishes without a panic. Most of the proofs say nothing of a run that doesn't.

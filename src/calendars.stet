@@ -1,6 +1,6 @@
 // When a market is open. Each answer depends only on the day that's asked about, and never on the
 // year that's being generated.
-import ./days { Day, Weekday, weekday_of }
+import ./days { Day, Span, Weekday, weekday_of }
 import ./patterns { Offset, Pattern }
 
 // A time of day in Brasília, in minutes since midnight.
@@ -85,6 +85,15 @@ pub fn Calendar.is_open(self, day: Day) -> Bool {
       and every holiday in @holidays { not holiday.is_kept_on(day) })
 
   not @is_weekend(day) and not @holidays.any(holiday => holiday.is_kept_on(day))
+}
+
+// Its holidays are a list of dates, and none falls in the span. One that's only observed there is
+// no sign that the list covers the span.
+pub fn Calendar.is_unlisted_in(self, span: Span) -> Bool {
+  not @holidays.is_empty() and @holidays.all(holiday => {
+    holiday.pattern.shape is :dates(listed)
+      and (listed.last < span.first or span.last < listed.first)
+  })
 }
 
 // Every reason why the day is closed.

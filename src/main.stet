@@ -3,6 +3,7 @@ import cli
 import io
 import system
 import ./agenda { Agenda, Year }
+import ./days { year_span }
 import ./definitions { Source }
 import ./publication
 import ./reports
@@ -47,12 +48,27 @@ fn publish(book: Rulebook, year: Year, folder: cli.File) {
   }
 }
 
-fn run(command: Command) {
-  match command {
-    :publish(year, files, options) => publish(load(files), year, options.out)
-    :timetable(year, files) => print(reports.timetable(Agenda(load(files), year)))
-    :explain(year, files) => print(reports.explanations(Agenda(load(files), year)))
+// A count near New Year reaches into the years on either side.
+fn warn_of_unlisted_years(book: Rulebook, year: Year) {
+  for calendar in book.calendars {
+    for nearby in year - 1..=year + 1 {
+      if calendar.is_unlisted_in(year_span(nearby)) {
+        io.print_error("settlecal: warning: calendar {calendar.id} lists no holiday in {nearby}")
+      }
+    }
   }
+}
+
+fn run(command: Command) {
+  :publish(year, files, _) | :timetable(year, files) | :explain(year, files) = command
+  book = load(files)
+  match command {
+    :publish(_, _, options) => publish(book, year, options.out)
+    :timetable(_, _) => print(reports.timetable(Agenda(book, year)))
+    :explain(_, _) => print(reports.explanations(Agenda(book, year)))
+  }
+
+  warn_of_unlisted_years(book, year)
 }
 
 fn report(exit_code: u8, message: Str) -> u8 {
