@@ -66,6 +66,5 @@ test "two years, generated apart, have the dates and the shifts of one sweep acr
 ) {
   chain = links.map(link => Link { ..link, at: none })
   world = World { markets: [closed_for(br), closed_for(gulf), Market {}], start, chain }
-  book = rulebook.load(rules(world.text()))
-  expect rows_of(book, 2027) + rows_of(book, 2028) == world.rows(2027) + world.rows(2028)
+  check_against_model(world)
 }

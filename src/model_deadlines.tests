@@ -166,9 +166,19 @@ fn At.wanted(self, hours: Window) -> Int {
   if @is_from_close { hours.closes - @minutes } else { @minutes }
 }
 
-fn At.within(self, hours: Window) -> Int {
-  if hours.opens >= hours.closes { fail Refused {} }
-  max(hours.opens, min(hours.closes, @wanted(hours)))
+// It's none if the link states no time, or there are no hours to have one in.
+fn Joint.time(self, link: Link, day: Date) -> Int? {
+  hours = @hours(day)
+  if hours.opens >= hours.closes { return none }
+  max(hours.opens, min(hours.closes, (try link.at).wanted(hours)))
+}
+
+data When { day: Date, time: Int? }
+
+// This is 1 if it's later than the other, -1 if it's earlier, and 0 if neither can be said.
+fn When.compare(self, other: When) -> Int {
+  if @day != other.day { return if @day < other.day { -1 } else { 1 } }
+  if @time is some(own) and other.time is some(others) { (own - others).sign() } else { 0 }
 }
 
 // Whether every deadline's time makes sense on an ordinary day.
@@ -213,7 +223,13 @@ pub fn World.entries(self, year: Int) -> List<Entry> {
       obstacles.append(joints[depth].obstacles(link, day, landed))
       if landed.year == year {
         usual_time = link.at.map(at => at.wanted(joints[depth].hours(none)))
-        time = link.at.map(at => at.within(joints[depth].hours(landed)))
+        time = joints[depth].time(link, landed)
+        if link.at is not none and time is none { fail Refused {} }
+        if depth > 0 {
+          previous = When { day, time: joints[depth - 1].time(@chain[depth - 1], day) }
+          if When { day: landed, time }.compare(previous) * link.distance < 0 { fail Refused {} }
+        }
+
         var shifts = List<Text>()
         if @start is :day_30 and reference.day != 30 { shifts.push("month too short") }
         if follows_shift { shifts.push("follows a shifted date") }
