@@ -1,9 +1,6 @@
 # Notes
 
 ## Open questions
-- **May a deadline fall before the one that it's "after"?** Here it can, since its own rule wins. If
-  `a` is due on Friday 29 January 2027 at 16:00, then `1 day after deadline a`, `forward within
-  month`, at 09:00 turns back to that Friday morning. The alternative is to refuse the year.
 - **What happens to a deadline while one of its markets is shut for months, or for good?** Here it
   still recurs, and every recurrence is listed. With a market shut from 2030 to 2035, `2 business days
   before month end` is listed 72 extra times at the end of 2029. If it's shut until 9999, a run for
@@ -26,6 +23,7 @@
 6. Circular definitions are refused.
 7. Every shifted date is explained.
 8. A deadline is never dropped. If it can't be met, the year is refused.
+9. No deadline is published out of order with the one that it depends on.
 
 ## Other rules
 - The year is from 1583 to 9998.
@@ -36,7 +34,7 @@
 - `day 30` is the last day of a month that's shorter, but `feb 29` is only in leap years.
 - A count of business days never counts the day that it starts from, open or not.
 - A deadline depends on at most one other. It recurs with that one, and counts from its date after
-  any move. Its own rule then wins, even if that takes a deadline "after" another back to or past it.
+  any move.
 - A deadline's `of`, `from` and `until` choose its reference days, and not where it lands.
 - If two recurrences of a deadline land on the same day, both are listed.
 - A date counts as shifted if it was moved off a closed day, its count skipped a holiday, its month

@@ -96,6 +96,11 @@ A partly listed year, or a list that's mixed with recurring holidays, isn't noti
 | `if closed forward`, `if closed backward` | Required if it can fall on a closed day, and refused otherwise. Add `within month` to have it turn around where it would leave its month |
 | `at 16:00`, `at close`, `at 30 minutes before close` | Optional. A short day in any of its calendars pulls the time into that day's hours |
 
+A deadline that's stated as `after` another is *out of order* if it lands on an earlier day than that
+one, for the same reference day, or at an earlier time on the same day. For `before`, it's the
+reverse. That refuses the year in which the dependent deadline lands. Times are compared after short
+days have changed them, and equal or missing times are fine. Plain `due deadline ID` states no order.
+
 A participant has a `calendars` line, and may have a `deadlines` line.
 
 ## What's proved, and what's tested
@@ -133,8 +138,9 @@ its explanations. That's the year, worked out day by day, from which every file 
   month or a changed time. Those closed days are enough to work out each step's date, along with the
   usual weekends for a count of business days.
 - A participant's share has just its own holidays, short days and deadlines, on every day.
-- A year is refused only if an open market has no hours left, a deadline with a time lands on a day
-  when its markets share no hours, or a recurrence has no date and could belong to that year, as
+- No deadline on one of its days is out of order with the one that it depends on.
+- A year is refused only if an open market has no hours left, a deadline lands in it out of order or
+  with no hours for its time, or a recurrence has no date and could belong to that year, as
   NOTES.md describes. No such recurrence is dropped in silence.
 
 These are only tested:

@@ -1,10 +1,11 @@
 // A year, worked out day by day. Everything that's published is written from this one value, so no
 // two outputs can disagree.
-import ./calendars { Calendar, Hours, Minute, are_trading, is_trading }
+import ./calendars { Calendar, Hours, Minute, are_trading, is_trading, show_time }
 import ./days { Day, Span, show, year_span }
 import ./deadlines { Deadline, Occurrence, drops_none, is_occurrence, is_stranded }
 import ./rulebook { Participant, Rulebook }
 import ./shifts { Shift, are_its_shifts }
+import ./steps { destination, follow }
 
 part agenda_terms
 
@@ -63,6 +64,13 @@ pub fn Agenda.new(book: Rulebook, year: Year) -> Agenda {
 
   claim if succeeds {
     every page in result.days { is_in_order_of_time(page.due) }
+  }
+
+  // No deadline is out of order with the one that it depends on.
+  claim if succeeds {
+    every page in result.days {
+      every due in page.due { not is_out_of_order(due.deadline.value, due.occurrence) }
+    }
   }
 
   span = year_span(year)
@@ -174,20 +182,48 @@ fn market_day(calendar: Calendar, day: Day) -> MarketDay {
 }
 
 fn schedule(deadline: Frozen<Deadline>, occurrence: Occurrence) -> Due {
-  claim fails == has_no_time(deadline.value, occurrence.day)
+  claim fails == cant_be_scheduled(deadline.value, occurrence)
   claim if succeeds {
     result.deadline == deadline and result.occurrence == occurrence and is_timed_and_marked(result)
   }
 
-  time = time_on(deadline.value, occurrence.day)
+  time = deadline.time_on(occurrence.day)
+  if time is none and deadline.time is not none {
+    fail Impossible {
+      message: "deadline {deadline.id} falls on {show(occurrence.day)}, when {deadline.markets().show()} share no hours",
+    }
+  }
+
+  check_order(deadline.value, occurrence)
   Due { deadline, occurrence, time, shifts: shifts.shifts_of(deadline.value, occurrence) }
 }
 
-fn time_on(deadline: Deadline, day: Day) -> Minute? {
-  stated = try deadline.time
-  markets = deadline.markets()
-  stated.on(markets, day) else fail Impossible {
-    message: "deadline {deadline.id} falls on {show(day)}, when {markets.show()} share no hours",
+data When { day: Day, time: Minute? }
+
+fn When.is_before(self, other: When) -> Bool {
+  if @day != other.day { return @day < other.day }
+  @time is some(own) and other.time is some(others) and own < others
+}
+
+fn When.show(self) -> Text {
+  if @time is some(time) { "{show(@day)} {show_time(time)}" } else { show(@day) }
+}
+
+fn check_order(deadline: Deadline, occurrence: Occurrence) {
+  claim fails == is_out_of_order(deadline, occurrence)
+
+  other = deadline.depends_on else return
+  order = deadline.stated_order() else return
+  other_day = follow(other.steps, occurrence.reference) else panic("its steps begin this one's")
+  own = When { day: occurrence.day, time: deadline.time_on(occurrence.day) }
+  others = When { day: other_day, time: other.time_on(other_day) }
+  is_reversed = if order is :after { own.is_before(others) } else { others.is_before(own) }
+  if is_reversed {
+    fail Impossible {
+      message: "deadline {deadline.id} is out of order for {days.date_of(occurrence.reference)}: "
+        + "it's due {own.show()}, but has to be {order.name} deadline {other.id}, "
+        + "which is due {others.show()}",
+    }
   }
 }
 

@@ -29,6 +29,7 @@ spec fn is_due_on(due: Due, day: Day) -> Bool {
   due.occurrence.day == day
     and is_occurrence(due.deadline.value, due.occurrence.reference, day)
     and is_timed_and_marked(due)
+    and not is_out_of_order(due.deadline.value, due.occurrence)
 }
 
 spec fn is_timed_and_marked(due: Due) -> Bool {
@@ -94,9 +95,36 @@ spec fn has_no_hours(calendar: Calendar, day: Day) -> Bool {
 spec fn cant_be_met(deadline: Deadline, span: Span) -> Bool {
   any reference: Day {
     is_stranded(deadline, span, reference) or any day: Day {
-      is_occurrence(deadline, reference, day) and span.has(day) and has_no_time(deadline, day)
+      is_occurrence(deadline, reference, day)
+        and span.has(day)
+        and cant_be_scheduled(deadline, Occurrence { reference, day })
     }
   }
+}
+
+spec fn cant_be_scheduled(deadline: Deadline, occurrence: Occurrence) -> Bool {
+  has_no_time(deadline, occurrence.day) or is_out_of_order(deadline, occurrence)
+}
+
+spec fn is_out_of_order(deadline: Deadline, occurrence: Occurrence) -> Bool {
+  other = deadline.depends_on else return false
+  other_day = destination(other.steps, occurrence.reference) else return false
+  is_earlier = is_due_first(deadline, occurrence.day, other.value, other_day)
+  is_later = is_due_first(other.value, other_day, deadline, occurrence.day)
+  match deadline.steps[deadline.steps.size - 1].move {
+    :calendar_days(offset, _) => offset > 0 and is_earlier or offset < 0 and is_later
+    :business_days(:forward, _) => is_earlier
+    :business_days(:backward, _) => is_later
+    :nth_business_day(_) | :last_business_day => false
+  }
+}
+
+spec fn is_due_first(one: Deadline, day: Day, other: Deadline, other_day: Day) -> Bool {
+  day < other_day
+    or day == other_day
+      and one.time_on(day) is some(time)
+      and other.time_on(day) is some(other_time)
+      and time < other_time
 }
 
 spec fn has_no_time(deadline: Deadline, day: Day) -> Bool {

@@ -177,7 +177,10 @@ data When { day: Date, time: Int? }
 
 // This is 1 if it's later than the other, -1 if it's earlier, and 0 if neither can be said.
 fn When.compare(self, other: When) -> Int {
-  if @day != other.day { return if @day < other.day { -1 } else { 1 } }
+  if @day != other.day {
+    return if @day < other.day { -1 } else { 1 }
+  }
+
   if @time is some(own) and other.time is some(others) { (own - others).sign() } else { 0 }
 }
 

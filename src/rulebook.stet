@@ -266,11 +266,12 @@ fn link_deadline(
 
   markets = link_markets(definition.calendars, all_calendars)
   check_possible(definition, markets)
-  var chain = List<Frozen<Step>>()
+  var chain = List<Frozen<Step>>(), depends_on: Frozen<Deadline>? = none
   recurrence: Recurrence = match definition.anchor {
     :on(pattern) => :on(pattern)
     :every_business_day => :business_days(markets)
     :deadline(id) => {
+      depends_on = known(earlier, id)
       chain = known(earlier, id).steps
       known(earlier, id).recurrence
     }
@@ -288,6 +289,7 @@ fn link_deadline(
     recurrence,
     steps: chain,
     time: definition.time,
+    depends_on,
   }
 }
 

@@ -67,11 +67,13 @@ spec fn is_as_written(
       deadline.steps[inherited + at].value
         == Step { deadline_id: definition.id, markets: deadline.markets(), move }
     })
+    and (deadline.depends_on is not none) == (definition.anchor is :deadline(_))
     and match definition.anchor {
       :on(pattern) => inherited == 0 and deadline.recurrence == :on(pattern)
       :every_business_day =>
         inherited == 0 and deadline.recurrence == :business_days(deadline.markets())
       :deadline(id) => deadline_called(id) is some(other)
+        and deadline.depends_on == other
         and deadline.recurrence == other.recurrence
         and deadline.steps[..inherited] == other.steps
     }
