@@ -218,6 +218,69 @@ test "a deadline that's out of order refuses just the year in which it lands" wi
   })
 }
 
+fn refused_for_closure(id: Str, reference: Str, place: Str) -> CommandResult {
+  refused(
+    1,
+    "deadline {id} would pass over more than 90 closed days in a row for {reference}, {place}: leave that recurrence out with `from` or `until`",
+  )
+}
+
+test "a long closure refuses the years of its recurrences, and the year where they'd pile up"
+    with scenarios {
+  shut = """
+    calendar b; holiday "Shut" 2030-01-01 to 2035-12-31
+    deadline d "Report"; calendars b; due 2 business days before month end
+    """
+  with_tool(() => {
+    expect run_on(shut, "explain 2029") == refused_for_closure("d", "2030-03-31", "in b")
+    expect run_on(shut, "explain 2033") == refused_for_closure("d", "2033-01-31", "in b")
+    for year in [2028, 2036] {
+      expect run_on(shut, "timetable {year}").stdout.count("[d]") == 12
+    }
+
+    expect run_on("{shut} until 2029", "timetable 2029").stdout.count("[d]") == 12
+
+    // A year that's only passed over isn't refused.
+    expect run_on("{shut} from 2034", "explain 2033").exit_code == 0
+  })
+}
+
+test "a move includes the day that it fell on, and a count leaves out its start" with scenarios {
+  (due, exit_code) = each(
+    ("2027-03-01; if closed forward", 1),
+    ("2027-03-02; if closed forward", 0),
+    ("2027-05-30; if closed backward", 1),
+    ("2027-05-29; if closed backward", 0),
+    ("1 business day after 2027-02-28", 1),
+    ("1 business day after 2027-03-01", 0),
+    ("1 business day before 2027-05-31", 1),
+    ("1 business day before 2027-05-30", 0),
+    ("100 days after 2027-02-28; if closed forward", 0),
+  )
+  shut_91_days = `calendar b; weekend none; holiday "Shut" 2027-03-01 to 2027-05-30`
+  with_tool(() => {
+    run = run_on("{shut_91_days}; deadline d \"Report\"; calendars b; due {due}", "explain 2027")
+    expect Int(run.exit_code) == exit_code
+    expect run.stderr.contains("more than 90 closed days") == (exit_code == 1)
+  })
+}
+
+test "a long closure at an earlier step is refused, unless the recurrence has no date"
+    with scenarios {
+  chain = """
+    calendar b; holiday "Shut" 2027-03-01 to 2027-08-31
+    calendar c; holiday "Strike" 2028-09-01 to 2028-09-30
+    deadline f "Fee"; calendars c; due 370 days after deadline a; if closed forward
+    deadline a "Report"; calendars b; due 1 business day after 2027-03-01
+    """
+  with_tool(() => {
+    expect run_on(chain, "explain 2028")
+      == refused_for_closure("f", "2027-03-01", "in b, as it follows deadline a")
+    expect run_on(chain.replace("forward", "forward within month"), "explain 2028")
+      == refused(1, "deadline f has no date for 2027-03-01: 2028-09 has too few business days in c")
+  })
+}
+
 test "a list of holidays that has run out is warned of" with scenarios {
   partner = """
     calendar cn; holiday "New Year" 2028-01-01; holiday "National Day" 2028-10-02

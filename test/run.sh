@@ -35,6 +35,25 @@ printf 'deadline d "Fee"\ncalendars x\ndue 2 business days before month end\n' >
 expect_exit 1 timeout 30 "$PROGRAM" timetable 2020 shut backward
 expect_text err 'deadline d has no date for 2020-01-31'
 
+# Nor is every recurrence followed across a closure of thousands of years.
+for year in 2029 2031 9998; do
+  expect_exit 1 timeout 10 "$PROGRAM" explain $year shut backward
+  expect_text err 'more than 90 closed days'
+done
+
+expect_exit 1 timeout 10 "$PROGRAM" explain 5000 shut forward
+expect_text err 'deadline d has no date for 5000-01-15'
+
+# Here it's weekly holidays that shut the market, and the recurrences pass over the year 5000.
+echo 'calendar x' > weekly
+for weekday in mon tue wed thu fri; do
+  echo "holiday \"Shut\" every $weekday from 2030 until 9000" >> weekly
+done
+printf 'deadline d "Fee"\ncalendars x\ndue day 15 until 4000\nif closed forward\n' > ended
+expect_exit 0 timeout 10 "$PROGRAM" explain 5000 weekly ended
+expect_exit 1 timeout 10 "$PROGRAM" explain 9001 weekly ended
+expect_text err 'more than 90 closed days in a row for 2030-01-15'
+
 expect_exit 2 "$PROGRAM" timetable 2027 missing
 expect_text err 'no such file or folder'
 
