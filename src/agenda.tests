@@ -1,6 +1,7 @@
 // Compares whole years, from the text of their rules to their rows of CSV, with the slow model.
 import csv
 import ./helpers { rules }
+import ./model_closures { Closures }
 import ./model_deadlines { Chain, Link, Start, World }
 import ./model_markets { Feast, Kept, Market, Markets, Refused, markets_text }
 import ./sheet
@@ -67,4 +68,21 @@ test "two years, generated apart, have the dates and the shifts of one sweep acr
   chain = links.map(link => Link { ..link, at: none })
   world = World { markets: [closed_for(br), closed_for(gulf), Market {}], start, chain }
   check_against_model(world)
+}
+
+test "a long closure refuses just the model's years, and the others have its dates" (seed: u64) {
+  closures = Closures.drawn(seed)
+  book = rulebook.load(rules(closures.text()))
+  for year in 2025..=2031 {
+    expected = closures.listed(year) catch Refused(_) {
+      expect Agenda(book, year) fails Impossible { .. }
+      continue
+    }
+
+    listed = Agenda(book, year).days.flat_map(page => page.due.map(due => {
+      "{days.date_of(page.day)} {due.deadline.id} {days.date_of(due.occurrence.reference)}"
+    }))
+
+    expect listed == expected
+  }
 }
