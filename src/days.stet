@@ -6,6 +6,9 @@ pub type Day = time.DayNumber
 pub const first_day: Day = -719_528  // 0000-01-01
 pub const last_day: Day = 2_932_896  // 9999-12-31
 
+// Where a run of days begins, or the day after it ends.
+pub type Boundary = Int where first_day <= it <= last_day + 1
+
 pub table Weekday | title: Str {
   monday          | "Monday"
   tuesday         | "Tuesday"

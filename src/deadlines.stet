@@ -4,9 +4,9 @@
 // date depends on nothing else. A year has the recurrences whose dates land in it, wherever their
 // reference days are.
 import ./calendars { Markets, Minute, are_trading }
-import ./days { Day, Span, first_day, last_day }
+import ./days { Boundary, Day, Span }
 import ./patterns { Pattern }
-import ./steps { Step, destination, follow, follow_to_limit, limit_of, never_overtakes }
+import ./steps { Step, destination, first_to_reach, follow, limit_of }
 
 pub type Recurrence = on(Pattern) | business_days(Markets)
 
@@ -63,9 +63,12 @@ pub spec fn has_no_date(deadline: Deadline, reference: Day) -> Bool {
 // It has no date, and either it's in the span, or it could have landed there.
 pub spec fn is_stranded(deadline: Deadline, span: Span, reference: Day) -> Bool {
   has_no_date(deadline, reference)
-    and (span.has(reference)
-      or limit_of(deadline.steps, reference, :earliest) <= span.last
-        and span.first <= limit_of(deadline.steps, reference, :latest))
+    and (span.has(reference) or could_land_in(deadline.steps, reference, span))
+}
+
+// For a start that has a date, this is whether it does land there.
+pub spec fn could_land_in(chain: [Frozen<Step>], start: Day, span: Span) -> Bool {
+  limit_of(chain, start, :earliest) <= span.last and span.first <= limit_of(chain, start, :latest)
 }
 
 pub spec fn drops_none(deadline: Deadline, span: Span) -> Bool {
@@ -106,10 +109,9 @@ pub fn Deadline.occurrences(self, span: Span) -> List<Occurrence> {
     }
   }
 
-  first = earliest_reference(@steps, span)
-  last = latest_reference(@steps, span)
+  origins = origins_of(@steps, span)
   var listed = List<Occurrence>()
-  for reference in first..last + 1 {
+  for reference in min(origins.first, span.first)..max(origins.end, span.last + 1) {
     invariant every found in listed {
       is_occurrence(self, found.reference, found.day)
         and span.has(found.day)
@@ -124,72 +126,29 @@ pub fn Deadline.occurrences(self, span: Span) -> List<Occurrence> {
       }
     }
 
+    if not (origins.has(reference) or span.has(reference)) { continue }
     if not @recurrence.has(reference) { continue }
-    day = follow(@steps, reference) else {
-      if span.has(reference) or could_land_in(@steps, reference, span) { fail NoDate { reference } }
-      continue
-    }
-
+    day = follow(@steps, reference) else fail NoDate { reference }
     if span.has(day) { listed.push(Occurrence { reference, day }) }
   }
 
   listed
 }
 
-fn could_land_in(chain: [Frozen<Step>], start: Day, span: Span) -> Bool {
-  follow_to_limit(chain, start, :earliest) <= span.last
-    and span.first <= follow_to_limit(chain, start, :latest)
-}
+// The days from `first` up to, but not including, `end`.
+data Origins { first: Boundary, end: Boundary }
 
-// Steps keep days in order, so once a day leads to before the span, all earlier days do too.
-// There's no fixed margin, because a chain can carry a date any number of years from its reference
-// day.
-fn earliest_reference(chain: [Frozen<Step>], span: Span) -> Day {
-  claim result <= span.first
-  claim every start: Day {
-    if start < result { limit_of(chain, start, :latest) < span.first }
+fn Origins.has(self, day: Day) -> Bool { @first <= day < @end }
+
+// The days from which the chain lands in the span, or could have. There's no fixed margin, because
+// a chain can carry a date any number of years from its reference day.
+fn origins_of(chain: [Frozen<Step>], span: Span) -> Origins {
+  claim every start: Day { result.has(start) == could_land_in(chain, start, span) }
+
+  Origins {
+    first: first_to_reach(chain, span.first, :latest),
+    end: first_to_reach(chain, span.last + 1, :earliest),
   }
-
-  var distance = 1
-  while Day.of(span.first - distance) is some(probe) {
-    if follow_to_limit(chain, probe, :latest) < span.first {
-      prove every start: Day {
-        if start <= probe { limit_of(chain, start, :latest) < span.first }
-      } by {
-        if start <= probe { never_overtakes(chain, start, probe, :latest) }
-      }
-
-      return probe + 1
-    }
-
-    distance *= 2
-  }
-
-  first_day
-}
-
-fn latest_reference(chain: [Frozen<Step>], span: Span) -> Day {
-  claim span.last <= result
-  claim every start: Day {
-    if result < start { span.last < limit_of(chain, start, :earliest) }
-  }
-
-  var distance = 1
-  while Day.of(span.last + distance) is some(probe) {
-    if span.last < follow_to_limit(chain, probe, :earliest) {
-      prove every start: Day {
-        if probe <= start { span.last < limit_of(chain, start, :earliest) }
-      } by {
-        if probe <= start { never_overtakes(chain, probe, start, :earliest) }
-      }
-
-      return probe - 1
-    }
-
-    distance *= 2
-  }
-
-  last_day
 }
 
 // The time on an ordinary day. It's none if that's outside the hours that the markets share.

@@ -1,7 +1,7 @@
 // The steps that lead from a recurring day to a deadline's date.
 import ./business { Count, Direction, Roll, count_backward, count_forward, first_open, last_open }
 import ./calendars { Markets }
-import ./days { Day, month_of, month_span }
+import ./days { Boundary, Day, month_of, month_span }
 import ./patterns { Offset }
 
 part proofs/steps
@@ -161,29 +161,69 @@ pub spec fn limit_of(steps: [Frozen<Step>], start: Day, side: Side) -> Day {
   last.limit(limit_of(steps[..steps.size - 1], start, side), side)
 }
 
-pub fn follow_to_limit(steps: [Frozen<Step>], start: Day, side: Side) -> Day {
+// Just the starts from this day on have a limit of `target` or later. It's found by taking the
+// steps in reverse, so a closure is crossed once, however long it is and however many starts are in
+// it.
+pub fn first_to_reach(steps: [Frozen<Step>], target: Boundary, side: Side) -> Boundary {
   claim never panics
-  claim result == limit_of(steps, start, side)
+  claim every start: Day {
+    (result <= start) == (target <= limit_of(steps, start, side))
+  }
 
-  var reached = start
-  for step in steps { reached = step.limit(reached, side) }
-  reached
+  var first = target
+  for at, step in reverse steps {
+    invariant every start: Day {
+      (first <= limit_of(steps[..at], start, side)) == (target <= limit_of(steps, start, side))
+    }
+
+    first = step.first_to_reach(first, side)
+  }
+
+  first
 }
 
-// Starting later never leads to an earlier day. A new kind of Move has to keep this true, since the
-// search for a year's deadlines relies on it.
-pub proof fn never_overtakes(steps: [Frozen<Step>], earlier: Day, later: Day, side: Side) {
-  require earlier <= later
-  claim limit_of(steps, earlier, side) <= limit_of(steps, later, side)
+// There's such a day only because a later start never lands earlier. A new kind of Move has to keep
+// that true.
+fn Step.first_to_reach(self, target: Boundary, side: Side) -> Boundary {
+  claim never panics
+  claim every start: Day { (result <= start) == (target <= @limit(start, side)) }
 
-  if steps.last() is some(last) {
-    before = steps[..steps.size - 1]
-    never_overtakes(before, earlier, later, side)
-    step_keeps_order(
-      last.value,
-      limit_of(before, earlier, side),
-      limit_of(before, later, side),
-      side,
-    )
+  if target == days.first_day or target > days.last_day { return target }
+  match @move {
+    :calendar_days(offset, roll) => {
+      // A day outside the calendar means that every start reaches the target, or that none does.
+      first = first_to_roll_to(roll, @markets, target, side) - offset
+      first.clamp(days.first_day, days.last_day + 1)
+    }
+    :business_days(:forward, count) => count_backward(@markets, target, count) else days.first_day
+    :business_days(:backward, count) =>
+      (count_forward(@markets, target - 1, count) else days.last_day) + 1
+    :nth_business_day(_) | :last_business_day => {
+      month = month_span(target)
+      if target <= @limit(target, side) { month.first } else { month.last + 1 }
+    }
+  }
+}
+
+// The first day that the rule moves to `target` or later.
+fn first_to_roll_to(roll: Roll, markets: Markets, target: Day, side: Side) -> Boundary {
+  proved require days.first_day < target
+
+  // If all of the month's open days are on one side of the target, the whole month goes there.
+  if roll.within_month {
+    month = month_span(target)
+    has_earlier = last_open(markets, month.first, target - 1) is not none
+    has_later = first_open(markets, target, month.last) is not none
+    if not has_earlier and (has_later or target <= end_of_month(target, side)) {
+      return month.first
+    }
+
+    if not has_later { return month.last + 1 }
+  }
+
+  match roll.direction {
+    :forward =>
+      last_open(markets, days.first_day, target - 1).map(day => day + 1) else days.first_day
+    :backward => first_open(markets, target, days.last_day) else (days.last_day + 1)
   }
 }

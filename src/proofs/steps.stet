@@ -1,24 +1,5 @@
-// Why each kind of step keeps days in order, and facts about counting open days.
+// Facts about counting open days.
 part of steps
-
-proof fn step_keeps_order(step: Step, earlier: Day, later: Day, side: Side) {
-  require earlier <= later
-  claim step.limit(earlier, side) <= step.limit(later, side)
-
-  // Two moves off closed days can't cross, since one would have to jump over the open day that the
-  // other lands on. Only counts need a lemma.
-  if step.move is :business_days(_, count) {
-    counts_keep_order(step.markets, count, earlier, later)
-  }
-}
-
-proof fn counts_keep_order(markets: Markets, count: Count, earlier: Day, later: Day) {
-  require earlier <= later
-  claim (count_forward(markets, earlier, count) else days.last_day)
-    <= (count_forward(markets, later, count) else days.last_day)
-  claim (count_backward(markets, earlier, count) else days.first_day)
-    <= (count_backward(markets, later, count) else days.first_day)
-}
 
 proof fn closed_days_add_nothing(markets: Markets, first: Day, end: Day) {
   require first <= end
