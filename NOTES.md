@@ -1,11 +1,6 @@
 # Notes
 
 ## Open questions
-- **What happens to a deadline while one of its markets is shut for months, or for good?** Here it
-  still recurs, and every recurrence is listed. With a market shut from 2030 to 2035, `2 business days
-  before month end` is listed 72 extra times at the end of 2029. If it's shut until 9999, a run for
-  2029 or later doesn't finish in any useful time. End the deadline with `until 2029` to avoid both.
-  The alternative is to refuse such a year, or to let a calendar have a first and a last day.
 - **Should a year mention a date that was shifted out of it?** Here only the year where it lands does.
   `dec 31`, moved forward, appears nowhere in 2028's files, and twice in 2029's.
 - **What should a participant with nothing in the year get?** Here its .ics file has no events.
@@ -24,6 +19,7 @@
 7. Every shifted date is explained.
 8. A deadline is never dropped. If it can't be met, the year is refused.
 9. No deadline is published out of order with the one that it depends on.
+10. No published date comes from a count or a move that passes over more than 90 closed days in a row.
 
 ## Other rules
 - The year is from 1583 to 9998.
@@ -51,6 +47,10 @@
 - A recurrence with no date refuses the year of its reference day. It refuses another only if it
   could have landed there, had the month with too few business days given it one. So if January 2027
   is too short, `21st business day of jan` refuses just 2027, but 30 days before that refuses 2026 too.
+- For the limit of 90 days, a day is closed if it's closed in any of the step's calendars, weekends
+  included. Calendar days, as in `100 days after`, may span any closure. Only the move that follows is
+  limited.
+- A recurrence that passes a long closure and then has no date is refused for having no date.
 - A participant's calendar leaves out ordinary days, weekends, and holidays that fall at a weekend.
 - The folder for `--out` has to be inside one that exists, and can't be `.` or a link.
 - Ids have only lower-case letters, digits and hyphens. Each is defined once for its kind, across all

@@ -101,6 +101,11 @@ one, for the same reference day, or at an earlier time on the same day. For `bef
 reverse. That refuses the year in which the dependent deadline lands. Times are compared after short
 days have changed them, and equal or missing times are fine. Plain `due deadline ID` states no order.
 
+No count of business days, and no move off a closed day, may pass over more than 90 closed days in a
+row. A move includes the day that it fell on, and a count leaves out the day that it starts from. A
+recurrence that would, at any step of its chain, refuses the year of its reference day and the year
+where it would land. So while a market is shut, stop its deadlines with `from` or `until`.
+
 A participant has a `calendars` line, and may have a `deadlines` line.
 
 ## What's proved, and what's tested
@@ -140,8 +145,9 @@ its explanations. That's the year, worked out day by day, from which every file 
 - A participant's share has just its own holidays, short days and deadlines, on every day.
 - No deadline on one of its days is out of order with the one that it depends on.
 - A year is refused only if an open market has no hours left, a deadline lands in it out of order or
-  with no hours for its time, or a recurrence has no date and could belong to that year, as
-  NOTES.md describes. No such recurrence is dropped in silence.
+  with no hours for its time, a recurrence that starts or would land in it passes over more than 90
+  closed days in a row, or a recurrence has no date and could belong to that year, as NOTES.md
+  describes. Any such recurrence does refuse it.
 
 These are only tested:
 - Reading the rules, which includes refusing a repeated id, and turning `5th business day` or `last
@@ -158,8 +164,8 @@ These are only tested:
 
 For most of these, generated rules are compared with a slow model that shares no code with the
 program. They have fixed, Easter and observed holidays, `holidays from`, hours, short days, times,
-short months, chains and participants, and every published file is read back. A second model says
-which years a missing date refuses.
+short months, chains and participants, and every published file is read back. Other models say
+which years a missing date or a long closure refuses, and which warnings are due.
 
 test/large.py checks 1,000 deadlines, in chains of 20, over 30 markets with 200 holidays each. That
 takes about 8 seconds.

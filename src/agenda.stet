@@ -1,8 +1,11 @@
 // A year, worked out day by day. Everything that's published is written from this one value, so no
 // two outputs can disagree.
+import ./business { max_closed_days }
 import ./calendars { Calendar, Hours, Minute, are_trading, is_trading, show_time }
 import ./days { Day, Span, show, year_span }
-import ./deadlines { Deadline, Occurrence, drops_none, is_occurrence, is_stranded }
+import ./deadlines {
+  Deadline, LongClosure, NoDate, Occurrence, drops_none, is_occurrence, is_stranded,
+}
 import ./rulebook { Participant, Rulebook }
 import ./shifts { Shift, are_its_shifts }
 import ./steps { destination, follow }
@@ -122,8 +125,11 @@ fn enter(edit pages: List<AgendaDay>, deadline: Frozen<Deadline>, span: Span) {
     }
   }
 
-  occurrences = deadline.occurrences(span) catch missing {
-    fail no_date(deadline.value, missing.reference)
+  occurrences = deadline.occurrences(span) catch failure {
+    fail match failure {
+      NoDate(missing) => no_date(deadline.value, missing.reference)
+      LongClosure(closure) => long_closure(deadline.value, closure)
+    }
   }
 
   for at, occurrence in occurrences {
@@ -237,4 +243,15 @@ fn no_date(deadline: Deadline, reference: Day) -> Impossible {
   }
 
   panic("a deadline with no date has a step that can't be taken")
+}
+
+fn long_closure(deadline: Deadline, closure: LongClosure) -> Impossible {
+  step = closure.step
+  var place = "in {step.markets.show()}"
+  if step.deadline_id != deadline.id { place += ", as it follows deadline {step.deadline_id}" }
+  Impossible {
+    message: "deadline {deadline.id} would pass over more than {max_closed_days} closed days "
+      + "in a row for {days.date_of(closure.reference)}, {place}: "
+      + "leave that recurrence out with `from` or `until`",
+  }
 }

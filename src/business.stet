@@ -1,7 +1,7 @@
 // Finding and counting the days on which some markets are all open. A search gives none if it runs
 // off either end of the calendar.
 import ./calendars { Markets }
-import ./days { Day, first_day, last_day, month_of, month_span }
+import ./days { Boundary, Day, first_day, last_day, month_of, month_span }
 
 pub type Count = Int where it >= 1
 
@@ -33,6 +33,35 @@ pub fn last_open(markets: Markets, first: Day, last: Day) -> Day? {
   }
 
   none
+}
+
+// No count or move may pass over more closed days in a row than this.
+pub const max_closed_days = 90
+
+pub spec fn begins_long_closure(markets: Markets, first: Day) -> Bool {
+  every day: Day {
+    if first <= day <= first + 90 { not markets.is_open(day) }
+  }
+}
+
+// Whether too many days in a row are closed, from `first` to `last`.
+pub fn has_long_closure(markets: Markets, first: Day, last: Day) -> Bool {
+  claim never panics
+  claim result == any day: Day {
+    first <= day <= last - 90 and begins_long_closure(markets, day)
+  }
+
+  var from: Boundary = first
+  while from + max_closed_days <= last {
+    invariant first <= from and every day: Day {
+      if first <= day < from { not begins_long_closure(markets, day) }
+    }
+
+    open = last_open(markets, from, from + max_closed_days) else return true
+    from = open + 1
+  }
+
+  false
 }
 
 // How many open days there have ever been before this day. So the difference between two of these

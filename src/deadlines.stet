@@ -6,7 +6,7 @@
 import ./calendars { Markets, Minute, are_trading }
 import ./days { Boundary, Day, Span }
 import ./patterns { Pattern }
-import ./steps { Step, destination, first_to_reach, follow, limit_of }
+import ./steps { Step, destination, first_to_reach, goes_too_far, limit_of }
 
 pub type Recurrence = on(Pattern) | business_days(Markets)
 
@@ -52,17 +52,33 @@ pub data Occurrence { reference: Day, day: Day }
 // The deadline recurs on this reference day, but one of its steps has nowhere to land.
 pub data NoDate { reference: Day }
 
+// The recurrence has a date, but this step passes over too many closed days on the way to it.
+pub data LongClosure { reference: Day, step: Frozen<Step> }
+
 pub spec fn is_occurrence(deadline: Deadline, reference: Day, day: Day) -> Bool {
   deadline.recurrence.has(reference) and destination(deadline.steps, reference) == day
 }
 
 pub spec fn has_no_date(deadline: Deadline, reference: Day) -> Bool {
-  deadline.recurrence.has(reference) and destination(deadline.steps, reference) is none
+  destination(deadline.steps, reference) is none
 }
 
-// It has no date, and either it's in the span, or it could have landed there.
+pub spec fn meets_long_closure(deadline: Deadline, reference: Day) -> Bool {
+  any at in 0..deadline.steps.size { goes_too_far_at(deadline.steps, reference, at) }
+}
+
+spec fn goes_too_far_at(chain: [Frozen<Step>], reference: Day, at: Int) -> Bool {
+  chain.get(at) is some(step)
+    and destination(chain[..at], reference) is some(start)
+    and step.apply(start) is some(landed)
+    and goes_too_far(step.value, start, landed)
+}
+
+// It has no date or meets a long closure, and either it's in the span, or it could have landed
+// there.
 pub spec fn is_stranded(deadline: Deadline, span: Span, reference: Day) -> Bool {
-  has_no_date(deadline, reference)
+  deadline.recurrence.has(reference)
+    and (has_no_date(deadline, reference) or meets_long_closure(deadline, reference))
     and (span.has(reference) or could_land_in(deadline.steps, reference, span))
 }
 
@@ -78,8 +94,15 @@ pub spec fn drops_none(deadline: Deadline, span: Span) -> Bool {
 pub fn Deadline.occurrences(self, span: Span) -> List<Occurrence> {
   proved require span.first <= span.last
 
-  // It refuses only for a recurrence that has no date and may belong here, and never drops one.
-  claim if fails NoDate { reference } { is_stranded(self, span, reference) }
+  // It refuses only for a recurrence that's stranded, with the right reason, and never drops one.
+  claim if fails NoDate { reference } {
+    is_stranded(self, span, reference) and has_no_date(self, reference)
+  }
+
+  claim if fails LongClosure { reference, .. } {
+    is_stranded(self, span, reference) and not has_no_date(self, reference)
+  }
+
   claim if succeeds { drops_none(self, span) }
 
   // Each one is right, and `is_occurrence` doesn't know which span was asked for.
@@ -128,11 +151,44 @@ pub fn Deadline.occurrences(self, span: Span) -> List<Occurrence> {
 
     if not (origins.has(reference) or span.has(reference)) { continue }
     if not @recurrence.has(reference) { continue }
-    day = follow(@steps, reference) else fail NoDate { reference }
+    day = @date_for(reference)
     if span.has(day) { listed.push(Occurrence { reference, day }) }
   }
 
   listed
+}
+
+// A missing date outranks a long closure, even one at an earlier step.
+fn Deadline.date_for(self, reference: Day) -> Day {
+  claim if fails NoDate { reference: blamed } {
+    blamed == reference and has_no_date(self, reference)
+  }
+
+  claim if fails LongClosure { reference: blamed, .. } {
+    blamed == reference and meets_long_closure(self, reference) and not has_no_date(self, reference)
+  }
+
+  claim if succeeds {
+    destination(@steps, reference) == result and not meets_long_closure(self, reference)
+  }
+
+  var day = reference, too_far: Frozen<Step>? = none
+  for at, step in @steps {
+    invariant destination(@steps[..at], reference) == day
+    invariant (too_far is not none)
+      == any done in 0..at { goes_too_far_at(@steps, reference, done) }
+
+    landed = step.apply(day) else {
+      proof steps.stays_stuck(@steps, reference, at + 1)
+      fail NoDate { reference }
+    }
+
+    if too_far is none and step.passes_long_closure(day, landed) { too_far = step }
+    day = landed
+  }
+
+  if too_far is some(step) { fail LongClosure { reference, step } }
+  day
 }
 
 // The days from `first` up to, but not including, `end`.

@@ -232,7 +232,7 @@ test "a long closure refuses the years of its recurrences, and the year where th
     deadline d "Report"; calendars b; due 2 business days before month end
     """
   with_tool(() => {
-    expect run_on(shut, "explain 2029") == refused_for_closure("d", "2030-03-31", "in b")
+    expect run_on(shut, "explain 2029") == refused_for_closure("d", "2030-04-30", "in b")
     expect run_on(shut, "explain 2033") == refused_for_closure("d", "2033-01-31", "in b")
     for year in [2028, 2036] {
       expect run_on(shut, "timetable {year}").stdout.count("[d]") == 12

@@ -1,5 +1,12 @@
-// Facts about counting open days.
+// Facts about chains of steps, and about counting open days.
 part of steps
+
+pub proof fn stays_stuck(steps: [Frozen<Step>], start: Day, taken: Int) {
+  require 0 <= taken <= steps.size and destination(steps[..taken], start) is none
+  claim destination(steps, start) is none
+
+  if taken < steps.size { stays_stuck(steps[..steps.size - 1], start, taken) }
+}
 
 proof fn closed_days_add_nothing(markets: Markets, first: Day, end: Day) {
   require first <= end
