@@ -88,6 +88,81 @@ test "explain covers the shifted dates, and no others" with scenarios {
   })
 }
 
+test "a date that's shifted out of the year is still explained" with scenarios {
+  annual = """
+    calendar b; holiday "New Year" jan 1
+    deadline d "Annual return"; calendars b; due dec 31; if closed forward
+    """
+  with_tool(() => {
+    expect run_on(annual, "explain 2028") == CommandResult {
+      stdout: """
+        Shifted dates, 2028 (Brasília time)
+
+        Landing in another year:
+
+        Tue 2029-01-02  Annual return [d]: moved off a closed day
+          The reference day is Sun 2028-12-31.
+          d: Sun 2028-12-31 is closed, so it moves forward to Tue 2029-01-02.
+            Sun 2028-12-31 is closed in b (weekend).
+            Mon 2029-01-01 is closed in b (New Year).
+
+        """,
+    }
+
+    expect not run_on(annual, "timetable 2028").stdout.contains("[d]")
+  })
+}
+
+test "dates that land in another year come after the year's own" with scenarios {
+  half_yearly = """
+    calendar b; holiday "New Year" jan 1
+    deadline d "Half-year fee"; calendars b; due day 1 of jan jul; if closed backward; at 15:00
+    """
+  with_tool(() => {
+    expect run_on(half_yearly, "explain 2029") == CommandResult {
+      stdout: """
+        Shifted dates, 2029 (Brasília time)
+
+        Fri 2029-06-29 15:00  Half-year fee [d]: moved off a closed day
+          The reference day is Sun 2029-07-01.
+          d: Sun 2029-07-01 is closed, so it moves backward to Fri 2029-06-29.
+            Sat 2029-06-30 is closed in b (weekend).
+            Sun 2029-07-01 is closed in b (weekend).
+
+        Mon 2029-12-31 15:00  Half-year fee [d]: moved off a closed day
+          The reference day is Tue 2030-01-01.
+          d: Tue 2030-01-01 is closed, so it moves backward to Mon 2029-12-31.
+            Tue 2030-01-01 is closed in b (New Year).
+
+        Landing in another year:
+
+        Fri 2028-12-29 15:00  Half-year fee [d]: moved off a closed day
+          The reference day is Mon 2029-01-01.
+          d: Mon 2029-01-01 is closed, so it moves backward to Fri 2028-12-29.
+            Sat 2028-12-30 is closed in b (weekend).
+            Sun 2028-12-31 is closed in b (weekend).
+            Mon 2029-01-01 is closed in b (New Year).
+
+        """,
+    }
+  })
+}
+
+test "a date with no possible time in the year where it lands is explained without one"
+    with scenarios {
+  no_time = """
+    calendar b; short "Morning" 08:00-12:00 jan 1
+    calendar c; short "Afternoon" 13:00-18:00 jan 1
+    deadline d "Return"; calendars b c; due dec 31; if closed forward; at 15:00
+    """
+  with_tool(() => {
+    expect run_on(no_time, "explain 2028").stdout
+      .contains("\nMon 2029-01-01  Return [d]: moved off a closed day\n")
+    expect run_on(no_time, "explain 2029")
+      == refused(1, "deadline d falls on Mon 2029-01-01, when b+c share no hours")
+  })
+}
+
 test "a year in which the rules can't be met is refused, with the reason" with scenarios {
   (rules, message) = each(
     (
