@@ -206,8 +206,8 @@ pub data Entry {
   usual_time: Int?,
 }
 
-// What lands in the year, in the timetable's order. A link is shifted if it would have landed
-// elsewhere with no holidays and no rule for closed days.
+// What lands in the year or has its reference day there, in the timetable's order. A link is shifted
+// if it would have landed elsewhere with no holidays and no rule for closed days.
 pub fn World.entries(self, year: Int) -> List<Entry> {
   joints = @chain.map(link => Joint(@markets, link.named))
   plain = joints.map(joint => joint.without_holidays())
@@ -224,11 +224,11 @@ pub fn World.entries(self, year: Int) -> List<Entry> {
       was_moved = link.rule is not none and landed != plus(day, link.distance)
       route.push(landed)
       obstacles.append(joints[depth].obstacles(link, day, landed))
-      if landed.year == year {
+      if landed.year == year or reference.year == year {
         usual_time = link.at.map(at => at.wanted(joints[depth].hours(none)))
         time = joints[depth].time(link, landed)
-        if link.at is not none and time is none { fail Refused {} }
-        if depth > 0 {
+        if landed.year == year and link.at is not none and time is none { fail Refused {} }
+        if landed.year == year and depth > 0 {
           previous = When { day, time: joints[depth - 1].time(@chain[depth - 1], day) }
           if When { day: landed, time }.compare(previous) * link.distance < 0 { fail Refused {} }
         }
@@ -238,7 +238,7 @@ pub fn World.entries(self, year: Int) -> List<Entry> {
         if follows_shift { shifts.push("follows a shifted date") }
         if skipped_holiday { shifts.push("holiday not counted") }
         if was_moved { shifts.push("moved off a closed day") }
-        if time != usual_time { shifts.push("time changed by a short day") }
+        if time is not none and time != usual_time { shifts.push("time changed by a short day") }
         entries.push(Entry {
           depth,
           named: link.named,
@@ -268,6 +268,7 @@ pub fn Entry.row(self) -> Text {
 
 // All the rows of the year's timetable.csv.
 pub fn World.rows(self, year: Int) -> List<Text> {
-  rows = model_markets.rows(@markets, year) + @entries(year).map(entry => entry.row())
+  landed = @entries(year).filter(entry => entry.day.year == year)
+  rows = model_markets.rows(@markets, year) + landed.map(entry => entry.row())
   rows.sorted_by(row => copy row[..10])
 }

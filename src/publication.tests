@@ -77,11 +77,24 @@ fn check_explanation(paragraph: Str, entry: Entry) {
   }
 }
 
-fn check_explanations(written: Str, entries: [Entry]) {
+fn check_paragraphs(written: Str, entries: [Entry]) {
+  paragraphs = written.split_text("\n\n")[1..].map(paragraph => copy paragraph)
+  expect paragraphs.size == entries.size
+  for at, entry in entries { check_explanation(paragraphs[at], entry) }
+}
+
+fn check_explanations(written: Str, entries: [Entry], year: Int) {
   shifted = entries.filter(entry => not entry.shifts.is_empty())
-  paragraphs = written.split_text("\n\n")[1..].filter(text => text != "No date was shifted.\n")
-  expect paragraphs.size == shifted.size
-  for at, entry in shifted { check_explanation(paragraphs[at], entry) }
+  if shifted.is_empty() {
+    expect written.ends_with("(Brasília time)\n\nNo date was shifted.\n")
+    return
+  }
+
+  (own, rest) = written.cut_text("\n\nLanding in another year:")
+  elsewhere = shifted.filter(entry => entry.day.year != year)
+  check_paragraphs(own, shifted.filter(entry => entry.day.year == year))
+  expect (rest is none) == elsewhere.is_empty()
+  if rest is some(others) { check_paragraphs(others, elsewhere) }
 }
 
 // The id and the start of a row's event. Brasília has been three hours behind UTC since 2019.
@@ -117,7 +130,7 @@ test "every published file says what the model does" (seed: u64, named: Named, i
     == "timetable.txt timetable.csv shifts.txt participants/p.txt participants/p.csv participants/p.ics"
   check_timetable(files[0].contents, rows)
   check_sheet(files[1].contents, rows)
-  check_explanations(files[2].contents, entries)
+  check_explanations(files[2].contents, entries, year)
 
   own_rows = rows.filter(row => {
     [_, kind, id, description, ..] = cells(row) else panic("a row has ten cells")
@@ -128,7 +141,7 @@ test "every published file says what the model does" (seed: u64, named: Named, i
   (timetable, some(explained)) =
     files[3].contents.cut_text("\n\n\nShifted") else panic("it has two parts")
   check_timetable(timetable, own_rows)
-  check_explanations(explained, entries.filter(entry => entry.depth is 0 | 3))
+  check_explanations(explained, entries.filter(entry => entry.depth is 0 | 3), year)
   check_sheet(files[4].contents, own_rows)
   check_events(files[5].contents, own_rows)
 }
