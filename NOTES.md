@@ -1,8 +1,10 @@
 # Notes
 
 ## Open questions
-- **Should a year mention a date that was shifted out of it?** Here only the year where it lands does.
-  `dec 31`, moved forward, appears nowhere in 2028's files, and twice in 2029's.
+- **Should a year explain a date that's out of order in another year?** Here it does. Only the year
+  where it lands is refused, so no timetable or calendar has it. But the year of its reference day
+  still shows it under "Landing in another year", with no sign that it's out of order. The
+  alternatives are to mark that entry, or to leave it out.
 - **What should a participant with nothing in the year get?** Here its .ics file has no events.
   RFC 5545 asks for at least one component, so a strict calendar program may reject it. The
   alternative is to leave that file out.
@@ -14,9 +16,9 @@
 3. A deadline that falls on an open day stays there, and any other moves no further than it has to.
 4. A count of business days counts exactly the days that are open in all the deadline's calendars.
 5. Dates near New Year come out the same whichever year is generated. None is lost between two
-   years, and none is published in both.
+   years, and none is in the timetables or calendars of both.
 6. Circular definitions are refused.
-7. Every shifted date is explained.
+7. Every shifted date is explained, in the year where it lands and in the year of its reference day.
 8. A deadline is never dropped. If it can't be met, the year is refused.
 9. No deadline is published out of order with the one that it depends on.
 10. No published date comes from a count or a move that passes over more than 90 closed days in a row.

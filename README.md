@@ -56,6 +56,10 @@ The *reference day* is the one that a chain of deadlines starts from. The timeta
 "for 2027-01-31". A year has the deadlines that land in it, even if their reference days are in
 another. So if you list a partner's holidays by date, list those on the other side of New Year too.
 
+A shifted date whose reference day is in the year, but which lands in another, is explained in both.
+It comes after the year's own, under "Landing in another year:", and without a time if it has no
+possible one there. Timetables, CSV and iCalendar files list it only in the year where it lands.
+
 ### Days
 | Write | For |
 |-|-|
@@ -138,11 +142,14 @@ its explanations. That's the year, worked out day by day, from which every file 
 - A day has just the deadlines that land on it, in order of time, whichever year their reference
   days are in. So no date depends on which year was asked for. No recurrence is listed twice, given
   that ids differ.
+- Apart from its days, it has just the recurrences that start in the year and land in another, with
+  the dates and times that they have there.
 - A date is marked with each way in which it was shifted, and no other. Each marked date gets an
   explanation, with a line for every step, for every closed day that shifted it, and for a short
   month or a changed time. Those closed days are enough to work out each step's date, along with the
   usual weekends for a count of business days.
-- A participant's share has just its own holidays, short days and deadlines, on every day.
+- A participant's share has just its own holidays, short days and deadlines, on every day, and just
+  its own deadlines among those that land in another year.
 - No deadline on one of its days is out of order with the one that it depends on.
 - A year is refused only if an open market has no hours left, a deadline lands in it out of order or
   with no hours for its time, a recurrence that starts or would land in it passes over more than 90
@@ -158,7 +165,8 @@ These are only tested:
   deadlines, and three calendars.
 - That a calendar has no holidays but its own and those that it takes.
 - Which calendars are warned of for listing no holiday in a year.
-- The wording of explanations and messages, and writing the agenda out as text, CSV and iCalendar.
+- The wording and order of explanations, the wording of messages, and writing the agenda out as
+  text, CSV and iCalendar.
 - That a folder is published whole or not at all, even after a power cut.
 - That the command finishes without a panic. Most of the proofs say nothing of a run that doesn't.
 

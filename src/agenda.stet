@@ -4,7 +4,7 @@ import ./business { max_closed_days }
 import ./calendars { Calendar, Hours, Minute, are_trading, is_trading, show_time }
 import ./days { Day, Span, show, year_span }
 import ./deadlines {
-  Deadline, LongClosure, NoDate, Occurrence, drops_none, is_occurrence, is_stranded,
+  Deadline, LongClosure, NoDate, Occurrence, drops_none, is_departure, is_occurrence, is_stranded,
 }
 import ./rulebook { Participant, Rulebook }
 import ./shifts { Shift, are_its_shifts }
@@ -29,7 +29,9 @@ pub data Due {
 // What's due is in order of time, and ends with whatever has no time.
 pub data AgendaDay { day: Day, markets: List<MarketDay>, due: List<Due> = [] }
 
-pub data Agenda { year: Year, days: List<AgendaDay> }
+// What's `elsewhere` has its reference day in this year, but lands in another. It's here only to be
+// explained, and the year where it lands decides whether it can be met.
+pub data Agenda { year: Year, days: List<AgendaDay>, elsewhere: List<Due> }
 
 // The rules are well formed, but can't be met in this year.
 pub data Impossible { message: Text }
@@ -76,6 +78,10 @@ pub fn Agenda.new(book: Rulebook, year: Year) -> Agenda {
     }
   }
 
+  claim if succeeds {
+    are_departures(result.elsewhere, book.deadlines, year_span(year))
+  }
+
   span = year_span(year)
   var pages = market_pages(book.calendars, span)
   for at, deadline in book.deadlines {
@@ -88,8 +94,24 @@ pub fn Agenda.new(book: Rulebook, year: Year) -> Agenda {
     enter(edit pages, deadline, span)
   }
 
-  for edit page in pages { page.due.sort_by(due => due.time else (24 * 60)) }
-  Agenda { year, days: pages }
+  for edit page in pages { page.due.sort_by(due => due.place_in_day()) }
+  Agenda { year, days: pages, elsewhere: landing_elsewhere(book.deadlines, span) }
+}
+
+fn Due.place_in_day(self) -> Int { @time else (24 * 60) }
+
+fn landing_elsewhere(all: [Frozen<Deadline>], span: Span) -> List<Due> {
+  proved require every deadline in all { drops_none(deadline.value, span) }
+  claim are_departures(result, all, span)
+
+  var listed = List<Due>()
+  for at, deadline in all {
+    invariant are_departures(listed, all[..at], span)
+
+    listed.append(deadline.departures(span).map(occurrence => Due(deadline, occurrence)))
+  }
+
+  listed.sorted_by(due => (due.occurrence.day, due.place_in_day()))
 }
 
 fn market_pages(all: [Frozen<Calendar>], span: Span) -> List<AgendaDay> {
@@ -152,6 +174,7 @@ fn enter(edit pages: List<AgendaDay>, deadline: Frozen<Deadline>, span: Span) {
 pub fn Agenda.for_participant(self, participant: Participant) -> Agenda {
   claim result.year == @year and result.days.size == @days.size
   claim every at, page in result.days { is_own_part(page, @days[at], participant) }
+  claim are_own_deadlines(result.elsewhere, @elsewhere, participant)
 
   pages = @days.map(page => AgendaDay {
     day: page.day,
@@ -161,7 +184,8 @@ pub fn Agenda.for_participant(self, participant: Participant) -> Agenda {
     due: page.due.filter(due => participant.deadline_ids.has(due.deadline.id)),
   })
 
-  Agenda { year: @year, days: pages }
+  elsewhere = @elsewhere.filter(due => participant.deadline_ids.has(due.deadline.id))
+  Agenda { year: @year, days: pages, elsewhere }
 }
 
 fn market_day(calendar: Calendar, day: Day) -> MarketDay {
@@ -193,14 +217,23 @@ fn schedule(deadline: Frozen<Deadline>, occurrence: Occurrence) -> Due {
     result.deadline == deadline and result.occurrence == occurrence and is_timed_and_marked(result)
   }
 
-  time = deadline.time_on(occurrence.day)
-  if time is none and deadline.time is not none {
+  due = Due(deadline, occurrence)
+  if due.time is none and deadline.time is not none {
     fail Impossible {
       message: "deadline {deadline.id} falls on {show(occurrence.day)}, when {deadline.markets().show()} share no hours",
     }
   }
 
   check_order(deadline.value, occurrence)
+  due
+}
+
+fn Due.new(deadline: Frozen<Deadline>, occurrence: Occurrence) -> Due {
+  claim result.deadline == deadline
+    and result.occurrence == occurrence
+    and is_timed_and_marked(result)
+
+  time = deadline.time_on(occurrence.day)
   Due { deadline, occurrence, time, shifts: shifts.shifts_of(deadline.value, occurrence) }
 }
 

@@ -29,6 +29,7 @@ spec fn is_due_on(due: Due, day: Day) -> Bool {
   due.occurrence.day == day
     and is_occurrence(due.deadline.value, due.occurrence.reference, day)
     and is_timed_and_marked(due)
+    and (due.time is none) == (due.deadline.time is none)
     and not is_out_of_order(due.deadline.value, due.occurrence)
 }
 
@@ -36,8 +37,7 @@ spec fn is_timed_and_marked(due: Due) -> Bool {
   deadline = due.deadline.value
   are_its_shifts(due.shifts, deadline, due.occurrence) and match deadline.time {
     none => due.time is none
-    some(stated) =>
-      due.time is not none and due.time == stated.on(deadline.markets(), due.occurrence.day)
+    some(stated) => due.time == stated.on(deadline.markets(), due.occurrence.day)
   }
 }
 
@@ -51,6 +51,22 @@ spec fn lists(page: AgendaDay, deadline: Frozen<Deadline>, reference: Day) -> Bo
   any due in page.due {
     due.deadline == deadline and due.occurrence.reference == reference
   }
+}
+
+// They're just the recurrences that start in the span and land outside it.
+spec fn are_departures(listed: [Due], all: [Frozen<Deadline>], span: Span) -> Bool {
+  (every due in listed {
+    all.has(due.deadline)
+      and is_departure(due.deadline.value, span, due.occurrence)
+      and is_timed_and_marked(due)
+  })
+    and every deadline in all {
+      every found: Occurrence {
+        if is_departure(deadline.value, span, found) {
+          any due in listed { due.deadline == deadline and due.occurrence == found }
+        }
+      }
+    }
 }
 
 spec fn has_no_repeats(page: AgendaDay) -> Bool {
@@ -142,7 +158,11 @@ spec fn is_own_part(own: AgendaDay, whole: AgendaDay, participant: Participant) 
           and market.status is not :open(_)
           and market.status is not :weekend)
     }
-    and every due: Due {
-      own.due.has(due) == (whole.due.has(due) and participant.deadline_ids.has(due.deadline.id))
-    }
+    and are_own_deadlines(own.due, whole.due, participant)
+}
+
+spec fn are_own_deadlines(own: [Due], whole: [Due], participant: Participant) -> Bool {
+  every due: Due {
+    own.has(due) == (whole.has(due) and participant.deadline_ids.has(due.deadline.id))
+  }
 }

@@ -6,7 +6,7 @@
 import ./calendars { Markets, Minute, are_trading }
 import ./days { Boundary, Day, Span }
 import ./patterns { Pattern }
-import ./steps { Step, destination, first_to_reach, goes_too_far, limit_of }
+import ./steps { Step, destination, first_to_reach, follow, goes_too_far, limit_of }
 
 pub type Recurrence = on(Pattern) | business_days(Markets)
 
@@ -153,6 +153,32 @@ pub fn Deadline.occurrences(self, span: Span) -> List<Occurrence> {
     if not @recurrence.has(reference) { continue }
     day = @date_for(reference)
     if span.has(day) { listed.push(Occurrence { reference, day }) }
+  }
+
+  listed
+}
+
+pub spec fn is_departure(deadline: Deadline, span: Span, found: Occurrence) -> Bool {
+  is_occurrence(deadline, found.reference, found.day)
+    and span.has(found.reference)
+    and not span.has(found.day)
+}
+
+// The recurrences whose reference days are in the span, but which land outside it.
+pub fn Deadline.departures(self, span: Span) -> List<Occurrence> {
+  proved require drops_none(self, span)
+  claim every found: Occurrence { result.has(found) == is_departure(self, span, found) }
+
+  origins = origins_of(@steps, span)
+  var listed = List<Occurrence>()
+  for reference in span.first..span.last + 1 {
+    invariant every found: Occurrence {
+      listed.has(found) == (is_departure(self, span, found) and found.reference < reference)
+    }
+
+    if origins.has(reference) or not @recurrence.has(reference) { continue }
+    day = follow(@steps, reference) else panic("a recurrence with no date refuses its own span")
+    listed.push(Occurrence { reference, day })
   }
 
   listed

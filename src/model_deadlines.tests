@@ -206,8 +206,8 @@ pub data Entry {
   usual_time: Int?,
 }
 
-// What lands in the year or has its reference day there, in the timetable's order. A link is shifted
-// if it would have landed elsewhere with no holidays and no rule for closed days.
+// What lands in the year or has its reference day there, in the timetable's order. A link is
+// shifted if it would have landed elsewhere with no holidays and no rule for closed days.
 pub fn World.entries(self, year: Int) -> List<Entry> {
   joints = @chain.map(link => Joint(@markets, link.named))
   plain = joints.map(joint => joint.without_holidays())

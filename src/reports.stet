@@ -2,7 +2,7 @@
 import unicode
 import ./agenda { Agenda, AgendaDay, Due, MarketDay }
 import ./calendars { all_day, show_time }
-import ./days { Day, date_of, show }
+import ./days { date_of, show }
 import ./shifts
 
 pub fn timetable(year: Agenda, title: Str = "Daily timetable") -> Text {
@@ -23,27 +23,34 @@ pub fn explanations(year: Agenda) -> Text {
 }
 
 fn explanation_entries(year: Agenda) -> List<Text> {
-  // Every shifted date is explained.
+  // Every shifted date is explained, even if it has left the year.
   claim every page in year.days {
     every due in page.due {
-      if not due.shifts.is_empty() { result.has(explanation(page.day, due)) }
+      if not due.shifts.is_empty() { result.has(explanation(due)) }
     }
+  }
+
+  claim every due in year.elsewhere {
+    if not due.shifts.is_empty() { result.has(explanation(due)) }
   }
 
   var entries = List<Text>()
   for page in year.days {
     for due in page.due {
-      if not due.shifts.is_empty() { entries.push(explanation(page.day, due)) }
+      if not due.shifts.is_empty() { entries.push(explanation(due)) }
     }
   }
 
+  departed = year.elsewhere.filter(due => not due.shifts.is_empty())
+  if not departed.is_empty() { entries.push("\nLanding in another year:\n") }
+  for due in departed { entries.push(explanation(due)) }
   entries
 }
 
-fn explanation(day: Day, due: Due) -> Text {
+fn explanation(due: Due) -> Text {
   time = if due.time is some(minute) { " {show_time(minute)}" } else { "" }
   lines = shifts.explain(due.deadline.value, due.occurrence)
-  "\n{show(day)}{time}  {name(due)}: {shift_labels(due)}\n{indented(lines)}"
+  "\n{show(due.occurrence.day)}{time}  {name(due)}: {shift_labels(due)}\n{indented(lines)}"
 }
 
 fn heading(title: Str, year: Agenda) -> Text { "{title}, {year.year} (Brasília time)\n" }
