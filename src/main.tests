@@ -466,6 +466,27 @@ test "a participant's calendar reaches the first and the last day of the year" w
   })
 }
 
+test "a participant with no events gets its text and CSV, but no iCalendar file" with scenarios {
+  with_tool(() => {
+    idle = `calendar b; participant p "P"; calendars b`
+    expect run_on(idle, "publish 2027 -o out") == CommandResult {}
+    expect read_file("out/participants/p.ics") is none
+    expect published("out/participants/p.txt").starts_with("P, 2027")
+    expect read_rows("out/participants/p.csv").size == 1
+  })
+}
+
+test "rules with no calendar are refused" with scenarios {
+  with_tool(() => {
+    for command in ["explain 2027", "timetable 2027", "publish 2027 -o out"] {
+      expect run_on("# To be filled in.\n", command) == refused(1, "the rules have no calendar")
+    }
+
+    expect read_file("out/timetable.txt") is none
+    expect run_on("", "explain 2027 markets").exit_code == 0
+  })
+}
+
 test "publish replaces nothing, and writes nothing for rules that are refused" with scenarios {
   with_tool(() => {
     expect run_command("publish 2027 fees -o out").exit_code == 1
