@@ -145,3 +145,31 @@ test "every published file says what the model does" (seed: u64, named: Named, i
   check_sheet(files[4].contents, own_rows)
   check_events(files[5].contents, own_rows)
 }
+
+test "a participant has an iCalendar file just when there's an event to put in it" {
+  (occasion, occasions) = each(
+    ("", 0),
+    (`holiday "On a Monday" jan 3`, 1),
+    (`holiday "On a Saturday" jan 1`, 0),
+    (`holiday "Last year" 2027-01-01`, 0),
+    (`short "Eve" 09:00-12:00 dec 29`, 1),
+    (`calendar other; holiday "Not its own" jan 3`, 0),
+  )
+
+  // The last day of 2028 is a Sunday.
+  (due, dates) = each(("dec 28", 1), ("dec 31", 0), ("dec 28 from 2029", 0))
+  (own, deadlines) = each(("", 0), ("deadlines d", dates))
+  book = rulebook.load(rules("""
+    calendar b; {occasion}
+    deadline d "D"; calendars b; due {due}; if closed forward
+    participant p "P"; calendars b; {own}
+    """))
+  files = documents(Agenda(book, 2028), book.participants, Moment.epoch())
+  expect files[3].name == "participants/p.txt" and files[4].name == "participants/p.csv"
+  events = files.get(5).map(file => file.contents.count("BEGIN:VEVENT"))
+  if occasions + deadlines == 0 {
+    expect events is none
+  } else {
+    expect events == occasions + deadlines
+  }
+}

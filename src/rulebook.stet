@@ -18,7 +18,7 @@ pub data Rulebook {
   calendars: List<Frozen<Calendar>>,
   deadlines: List<Frozen<Deadline>>,
   participants: List<Participant>,
-}
+} where calendars.size > 0
 
 type Linked<T> = Map<Text, Frozen<T>>
 
