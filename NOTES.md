@@ -5,9 +5,6 @@
   where it lands is refused, so no timetable or calendar has it. But the year of its reference day
   still shows it under "Landing in another year", with no sign that it's out of order. The
   alternatives are to mark that entry, or to leave it out.
-- **What should a participant with nothing in the year get?** Here its .ics file has no events.
-  RFC 5545 asks for at least one component, so a strict calendar program may reject it. The
-  alternative is to leave that file out.
 
 ## Rules that must always hold
 1. A deadline always lands on a day that's open in every calendar it names.

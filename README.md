@@ -11,7 +11,7 @@ days across several markets. Build it with `stet build`, which writes tmp/main.
 |-|-|
 | timetable.txt, timetable.csv | Every day's hours in every market, and what falls due |
 | shifts.txt | An explanation of every shifted date |
-| participants/ID.txt, .csv, .ics | One participant's holidays, short days and deadlines |
+| participants/ID.txt, .csv, .ics | One participant's holidays, short days and deadlines. With none, there's no .ics |
 
 The folder has to be new or empty, so publishing never replaces anything. The exit code is 1 if the
 rules are refused, 2 for a wrong argument or an unreadable file, and 3 if the output can't be written.
@@ -19,6 +19,7 @@ rules are refused, 2 for a wrong argument or an unreadable file, and 3 if the ou
 ## Writing rules
 Rules are UTF-8 text, in any order and any number of files. `#` begins a comment. All times are in
 Brasília time, including a partner market's. No holiday is built in, but examples/ has a start.
+Rules with no calendar are refused.
 
     calendar br
       hours 06:30-18:30

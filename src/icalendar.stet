@@ -10,7 +10,13 @@ import ./shifts
 
 data Event { id: Text, day: Day, time: Minute? = none, summary: Text, description: Text = "" }
 
-pub fn write(year: Agenda, title: Str, published_at: Moment) -> Text {
+// It's none if there are no events, since RFC 5545 forbids an empty calendar.
+pub fn write(year: Agenda, title: Str, published_at: Moment) -> Text? {
+  events = year.days.flat_map(page => {
+    page.markets.map(market => market_event(page.day, market)) + page.due.map(due_event)
+  })
+
+  if events.is_empty() { return none }
   brasilia = tzdata.load("America/Sao_Paulo") else panic("the zone is built in")
   var lines: List<Text> = [
     "BEGIN:VCALENDAR",
@@ -18,13 +24,7 @@ pub fn write(year: Agenda, title: Str, published_at: Moment) -> Text {
     "PRODID:-//settlecal//Settlement Year Calendars//EN",
     "X-WR-CALNAME:{escape(title)} {year.year}",
   ]
-  for page in year.days {
-    for event in page.markets.map(market => market_event(page.day, market))
-        + page.due.map(due_event) {
-      lines.append(event.lines(brasilia, published_at))
-    }
-  }
-
+  for event in events { lines.append(event.lines(brasilia, published_at)) }
   lines.push("END:VCALENDAR")
   lines.map(line => fold(line)).join("")
 }

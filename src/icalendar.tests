@@ -12,6 +12,7 @@ fn written(year: agenda.Year, more: Str = "") -> Text {
   }
 
   write(Agenda(book, year).for_participant(participant), "Banks, all", Moment.epoch())
+    else panic("it has a fee")
 }
 
 test "a holiday lasts all day, and a moved deadline keeps its id" {

@@ -22,11 +22,15 @@ fn participant_documents(year: Agenda, participant: Participant, now: Moment) ->
   own = year.for_participant(participant)
   stem = "participants/{participant.id}"
   text = "{reports.timetable(own, participant.title)}\n\n{reports.explanations(own)}"
-  [
+  var files: List<Document> = [
     Document { name: "{stem}.txt", contents: text },
     Document { name: "{stem}.csv", contents: sheet.write(own) },
-    Document { name: "{stem}.ics", contents: icalendar.write(own, participant.title, now) },
   ]
+  if icalendar.write(own, participant.title, now) is some(contents) {
+    files.push(Document { name: "{stem}.ics", contents })
+  }
+
+  files
 }
 
 // The folder appears whole or not at all, and has to be new or empty. So it never mixes two

@@ -58,10 +58,17 @@ fn link(written: Definitions) -> Rulebook {
 
   linked_calendars = link_calendars(written.calendars)
   linked_deadlines = link_deadlines(written.deadlines, linked_calendars)
+  participants = link_participants(written)
+
+  // This comes last, since a line that names a missing calendar gives a better message.
+  if linked_calendars.is_empty() {
+    fail words.Mistake { place: none, message: "the rules have no calendar" }
+  }
+
   book = Rulebook {
     calendars: linked_calendars.values(),
     deadlines: written.deadlines.keys().map(id => known(linked_deadlines, id)),
-    participants: link_participants(written),
+    participants,
   }
 
   prove every id: Text {

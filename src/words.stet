@@ -3,12 +3,15 @@ import scan
 
 pub data Place { file: Text, line: Int }
 
-// Why the rules are refused, and where to mend them.
-pub data Mistake { place: Place, message: Text }
+// Why the rules are refused, and where to mend them, unless no line is at fault.
+pub data Mistake { place: Place?, message: Text }
 
 pub fn Place.mistake(self, message: Str) -> Mistake { Mistake { place: self, message } }
 pub fn Place.show(self) -> Text { "{@file}:{@line}" }
-pub fn Mistake.show(self) -> Text { "{@place.show()}: {@message}" }
+
+pub fn Mistake.show(self) -> Text {
+  if @place is some(place) { "{place.show()}: {@message}" } else { @message }
+}
 
 // A quoted text is one word, and keeps its quotes so that it's never taken for a keyword.
 pub type Line { pub readonly place: Place, words: List<Text>, next: Size = 0 }
