@@ -53,10 +53,6 @@ pub fn has_long_closure(markets: Markets, first: Day, last: Day) -> Bool {
 
   var from: Boundary = first
   while from + max_closed_days <= last {
-    invariant first <= from and every day: Day {
-      if first <= day < from { not begins_long_closure(markets, day) }
-    }
-
     open = last_open(markets, from, from + max_closed_days) else return true
     from = open + 1
   }

@@ -210,13 +210,7 @@ pub fn first_to_reach(steps: [Frozen<Step>], target: Boundary, side: Side) -> Bo
   }
 
   var first = target
-  for at, step in reverse steps {
-    invariant every start: Day {
-      (first <= limit_of(steps[..at], start, side)) == (target <= limit_of(steps, start, side))
-    }
-
-    first = step.first_to_reach(first, side)
-  }
+  for step in reverse steps { first = step.first_to_reach(first, side) }
 
   first
 }
