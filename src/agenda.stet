@@ -212,6 +212,7 @@ fn market_day(calendar: Calendar, day: Day) -> MarketDay {
 }
 
 fn schedule(deadline: Frozen<Deadline>, occurrence: Occurrence) -> Due {
+  proved require is_occurrence(deadline.value, occurrence.reference, occurrence.day)
   claim fails == cant_be_scheduled(deadline.value, occurrence)
   claim if succeeds {
     result.deadline == deadline and result.occurrence == occurrence and is_timed_and_marked(result)
@@ -249,18 +250,24 @@ fn When.show(self) -> Text {
 }
 
 fn check_order(deadline: Deadline, occurrence: Occurrence) {
+  proved require is_occurrence(deadline, occurrence.reference, occurrence.day)
   claim fails == is_out_of_order(deadline, occurrence)
 
   other = deadline.depends_on else return
-  order = deadline.stated_order() else return
-  other_day = follow(other.steps, occurrence.reference) else panic("its steps begin this one's")
+  inherited = deadline.steps[..deadline.steps.size - 1]
+
+  // A count of business days always ends on its stated side, and plain `due deadline a` has none.
+  :calendar_days(offset, _) = deadline.steps[inherited.size].move else return
+  if offset == 0 { return }
+  other_day = follow(inherited, occurrence.reference) else panic("an occurrence has a date")
   own = When { day: occurrence.day, time: deadline.time_on(occurrence.day) }
   others = When { day: other_day, time: other.time_on(other_day) }
-  is_reversed = if order is :after { own.is_before(others) } else { others.is_before(own) }
+  is_reversed = if offset > 0 { own.is_before(others) } else { others.is_before(own) }
   if is_reversed {
+    side = if offset > 0 { "after" } else { "before" }
     fail Impossible {
       message: "deadline {deadline.id} is out of order for {days.date_of(occurrence.reference)}: "
-        + "it's due {own.show()}, but has to be {order.name} deadline {other.id}, "
+        + "it's due {own.show()}, but has to be {side} deadline {other.id}, "
         + "which is due {others.show()}",
     }
   }

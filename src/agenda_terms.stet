@@ -122,12 +122,14 @@ spec fn cant_be_scheduled(deadline: Deadline, occurrence: Occurrence) -> Bool {
   has_no_time(deadline, occurrence.day) or is_out_of_order(deadline, occurrence)
 }
 
+// All but the last of its steps are those of the deadline that it depends on.
 spec fn is_out_of_order(deadline: Deadline, occurrence: Occurrence) -> Bool {
   other = deadline.depends_on else return false
-  other_day = destination(other.steps, occurrence.reference) else return false
+  last = deadline.steps.size - 1
+  other_day = destination(deadline.steps[..last], occurrence.reference) else return false
   is_earlier = is_due_first(deadline, occurrence.day, other.value, other_day)
   is_later = is_due_first(other.value, other_day, deadline, occurrence.day)
-  match deadline.steps[deadline.steps.size - 1].move {
+  match deadline.steps[last].move {
     :calendar_days(offset, _) => offset > 0 and is_earlier or offset < 0 and is_later
     :business_days(:forward, _) => is_earlier
     :business_days(:backward, _) => is_later

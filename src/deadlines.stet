@@ -33,17 +33,6 @@ pub data Deadline {
 
 pub fn Deadline.markets(self) -> read Markets { @steps[@steps.size - 1].markets }
 
-pub type Order = before | after
-
-// The word in its `due` line. Plain `due deadline a` has none.
-pub fn Deadline.stated_order(self) -> Order? {
-  match @steps[@steps.size - 1].move {
-    :calendar_days(0, _) | :nth_business_day(_) | :last_business_day => none
-    :calendar_days(offset, _) => if offset > 0 { :after } else { :before }
-    :business_days(direction, _) => if direction is :forward { :after } else { :before }
-  }
-}
-
 // It's none if no time is stated, or if the markets share no hours that day.
 pub fn Deadline.time_on(self, day: Day) -> Minute? { (try @time).on(@markets(), day) }
 

@@ -26,7 +26,7 @@ pub data DeadlineDefinition {
   anchor: Anchor,
   moves: List<Move>,
   time: DueTime?,
-} where moves.size > 0
+} where moves.size > 0 and (anchor is not :deadline(_) or moves.size == 1)
 
 pub data ParticipantDefinition { title: Text, calendars: References, deadlines: References }
 

@@ -76,6 +76,7 @@ spec fn is_as_written(
         and deadline.depends_on == other
         and deadline.recurrence == other.recurrence
         and deadline.steps[..inherited] == other.steps
+        and inherited == deadline.steps.size - 1
     }
 }
 
