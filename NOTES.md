@@ -50,6 +50,7 @@
   included. Calendar days, as in `100 days after`, may span any closure. Only the move that follows is
   limited.
 - A recurrence that passes a long closure and then has no date is refused for having no date.
+- If a year can't be met for several reasons, only the first that's found is reported.
 - A participant's calendar leaves out ordinary days, weekends, and holidays that fall at a weekend.
 - The folder for `--out` has to be inside one that exists, and can't be `.` or a link.
 - Ids have only lower-case letters, digits and hyphens. Each is defined once for its kind, across all

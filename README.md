@@ -158,8 +158,8 @@ its explanations. That's the year, worked out day by day, from which every file 
   describes. Any such recurrence does refuse it.
 
 These are only tested:
-- Reading the rules, which includes refusing a repeated id, and turning `5th business day` or `last
-  business day` into a step.
+- Reading the rules, which includes refusing a repeated id or rules with no calendar, and turning
+  `5th business day` or `last business day` into a step.
 - Which weekday a date is, and which days a DAY such as `3rd wed` matches. Easter is compared with a
   second method for every year.
 - That rules with no circle or other mistake are accepted. That's tried for every way to link four
@@ -168,6 +168,8 @@ These are only tested:
 - Which calendars are warned of for listing no holiday in a year.
 - The wording and order of explanations, the wording of messages, and writing the agenda out as
   text, CSV and iCalendar.
+- That a participant with no events gets no .ics.
+- That a market that's shut for thousands of years gets a prompt answer.
 - That a folder is published whole or not at all, even after a power cut.
 - That the command finishes without a panic. Most of the proofs say nothing of a run that doesn't.
 
