@@ -81,6 +81,8 @@ pub fn Closures.listed(self, year: Int) -> List<Text> {
     var day = reference, most = 0
     for depth, leg in @chain {
       (landed, in_a_row) = leg.walk(day)
+      is_out_of_order = if leg.distance > 0 { landed < day } else { day < landed }
+      if depth > 0 and is_out_of_order and landed.year == year { fail Refused {} }
       day = landed
       most = max(most, in_a_row)
       if most > 90 and (reference.year == year or day.year == year) { fail Refused {} }
