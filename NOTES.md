@@ -1,10 +1,7 @@
 # Notes
 
 ## Open questions
-- **Should a year explain a date that's out of order in another year?** Here it does. Only the year
-  where it lands is refused, so no timetable or calendar has it. But the year of its reference day
-  still shows it under "Landing in another year", with no sign that it's out of order. The
-  alternatives are to mark that entry, or to leave it out.
+None.
 
 ## Rules that must always hold
 1. A deadline always lands on a day that's open in every calendar it names.
@@ -17,8 +14,13 @@
 6. Circular definitions are refused.
 7. Every shifted date is explained, in the year where it lands and in the year of its reference day.
 8. A deadline is never dropped. If it can't be met, the year is refused.
-9. No deadline is published out of order with the one that it depends on.
+9. No deadline is published out of order with the one that it depends on. Such a date appears only
+   under "Landing in another year:", where it's marked `(out of order)`.
 10. No published date comes from a count or a move that passes over more than 90 closed days in a row.
+11. Someone who applies their notice of changes to their earlier calendar gets exactly the new
+    edition's deadlines, and its days and hours in the calendars that they keep. Nothing unchanged is
+    listed, and nothing is listed twice.
+12. A move across New Year reads the same in both years' notices.
 
 ## Other rules
 - The year is from 1583 to 9998.
@@ -55,3 +57,13 @@
 - The folder for `--out` has to be inside one that exists, and can't be `.` or a link.
 - Ids have only lower-case letters, digits and hyphens. Each is defined once for its kind, across all
   the files. Only the first mistake in the rules is reported.
+- A notice compares weekends too, even for a participant. A day that stays closed isn't a change,
+  whatever closes it.
+- A notice judges a date outside its year by itself, even if something else refuses that other year.
+- A deadline that a participant gains or loses is listed only where it lands in the year in the
+  edition in which the participant has it.
+- With several faults, a notice reports the first of these: an unreadable file, refused rules, a
+  participant in neither edition, a refused year, and a date outside the year. The new edition comes
+  before the earlier one in each.
+- In a folder given to `--was`, files are read in order of name, and a subfolder is ignored even if
+  its name ends in `.rules`. A link that's broken or leads out of the folder is unreadable.
