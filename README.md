@@ -59,7 +59,8 @@ another. So if you list a partner's holidays by date, list those on the other si
 
 A shifted date whose reference day is in the year, but which lands in another, is explained in both.
 It comes after the year's own, under "Landing in another year:", and without a time if it has no
-possible one there. Timetables, CSV and iCalendar files list it only in the year where it lands.
+possible one there. If it's out of order, its first line ends with `(out of order)`. Timetables, CSV
+and iCalendar files list it only in the year where it lands.
 
 ### Days
 | Write | For |

@@ -24,6 +24,7 @@ pub data Due {
   occurrence: Occurrence,
   time: Minute?,
   shifts: List<Shift>,
+  is_out_of_order: Bool = false,  // Only one that lands in another year can be.
 }
 
 // What's due is in order of time, and ends with whatever has no time.
@@ -108,10 +109,17 @@ fn landing_elsewhere(all: [Frozen<Deadline>], span: Span) -> List<Due> {
   for at, deadline in all {
     invariant are_departures(listed, all[..at], span)
 
-    listed.append(deadline.departures(span).map(occurrence => Due(deadline, occurrence)))
+    listed.append(deadline.departures(span).map(occurrence => departure(deadline, occurrence)))
   }
 
   listed.sorted_by(due => (due.occurrence.day, due.place_in_day()))
+}
+
+fn departure(deadline: Frozen<Deadline>, occurrence: Occurrence) -> Due {
+  proved require is_occurrence(deadline.value, occurrence.reference, occurrence.day)
+
+  fault = order_fault(deadline.value, occurrence)
+  Due { ..Due(deadline, occurrence), is_out_of_order: fault is not none }
 }
 
 fn market_pages(all: [Frozen<Calendar>], span: Span) -> List<AgendaDay> {
@@ -215,7 +223,10 @@ fn schedule(deadline: Frozen<Deadline>, occurrence: Occurrence) -> Due {
   proved require is_occurrence(deadline.value, occurrence.reference, occurrence.day)
   claim fails == cant_be_scheduled(deadline.value, occurrence)
   claim if succeeds {
-    result.deadline == deadline and result.occurrence == occurrence and is_timed_and_marked(result)
+    result.deadline == deadline
+      and result.occurrence == occurrence
+      and is_timed_and_marked(result)
+      and not result.is_out_of_order
   }
 
   due = Due(deadline, occurrence)
@@ -225,7 +236,7 @@ fn schedule(deadline: Frozen<Deadline>, occurrence: Occurrence) -> Due {
     }
   }
 
-  check_order(deadline.value, occurrence)
+  if order_fault(deadline.value, occurrence) is some(fault) { fail fault }
   due
 }
 
@@ -233,6 +244,7 @@ fn Due.new(deadline: Frozen<Deadline>, occurrence: Occurrence) -> Due {
   claim result.deadline == deadline
     and result.occurrence == occurrence
     and is_timed_and_marked(result)
+    and not result.is_out_of_order
 
   time = deadline.time_on(occurrence.day)
   Due { deadline, occurrence, time, shifts: shifts.shifts_of(deadline.value, occurrence) }
@@ -249,27 +261,26 @@ fn When.show(self) -> Text {
   if @time is some(time) { "{show(@day)} {show_time(time)}" } else { show(@day) }
 }
 
-fn check_order(deadline: Deadline, occurrence: Occurrence) {
+fn order_fault(deadline: Deadline, occurrence: Occurrence) -> Impossible? {
   proved require is_occurrence(deadline, occurrence.reference, occurrence.day)
-  claim fails == is_out_of_order(deadline, occurrence)
+  claim (result is not none) == is_out_of_order(deadline, occurrence)
 
-  other = deadline.depends_on else return
+  other = deadline.depends_on else return none
   inherited = deadline.steps[..deadline.steps.size - 1]
 
   // A count of business days always ends on its stated side, and plain `due deadline a` has none.
-  :calendar_days(offset, _) = deadline.steps[inherited.size].move else return
-  if offset == 0 { return }
+  :calendar_days(offset, _) = deadline.steps[inherited.size].move else return none
+  if offset == 0 { return none }
   other_day = follow(inherited, occurrence.reference) else panic("an occurrence has a date")
   own = When { day: occurrence.day, time: deadline.time_on(occurrence.day) }
   others = When { day: other_day, time: other.time_on(other_day) }
   is_reversed = if offset > 0 { own.is_before(others) } else { others.is_before(own) }
-  if is_reversed {
-    side = if offset > 0 { "after" } else { "before" }
-    fail Impossible {
-      message: "deadline {deadline.id} is out of order for {days.date_of(occurrence.reference)}: "
-        + "it's due {own.show()}, but has to be {side} deadline {other.id}, "
-        + "which is due {others.show()}",
-    }
+  if not is_reversed { return none }
+  side = if offset > 0 { "after" } else { "before" }
+  Impossible {
+    message: "deadline {deadline.id} is out of order for {days.date_of(occurrence.reference)}: "
+      + "it's due {own.show()}, but has to be {side} deadline {other.id}, "
+      + "which is due {others.show()}",
   }
 }
 

@@ -31,6 +31,7 @@ spec fn is_due_on(due: Due, day: Day) -> Bool {
     and is_timed_and_marked(due)
     and (due.time is none) == (due.deadline.time is none)
     and not is_out_of_order(due.deadline.value, due.occurrence)
+    and not due.is_out_of_order
 }
 
 spec fn is_timed_and_marked(due: Due) -> Bool {
@@ -59,6 +60,7 @@ spec fn are_departures(listed: [Due], all: [Frozen<Deadline>], span: Span) -> Bo
     all.has(due.deadline)
       and is_departure(due.deadline.value, span, due.occurrence)
       and is_timed_and_marked(due)
+      and due.is_out_of_order == is_out_of_order(due.deadline.value, due.occurrence)
   })
     and every deadline in all {
       every found: Occurrence {

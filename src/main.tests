@@ -293,6 +293,41 @@ test "a deadline that's out of order refuses just the year in which it lands" wi
   })
 }
 
+// At 30 days after, the report is due on Friday 2027-01-29, and the fee turns back to that morning.
+fn year_end_report(distance: Str) -> Text {
+  """
+    calendar br; holiday "New Year" jan 1
+    deadline report "Report"; calendars br; due {distance} 2026-12-30; if closed forward; at 16:00
+    deadline fee "Fee"; calendars br; due 1 day after deadline report
+    if closed forward within month; at 09:00
+    """
+}
+
+test "a date that's out of order in another year is explained, and marked" with scenarios {
+  rules = year_end_report("30 days after") + `; participant p "P"; calendars br; deadlines fee`
+  explained = """
+    Shifted dates, 2026 (Brasília time)
+
+    Landing in another year:
+
+    Fri 2027-01-29 09:00  Fee [fee]: moved off a closed day (out of order)
+      The reference day is Wed 2026-12-30.
+      report: 30 days after Wed 2026-12-30 is Fri 2027-01-29, which is open in br.
+      fee: 1 day after Fri 2027-01-29 is Sat 2027-01-30, which is closed. Moving forward would leave January, so it moves backward to Fri 2027-01-29.
+        Sat 2027-01-30 is closed in br (weekend).
+        Sun 2027-01-31 is closed in br (weekend).
+
+    """
+  with_tool(() => {
+    expect run_on(rules, "explain 2026") == CommandResult { stdout: explained }
+    expect run_on(rules, "publish 2026 -o out") == CommandResult {}
+    expect published("out/shifts.txt") == explained
+    expect published("out/participants/p.txt").ends_with(explained)
+    expect run_on(rules.replace("09:00", "16:00"), "explain 2026").stdout
+      .contains("16:00  Fee [fee]: moved off a closed day\n")
+  })
+}
+
 fn refused_for_closure(id: Str, reference: Str, place: Str) -> CommandResult {
   refused(
     1,

@@ -204,6 +204,7 @@ pub data Entry {
   route: List<Date>,      // Where each link landed, up to this one.
   obstacles: List<Date>,  // The closed days that made a difference on the way.
   usual_time: Int?,
+  is_out_of_order: Bool,
 }
 
 // What lands in the year or has its reference day there, in the timetable's order. A link is
@@ -228,11 +229,13 @@ pub fn World.entries(self, year: Int) -> List<Entry> {
         usual_time = link.at.map(at => at.wanted(joints[depth].hours(none)))
         time = joints[depth].time(link, landed)
         if landed.year == year and link.at is not none and time is none { fail Refused {} }
-        if landed.year == year and depth > 0 {
+        var is_out_of_order = false
+        if depth > 0 {
           previous = When { day, time: joints[depth - 1].time(@chain[depth - 1], day) }
-          if When { day: landed, time }.compare(previous) * link.distance < 0 { fail Refused {} }
+          is_out_of_order = When { day: landed, time }.compare(previous) * link.distance < 0
         }
 
+        if landed.year == year and is_out_of_order { fail Refused {} }
         var shifts = List<Text>()
         if @start is :day_30 and reference.day != 30 { shifts.push("month too short") }
         if follows_shift { shifts.push("follows a shifted date") }
@@ -249,6 +252,7 @@ pub fn World.entries(self, year: Int) -> List<Entry> {
           route,
           obstacles,
           usual_time,
+          is_out_of_order,
         })
       }
 

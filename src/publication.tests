@@ -55,7 +55,8 @@ fn check_timetable(written: Str, rows: [Text]) {
 fn check_explanation(paragraph: Str, entry: Entry) {
   lines = paragraph.lines()
   at = entry.time.map(minute => " {clock(minute)}") else ""
-  expect lines[0] == "{show(entry.day)}{at}  D [d{entry.depth}]: {entry.shifts.join(", ")}"
+  mark = if entry.is_out_of_order { " (out of order)" } else { "" }
+  expect lines[0] == "{show(entry.day)}{at}  D [d{entry.depth}]: {entry.shifts.join(", ")}{mark}"
   expect lines[1] == "  The reference day is {show(entry.reference)}."
   expect paragraph.contains("has no day 30") == entry.shifts.has("month too short")
   for depth, landed in entry.route {
