@@ -62,7 +62,7 @@ None.
 - A notice judges a date outside its year by itself, even if something else refuses that other year.
 - A deadline that a participant gains or loses is listed only where it lands in the year in the
   edition in which the participant has it.
-- With several faults, a notice reports the first of these: an unreadable file, refused rules, a
+- With several faults, a notice reports the first of these: rules that are unreadable or refused, a
   participant in neither edition, a refused year, and a date outside the year. The new edition comes
   before the earlier one in each.
 - In a folder given to `--was`, files are read in order of name, and a subfolder is ignored even if

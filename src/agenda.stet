@@ -196,7 +196,7 @@ pub fn Agenda.for_participant(self, participant: Participant) -> Agenda {
   Agenda { year: @year, days: pages, elsewhere }
 }
 
-fn market_day(calendar: Calendar, day: Day) -> MarketDay {
+pub fn market_day(calendar: Calendar, day: Day) -> MarketDay {
   claim fails == has_no_hours(calendar, day)
   claim if succeeds { is_market_day(result, calendar, day) }
 

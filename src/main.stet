@@ -3,8 +3,11 @@ import cli
 import io
 import system
 import ./agenda { Agenda, Year }
+import ./changes { Comparison }
 import ./days { year_span }
 import ./definitions { Source }
+import ./editions { Edition }
+import ./notices
 import ./publication
 import ./reports
 import ./rulebook { Rulebook }
@@ -15,6 +18,7 @@ type Command =
   | publish(year: Year, rules: RuleFiles, Publish)  // write all of the year's files
   | timetable(year: Year, rules: RuleFiles)         // print each day's hours and deadlines
   | explain(year: Year, rules: RuleFiles)           // print why each shifted date was shifted
+  | changes(year: Year, rules: RuleFiles, Changes)  // print what changed since an earlier edition
 
 type RuleFiles = List<cli.File> where it.size > 0
 
@@ -22,17 +26,35 @@ data Publish {
   out: cli.File,  // the folder to create, which has to be new or empty
 }
 
+data Changes {
+  was: cli.File,  // the earlier edition's rules file
+}
+
 Command is cli.Cli
 Publish is cli.Cli { out as "-o --out FOLDER" }
+Changes is cli.Cli { was as "--was OLD" }
 
 const rules_refused: u8 = 1
 const unreadable_input: u8 = 2
 const output_failed: u8 = 3
 
 data OutputFailed { message: Text }
+data EarlierRefused { reason: Text }
 
-fn load(files: RuleFiles) -> Rulebook {
-  rulebook.load(files.map(file => Source { name: file.text(), text: io.read_text(file.path()) }))
+fn read_source(file: cli.File) -> Source {
+  Source { name: file.text(), text: io.read_text(file.path()) }
+}
+
+fn load_earlier(sources: [Source]) -> Rulebook {
+  rulebook.load(sources) catch mistake { fail EarlierRefused { reason: mistake.show() } }
+}
+
+fn compare(earlier_book: Rulebook, newer: Edition) -> Comparison {
+  earlier = Edition(earlier_book, newer.agenda.year) catch impossible {
+    fail EarlierRefused { reason: impossible.message }
+  }
+
+  Comparison(earlier, newer)
 }
 
 fn print(text: Str) {
@@ -48,6 +70,11 @@ fn publish(book: Rulebook, year: Year, folder: cli.File) {
   }
 }
 
+fn print_changes(book: Rulebook, year: Year, options: Changes) {
+  earlier_book = load_earlier([read_source(options.was)])
+  print(notices.write(compare(earlier_book, Edition(book, year)).notice()))
+}
+
 // A count near New Year reaches into the years on either side.
 fn warn_of_unlisted_years(book: Rulebook, year: Year) {
   for calendar in book.calendars {
@@ -60,12 +87,16 @@ fn warn_of_unlisted_years(book: Rulebook, year: Year) {
 }
 
 fn run(command: Command) {
-  :publish(year, files, _) | :timetable(year, files) | :explain(year, files) = command
-  book = load(files)
+  :publish(year, files, _)
+    | :timetable(year, files)
+    | :explain(year, files)
+    | :changes(year, files, _) = command
+  book = rulebook.load(files.map(file => read_source(file)))
   match command {
     :publish(_, _, options) => publish(book, year, options.out)
     :timetable(_, _) => print(reports.timetable(Agenda(book, year)))
     :explain(_, _) => print(reports.explanations(Agenda(book, year)))
+    :changes(_, _, options) => print_changes(book, year, options)
   }
 
   warn_of_unlisted_years(book, year)
@@ -81,6 +112,7 @@ fn main() -> u8 {
     return match failure {
       words.Mistake(mistake) => report(rules_refused, mistake.show())
       agenda.Impossible(impossible) => report(rules_refused, impossible.message)
+      EarlierRefused(refusal) => report(rules_refused, "earlier edition: {refusal.reason}")
       io.Error(reason) => report(unreadable_input, "{reason}")
       OutputFailed(lost) => report(output_failed, lost.message)
     }

@@ -578,3 +578,88 @@ test "damaged rules are published or refused, without a panic" (position: u16, c
   expect publication.documents(year, book.participants, Moment.epoch()).size
     == 3 + 3 * book.participants.size
 }
+
+// Runs a command on the rules `newer`, with `earlier` as the earlier edition.
+fn run_between(earlier: Str, newer: Str, command: Str) -> CommandResult {
+  write_file("earlier", earlier.replace(";", "\n"))
+  run_on(newer, "{command} --was earlier")
+}
+
+fn printed(text: Str) -> CommandResult { CommandResult { stdout: "{text}\n" } }
+
+test "a notice has the calendars that changed, by id, and then their days, by date and id"
+    with scenarios {
+  earlier = """
+    calendar us; calendar eu
+    calendar br; hours 06:30-18:30; short "Eve" 06:30-13:00 dec 24; holiday "Feast" jun 15
+    short "Cinzas" 12:00-18:00 easter -46
+    """
+  newer = """
+    calendar us; hours 10:00-19:00; holiday "Storm" mar 10
+    calendar cn; holiday "National Day" oct 1
+    calendar br; hours 06:30-19:00; short "Eve" 06:30-12:00 dec 24
+    short "Drill" 06:30-18:30 2027-03-10; short "Renamed" 12:00-18:00 easter -46
+    """
+  with_tool(() => {
+    expect run_between(earlier, newer, "changes 2027") == printed("""
+      Changes, 2027 (Brasília time)
+
+      Markets:
+        br: usual hours 06:30-18:30 -> 06:30-19:00
+        cn: calendar added
+        eu: calendar removed
+        us: usual hours all day -> 10:00-19:00
+        Wed 2027-03-10  br: open 06:30-18:30 -> short day 06:30-18:30 (Drill)
+        Wed 2027-03-10  us: open -> closed (Storm)
+        Tue 2027-06-15  br: closed (Feast) -> open 06:30-19:00
+        Fri 2027-12-24  br: short day 06:30-13:00 (Eve) -> short day 06:30-12:00 (Eve)
+      """)
+  })
+}
+
+test "names, titles and reasons for a shift aren't changes" with scenarios {
+  earlier = """
+    calendar br; holiday "Tiradentes" apr 21
+    deadline d "Fee"; calendars br; due 1 day after apr 20; if closed forward
+    """
+  newer = """
+    calendar br; holiday "Dia de Tiradentes" apr 21
+    holiday "On a Saturday" 2027-05-01; holiday "Next year" 2028-03-01
+    deadline d "Annual fee"; calendars br; due 1 business day after apr 20
+    """
+  with_tool(() => {
+    expect run_between(earlier, newer, "changes 2027")
+      == printed("Changes, 2027 (Brasília time)\n\nNothing changed.")
+  })
+}
+
+test "either edition's rules or year can refuse a notice, and the earlier is named" with scenarios {
+  (wrong, reason) = each(
+    ("# To be filled in.", "the rules have no calendar"),
+    (
+      `calendar x; hours 14:00-20:00; short "Eve" 08:00-12:00 dec 24`,
+      "calendar x has no hours left on Fri 2027-12-24 (Eve)",
+    ),
+  )
+  with_tool(() => {
+    expect run_between(wrong, markets, "changes 2027") == refused(1, "earlier edition: {reason}")
+    expect run_between(markets, wrong, "changes 2027") == refused(1, reason)
+    expect run_between(wrong, wrong, "changes 2027") == refused(1, reason)
+  })
+}
+
+test "a notice needs an earlier edition that can be read" with scenarios {
+  with_tool(() => {
+    expect run_command("changes 2027 markets").exit_code == 2
+    expect run_command("changes 2027 markets --was x")
+      == refused(2, "\"x\": no such file or folder")
+  })
+}
+
+test "a notice warns of unlisted holidays for the new edition only" with scenarios {
+  earlier = `calendar cn; holiday "Feast" 2026-05-01; holiday "Feast" 2027-05-01`
+  with_tool(() => {
+    expect run_between(earlier, earlier.replace("2026", "2028"), "changes 2027").stderr
+      == "settlecal: warning: calendar cn lists no holiday in 2026\n"
+  })
+}

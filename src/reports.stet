@@ -1,12 +1,12 @@
 // The year as plain text, for people to read.
 import unicode
-import ./agenda { Agenda, AgendaDay, Due, MarketDay }
+import ./agenda { Agenda, AgendaDay, Due, MarketDay, Year }
 import ./calendars { all_day, show_time }
 import ./days { date_of, show }
 import ./shifts
 
 pub fn timetable(year: Agenda, title: Str = "Daily timetable") -> Text {
-  var text = heading(title, year)
+  var text = heading(title, year.year)
   for page in year.days {
     if page.markets.is_empty() and page.due.is_empty() { continue }
     text += "\n{show(page.day)}\n"
@@ -19,7 +19,8 @@ pub fn timetable(year: Agenda, title: Str = "Daily timetable") -> Text {
 
 pub fn explanations(year: Agenda) -> Text {
   text = explanation_entries(year).join("")
-  heading("Shifted dates", year) + if text.is_empty() { "\nNo date was shifted.\n" } else { text }
+  heading("Shifted dates", year.year)
+    + if text.is_empty() { "\nNo date was shifted.\n" } else { text }
 }
 
 fn explanation_entries(year: Agenda) -> List<Text> {
@@ -54,9 +55,9 @@ fn explanation(due: Due) -> Text {
   "\n{show(due.occurrence.day)}{time}  {name(due)}: {shift_labels(due)}{warning}\n{indented(lines)}"
 }
 
-fn heading(title: Str, year: Agenda) -> Text { "{title}, {year.year} (Brasília time)\n" }
+pub fn heading(title: Str, year: Year) -> Text { "{title}, {year} (Brasília time)\n" }
 
-fn indented(lines: [Text]) -> Text { lines.map(line => "  {line}\n").join("") }
+pub fn indented(lines: [Text]) -> Text { lines.map(line => "  {line}\n").join("") }
 
 // Markets whose days are alike share a line.
 fn market_lines(page: AgendaDay) -> List<Text> {
