@@ -27,7 +27,7 @@ data Publish {
 }
 
 data Changes {
-  was: cli.File,  // the earlier edition's rules file
+  was: cli.File,  // the earlier edition: a rules file, or a folder of .rules files
 }
 
 Command is cli.Cli
@@ -40,12 +40,31 @@ const output_failed: u8 = 3
 
 data OutputFailed { message: Text }
 data EarlierRefused { reason: Text }
+data NoRulesFiles { folder: Text }
 
 fn read_source(file: cli.File) -> Source {
   Source { name: file.text(), text: io.read_text(file.path()) }
 }
 
-fn load_earlier(sources: [Source]) -> Rulebook {
+fn is_folder(path: Path) -> Bool { io.stat(path) is some(stat) and stat.kind is :folder }
+
+fn read_folder(folder: cli.File) -> List<Source> {
+  var sources = List<Source>()
+  for name in io.list_names(folder.path()) {
+    path: Path = "{folder.path()}/{name}"
+    if not name.ends_with(".rules") or is_folder(path) { continue }
+    sources.push(Source {
+      name: "{folder.text().trim_suffix("/")}/{name}",
+      text: io.read_text(path),
+    })
+  }
+
+  if sources.is_empty() { fail NoRulesFiles { folder: folder.text() } }
+  sources
+}
+
+fn load_earlier(was: cli.File) -> Rulebook {
+  sources: List<Source> = if is_folder(was.path()) { read_folder(was) } else { [read_source(was)] }
   rulebook.load(sources) catch mistake { fail EarlierRefused { reason: mistake.show() } }
 }
 
@@ -71,7 +90,7 @@ fn publish(book: Rulebook, year: Year, folder: cli.File) {
 }
 
 fn print_changes(book: Rulebook, year: Year, options: Changes) {
-  earlier_book = load_earlier([read_source(options.was)])
+  earlier_book = load_earlier(options.was)
   print(notices.write(compare(earlier_book, Edition(book, year)).notice()))
 }
 
@@ -114,6 +133,8 @@ fn main() -> u8 {
       agenda.Impossible(impossible) => report(rules_refused, impossible.message)
       EarlierRefused(refusal) => report(rules_refused, "earlier edition: {refusal.reason}")
       io.Error(reason) => report(unreadable_input, "{reason}")
+      NoRulesFiles(empty) =>
+        report(unreadable_input, "the folder {empty.folder} has no .rules files")
       OutputFailed(lost) => report(output_failed, lost.message)
     }
   }

@@ -663,3 +663,26 @@ test "a notice warns of unlisted holidays for the new edition only" with scenari
       == "settlecal: warning: calendar cn lists no holiday in 2026\n"
   })
 }
+
+test "a folder's edition is the files directly in it that end in .rules" with scenarios {
+  with_tool(() => {
+    for name in ["memo.txt", "a.rules.bak", "2025/a.rules", "drafts.rules/a.rules"] {
+      write_file("old/{name}", "Published in December.")
+    }
+
+    expect run_command("changes 2027 markets --was old")
+      == refused(2, "the folder old has no .rules files")
+    write_file("old/b.rules", markets)
+    write_file("old/a.rules", "calendar eu")
+    expect run_command("changes 2027 markets --was old")
+      == printed("Changes, 2027 (Brasília time)\n\nMarkets:\n  eu: calendar removed")
+
+    write_file("old/c.rules", "calendar eu")
+    expect run_command("changes 2027 markets --was old/") == refused(
+      1,
+      "earlier edition: old/c.rules:1: calendar eu is already defined at old/a.rules:1",
+    )
+    write_file("old/c.rules", [0xff])
+    expect run_command("changes 2027 markets --was old").exit_code == 2
+  })
+}

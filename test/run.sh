@@ -54,6 +54,18 @@ expect_exit 0 timeout 10 "$PROGRAM" explain 5000 weekly ended
 expect_exit 1 timeout 10 "$PROGRAM" explain 9001 weekly ended
 expect_text err 'more than 90 closed days in a row for 2030-01-15'
 
+# A link among an earlier edition's files is read or refused, and never skipped.
+mkdir old
+echo 'calendar eu' > old/december
+ln -s december old/markets.rules
+expect_exit 0 "$PROGRAM" changes 2027 rules --was old
+expect_text out 'eu: calendar removed'
+for target in missing ../rules; do
+  ln -sf $target old/more.rules
+  expect_exit 2 "$PROGRAM" changes 2027 rules --was old
+  expect_text err 'more.rules'
+done
+
 expect_exit 2 "$PROGRAM" timetable 2027 missing
 expect_text err 'no such file or folder'
 
