@@ -229,15 +229,36 @@ fn schedule(deadline: Frozen<Deadline>, occurrence: Occurrence) -> Due {
       and not result.is_out_of_order
   }
 
-  due = Due(deadline, occurrence)
-  if due.time is none and deadline.time is not none {
+  check_schedulable(deadline.value, occurrence)
+  Due(deadline, occurrence)
+}
+
+fn check_schedulable(deadline: Deadline, occurrence: Occurrence) {
+  proved require is_occurrence(deadline, occurrence.reference, occurrence.day)
+  claim fails == cant_be_scheduled(deadline, occurrence)
+
+  if deadline.time is not none and deadline.time_on(occurrence.day) is none {
     fail Impossible {
       message: "deadline {deadline.id} falls on {show(occurrence.day)}, when {deadline.markets().show()} share no hours",
     }
   }
 
-  if order_fault(deadline.value, occurrence) is some(fault) { fail fault }
-  due
+  if order_fault(deadline, occurrence) is some(fault) { fail fault }
+}
+
+// When one recurrence is due, whichever year that's in. It's none if the deadline doesn't recur on
+// this reference day, and refused if its date can't be published.
+pub fn when_due(deadline: Deadline, reference: Day) -> When? {
+  if not deadline.recurrence.has(reference) { return none }
+  day = deadline.date_for(reference) catch failure {
+    fail match failure {
+      NoDate(_) => no_date(deadline, reference)
+      LongClosure(closure) => long_closure(deadline, closure)
+    }
+  }
+
+  check_schedulable(deadline, Occurrence { reference, day })
+  When { day, time: deadline.time_on(day) }
 }
 
 fn Due.new(deadline: Frozen<Deadline>, occurrence: Occurrence) -> Due {
@@ -250,14 +271,18 @@ fn Due.new(deadline: Frozen<Deadline>, occurrence: Occurrence) -> Due {
   Due { deadline, occurrence, time, shifts: shifts.shifts_of(deadline.value, occurrence) }
 }
 
-data When { day: Day, time: Minute? }
+pub data When { day: Day, time: Minute? }
 
+// Its place in a timetable, where a missing time comes after any other.
+pub fn When.place(self) -> (Int, Int) { (@day, @time else (24 * 60)) }
+
+// For the order of dependent deadlines, a missing time is neither before nor after another.
 fn When.is_before(self, other: When) -> Bool {
   if @day != other.day { return @day < other.day }
   @time is some(own) and other.time is some(others) and own < others
 }
 
-fn When.show(self) -> Text {
+pub fn When.show(self) -> Text {
   if @time is some(time) { "{show(@day)} {show_time(time)}" } else { show(@day) }
 }
 

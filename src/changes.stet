@@ -1,28 +1,54 @@
 // What changed in a year between two editions of the rules.
-import ./agenda { MarketDay, Status, Year, market_day }
+import ./agenda { MarketDay, Status, When, Year, market_day }
 import ./calendars { Calendar, Hours }
 import ./days { Day, year_span }
-import ./editions { Edition }
+import ./editions { Edition, RecurrenceKey }
 
 // A calendar's usual hours. They're none in an edition that lacks the calendar.
 pub data CalendarPair { id: Text, was: Hours?, now: Hours? }
 
 pub data DayPair { day: Day, id: Text, was: MarketDay, now: MarketDay }
 
-pub data Notice { year: Year, calendars: List<CalendarPair>, days: List<DayPair> }
+// When a recurrence is due. That's none in an edition that lacks it.
+pub data DuePair { key: RecurrenceKey, title: Text, was: When?, now: When? }
 
-pub fn Notice.is_empty(self) -> Bool { @calendars.is_empty() and @days.is_empty() }
+pub type Change = earlier | later | added | withdrawn
 
-// The editions side by side, in the order of a notice.
-pub type Comparison { year: Year, calendars: List<CalendarPair>, changed_days: List<DayPair> }
+pub fn DuePair.change(self) -> Change {
+  was = @was else return :added
+  now = @now else return :withdrawn
+  if now.place() < was.place() { :earlier } else { :later }
+}
 
+pub data Notice {
+  year: Year,
+  calendars: List<CalendarPair>,
+  days: List<DayPair>,
+  due: List<DuePair>,
+}
+
+pub fn Notice.is_empty(self) -> Bool {
+  @calendars.is_empty() and @days.is_empty() and @due.is_empty()
+}
+
+// The editions side by side. What's `due` is each recurrence that lands in the year in either.
+pub type Comparison {
+  year: Year,
+  calendars: List<CalendarPair>,
+  changed_days: List<DayPair>,
+  due: List<DuePair>,
+}
+
+// It's refused if a recurrence has left the year for a date that can't be published.
 pub fn Comparison.new(earlier: Edition, newer: Edition) -> Comparison {
   require earlier.agenda.year == newer.agenda.year
 
+  keys = earlier.landing_in_year().union(newer.landing_in_year()).keys()
   Comparison {
     year: newer.agenda.year,
     calendars: pair_calendars(earlier, newer),
     changed_days: changed_days(earlier, newer),
+    due: keys.map(key => pair_due(earlier, newer, key)),
   }
 }
 
@@ -31,7 +57,22 @@ pub fn Comparison.notice(self) -> Notice {
     year: @year,
     calendars: @calendars.filter(pair => pair.was != pair.now),
     days: @changed_days,
+    due: in_order(@due.filter(pair => pair.was != pair.now)),
   }
+}
+
+fn in_order(take changed: List<DuePair>) -> List<DuePair> {
+  changed.sorted_by(pair => (pair.last_date().place(), pair.key.id[..], pair.key.reference))
+}
+
+fn DuePair.last_date(self) -> When { @now else @was else panic("a change has a date") }
+
+fn pair_due(earlier: Edition, newer: Edition, key: RecurrenceKey) -> DuePair {
+  deadline = newer.deadlines.get(key.id) else earlier.deadlines[key.id]
+
+  // Nobody was told of an earlier date that couldn't be published.
+  was = earlier.when_due(key) catch agenda.Impossible(_) { none }
+  DuePair { key, title: deadline.title, was, now: newer.when_due(key) }
 }
 
 fn pair_calendars(earlier: Edition, newer: Edition) -> List<CalendarPair> {

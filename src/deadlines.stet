@@ -174,7 +174,7 @@ pub fn Deadline.departures(self, span: Span) -> List<Occurrence> {
 }
 
 // A missing date outranks a long closure, even one at an earlier step.
-fn Deadline.date_for(self, reference: Day) -> Day {
+pub fn Deadline.date_for(self, reference: Day) -> Day {
   claim if fails NoDate { reference: blamed } {
     blamed == reference and has_no_date(self, reference)
   }

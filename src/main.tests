@@ -686,3 +686,162 @@ test "a folder's edition is the files directly in it that end in .rules" with sc
     expect run_command("changes 2027 markets --was old").exit_code == 2
   })
 }
+
+const december_markets = `calendar us; calendar br; hours 06:30-18:30; holiday "Ano Novo" jan 1;`
+const mourning = `holiday "Luto" 2027-07-29;`
+
+const fx_deadlines = """
+  deadline report "FX report"; calendars br us; due 2 business days before month end; at 16:00
+  deadline settle "FX settlement"; calendars br us; due 2 business days after deadline report; at 14:00
+  deadline fee "Fee"; calendars br; due day 29; if closed forward
+  deadline cutoff "Cutoff"; calendars br; due every business day; at close
+  deadline audit "Audit"; calendars br; due jun 15; if closed forward;
+  """
+
+test "a decreed holiday's notice has each deadline that it moves or withdraws" with scenarios {
+  with_tool(() => {
+    expect run_between(
+      december_markets + fx_deadlines,
+      december_markets + mourning + fx_deadlines,
+      "changes 2027",
+    )
+      == printed("""
+        Changes, 2027 (Brasília time)
+
+        Markets:
+          Thu 2027-07-29  br: open 06:30-18:30 -> closed (Luto)
+
+        Due earlier:
+          FX report [report] for 2027-07-31: Thu 2027-07-29 16:00 -> Wed 2027-07-28 16:00
+
+        Due later:
+          Fee [fee] for 2027-07-29: Thu 2027-07-29 -> Fri 2027-07-30
+
+        Withdrawn:
+          Cutoff [cutoff] for 2027-07-29: Thu 2027-07-29 18:30
+        """)
+  })
+}
+
+test "a notice compares times after short days, and a missing time is the latest" with scenarios {
+  earlier = """
+    calendar us; calendar eu; calendar br; hours 06:30-18:30; short "Eve" 06:30-13:00 dec 24
+    deadline b "Books"; calendars br; due dec 24; if closed backward; at 16:00
+    deadline a "Accounts"; calendars br; due dec 24; if closed backward
+    deadline c "Closing"; calendars br; due jun 15; if closed backward; at close
+    """
+  newer = """
+    calendar us; hours 10:00-19:00; calendar cn; holiday "National Day" oct 1
+    calendar br; hours 06:30-19:00; short "Eve" 06:30-12:00 dec 24; short "Drill" 06:30-18:30 2027-03-10
+    deadline b "Year-end books"; calendars br; due dec 24; if closed backward; at 16:00
+    deadline a "Accounts"; calendars br; due dec 24; if closed backward; at close
+    deadline c "Closing"; calendars br; due jun 15; if closed backward; at close
+    """
+  with_tool(() => {
+    expect run_between(earlier, newer, "changes 2027") == printed("""
+      Changes, 2027 (Brasília time)
+
+      Markets:
+        br: usual hours 06:30-18:30 -> 06:30-19:00
+        cn: calendar added
+        eu: calendar removed
+        us: usual hours all day -> 10:00-19:00
+        Wed 2027-03-10  br: open 06:30-18:30 -> short day 06:30-18:30 (Drill)
+        Fri 2027-12-24  br: short day 06:30-13:00 (Eve) -> short day 06:30-12:00 (Eve)
+
+      Due earlier:
+        Accounts [a] for 2027-12-24: Fri 2027-12-24 -> Fri 2027-12-24 12:00
+        Year-end books [b] for 2027-12-24: Fri 2027-12-24 13:00 -> Fri 2027-12-24 12:00
+
+      Due later:
+        Closing [c] for 2027-06-15: Tue 2027-06-15 18:30 -> Tue 2027-06-15 19:00
+      """)
+  })
+}
+
+test "a new reference day shows as withdrawn and new, under the new title" with scenarios {
+  earlier = `calendar b; deadline d "Fee"; calendars b; due day 15 of jul; if closed forward`
+  with_tool(() => {
+    expect run_between(earlier, earlier.replace("15", "20").replace("Fee", "Levy"), "changes 2027")
+      == printed("""
+        Changes, 2027 (Brasília time)
+
+        New:
+          Levy [d] for 2027-07-20: Tue 2027-07-20
+
+        Withdrawn:
+          Levy [d] for 2027-07-15: Thu 2027-07-15
+        """)
+  })
+}
+
+test "a move across New Year reads the same in both years" with scenarios {
+  earlier = """
+    deadline annual "Annual return"; calendars br; due dec 31; if closed forward; at 15:00
+    calendar br; holiday "Ano Novo" jan 1
+    """
+  newer = earlier + `; holiday "Bank holiday" 2027-12-31`
+  with_tool(() => {
+    later = """
+      Due later:
+        Annual return [annual] for 2027-12-31: Fri 2027-12-31 15:00 -> Mon 2028-01-03 15:00
+      """
+    expect run_between(earlier, newer, "changes 2028")
+      == printed("Changes, 2028 (Brasília time)\n\n{later}")
+    expect run_between(earlier, newer, "changes 2027").stdout
+      .ends_with("(Bank holiday)\n\n{later}\n")
+
+    for year in [2027, 2028] {
+      expect run_between(newer, earlier, "changes {year}").stdout.ends_with("""
+        Due earlier:
+          Annual return [annual] for 2027-12-31: Mon 2028-01-03 15:00 -> Fri 2027-12-31 15:00
+
+        """)
+    }
+  })
+}
+
+test "a date outside the year is judged by itself, even if its own year is refused" with scenarios {
+  (earlier, newer) = (year_end_report("30 days after"), year_end_report("1 day before"))
+  with_tool(() => {
+    expect run_between(earlier, newer, "changes 2026") == printed("""
+      Changes, 2026 (Brasília time)
+
+      Due earlier:
+        Report [report] for 2026-12-30: Fri 2027-01-29 16:00 -> Tue 2026-12-29 16:00
+
+      New:
+        Fee [fee] for 2026-12-30: Wed 2026-12-30 09:00
+      """)
+    reason = run_on(earlier, "explain 2027").stderr.trim_prefix("settlecal: ").trim()
+    expect run_between(earlier, newer, "changes 2027") == refused(1, "earlier edition: {reason}")
+  })
+}
+
+// The recurrence for 2026-12-01 lands in 2027 in one edition. In the other, it can't be published,
+// but that doesn't refuse 2027.
+test "a date that can't be published makes a recurrence new, or else refuses every notice"
+    with scenarios {
+  (fault, reason) = each(
+    (`holiday "Strike" 2026-12-01 to 2026-12-31; DUE forward within month`, "has no date"),
+    (`short "Late" 13:00-18:00 2026-12-02; DUE forward`, "share no hours"),
+    (`holiday "Feast" 2026-12-02; DUE backward`, "is out of order"),
+    (`holiday "Shut" 2026-12-02 to 2028-01-01; DUE forward`, "more than 90 closed days"),
+  )
+  common = """
+    deadline a "Report"; calendars b; due 2026-12-01; if closed forward; at 16:00
+    calendar b; short "Early" 08:00-12:00 2026-12-02; calendar c;
+    """
+  fee = `deadline f "Fee"; calendars b c; at 09:00`
+  sound = "{common} {fee}; due 34 days after deadline a; if closed forward"
+  faulty = common + fault.replace("DUE", "{fee}; due 1 day after deadline a; if closed")
+  with_tool(() => {
+    expect run_between(faulty, sound, "changes 2027").stdout
+      .ends_with("\n\nNew:\n  Fee [f] for 2026-12-01: Mon 2027-01-04 09:00\n")
+
+    usual = run_on(faulty, "explain 2026")
+    expect usual.exit_code == 1 and usual.stderr.contains(reason)
+    expect run_between(sound, faulty, "changes 2027") == usual
+    expect run_between(faulty, faulty, "changes 2027").stdout.ends_with("Nothing changed.\n")
+  })
+}

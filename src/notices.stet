@@ -1,13 +1,29 @@
 // A notice of changes as plain text.
 import ./calendars { Hours, all_day }
-import ./changes { CalendarPair, DayPair, Notice }
-import ./days { show }
+import ./changes { CalendarPair, Change, DayPair, DuePair, Notice }
+import ./days { date_of, show }
 import ./reports { heading, indented, state }
 
 pub fn write(notice: Notice) -> Text {
   top = heading("Changes", notice.year)
   if notice.is_empty() { return "{top}\nNothing changed.\n" }
-  top + section("Markets", notice.calendars.map(calendar_line) + notice.days.map(day_line))
+  var text =
+    top + section("Markets", notice.calendars.map(calendar_line) + notice.days.map(day_line))
+  for change in Change.all {
+    text += section(
+      title_of(change),
+      notice.due.filter(pair => pair.change() == change).map(due_line),
+    )
+  }
+
+  text
+}
+
+table title_of(change: Change) -> Str {
+  :earlier   => "Due earlier"
+  :later     => "Due later"
+  :added     => "New"
+  :withdrawn => "Withdrawn"
 }
 
 fn section(title: Str, lines: [Text]) -> Text {
@@ -26,4 +42,9 @@ fn show_usual(hours: Hours) -> Text {
 
 fn day_line(pair: DayPair) -> Text {
   "{show(pair.day)}  {pair.id}: {state(pair.was)} -> {state(pair.now)}"
+}
+
+fn due_line(pair: DuePair) -> Text {
+  dates = [pair.was, pair.now].filter_map(due => due?.show()).join(" -> ")
+  "{pair.title} [{pair.key.id}] for {date_of(pair.key.reference)}: {dates}"
 }
