@@ -1,7 +1,7 @@
 // What changed in a year between two editions of the rules.
 import ./agenda { MarketDay, Status, When, Year, market_day }
 import ./calendars { Calendar, Hours }
-import ./days { Day, year_span }
+import ./days { Day, Span, year_span }
 import ./editions { Edition, RecurrenceKey }
 
 // A calendar's usual hours. They're none in an edition that lacks the calendar.
@@ -22,6 +22,7 @@ pub fn DuePair.change(self) -> Change {
 
 pub data Notice {
   year: Year,
+  addressee: Text?,  // A participant's title, or none for the whole notice.
   calendars: List<CalendarPair>,
   days: List<DayPair>,
   due: List<DuePair>,
@@ -31,8 +32,16 @@ pub fn Notice.is_empty(self) -> Bool {
   @calendars.is_empty() and @days.is_empty() and @due.is_empty()
 }
 
+// The calendars and deadlines that someone has in one edition.
+pub data Share { calendar_ids: Set<Text> = Set(), deadline_ids: Set<Text> = Set() }
+
+// Who a notice is for.
+pub data Audience { title: Text?, was: Share, now: Share }
+
 // The editions side by side. What's `due` is each recurrence that lands in the year in either.
 pub type Comparison {
+  pub readonly everyone: Audience,
+  pub readonly participants: Map<Text, Audience>,
   year: Year,
   calendars: List<CalendarPair>,
   changed_days: List<DayPair>,
@@ -45,6 +54,8 @@ pub fn Comparison.new(earlier: Edition, newer: Edition) -> Comparison {
 
   keys = earlier.landing_in_year().union(newer.landing_in_year()).keys()
   Comparison {
+    everyone: Audience { title: none, was: whole_share(earlier), now: whole_share(newer) },
+    participants: pair_participants(earlier, newer),
     year: newer.agenda.year,
     calendars: pair_calendars(earlier, newer),
     changed_days: changed_days(earlier, newer),
@@ -52,14 +63,36 @@ pub fn Comparison.new(earlier: Edition, newer: Edition) -> Comparison {
   }
 }
 
-pub fn Comparison.notice(self) -> Notice {
+pub fn Comparison.notice(self, audience: Audience) -> Notice {
   Notice {
     year: @year,
-    calendars: @calendars.filter(pair => pair.was != pair.now),
-    days: @changed_days,
-    due: in_order(@due.filter(pair => pair.was != pair.now)),
+    addressee: audience.title,
+    calendars: @calendars.filter_map(pair => pair.as_told_to(audience)),
+    days: @changed_days.filter(pair => audience.keeps(pair.id)),
+    due: in_order(@due.filter_map(pair => pair.as_told_to(audience, year_span(@year)))),
   }
 }
+
+fn Audience.keeps(self, calendar_id: Text) -> Bool {
+  @was.calendar_ids.has(calendar_id) and @now.calendar_ids.has(calendar_id)
+}
+
+// It's none if nothing changes for them.
+fn CalendarPair.as_told_to(self, audience: Audience) -> CalendarPair? {
+  was = if audience.was.calendar_ids.has(@id) { @was } else { none }
+  now = if audience.now.calendar_ids.has(@id) { @now } else { none }
+  if was == now { none } else { CalendarPair { ..self, was, now } }
+}
+
+// It's none if nothing changes in their year. They may have gained it just as it left the year.
+fn DuePair.as_told_to(self, audience: Audience, year: Span) -> DuePair? {
+  was = if audience.was.deadline_ids.has(@key.id) { @was } else { none }
+  now = if audience.now.deadline_ids.has(@key.id) { @now } else { none }
+  if was == now or not (is_in(was, year) or is_in(now, year)) { return none }
+  DuePair { ..self, was, now }
+}
+
+fn is_in(due: When?, year: Span) -> Bool { due is some(date) and year.has(date.day) }
 
 fn in_order(take changed: List<DuePair>) -> List<DuePair> {
   changed.sorted_by(pair => (pair.last_date().place(), pair.key.id[..], pair.key.reference))
@@ -75,8 +108,34 @@ fn pair_due(earlier: Edition, newer: Edition, key: RecurrenceKey) -> DuePair {
   DuePair { key, title: deadline.title, was, now: newer.when_due(key) }
 }
 
+fn whole_share(edition: Edition) -> Share {
+  Share {
+    calendar_ids: Set.of(edition.calendars.keys()),
+    deadline_ids: Set.of(edition.deadlines.keys()),
+  }
+}
+
+fn share_of(edition: Edition, participant_id: Text) -> Share {
+  participant = edition.participants.get(participant_id) else return Share {}
+  Share { calendar_ids: participant.calendar_ids, deadline_ids: participant.deadline_ids }
+}
+
+fn ids_in_either<T>(earlier: Map<Text, T>, newer: Map<Text, T>) -> List<Text> {
+  Set.of(earlier.keys() + newer.keys()).keys().sorted()
+}
+
+fn pair_participants(earlier: Edition, newer: Edition) -> Map<Text, Audience> {
+  Map.of(ids_in_either(earlier.participants, newer.participants), id => {
+    participant = newer.participants.get(id) else earlier.participants[id]
+    (
+      id,
+      Audience { title: participant.title, was: share_of(earlier, id), now: share_of(newer, id) },
+    )
+  })
+}
+
 fn pair_calendars(earlier: Edition, newer: Edition) -> List<CalendarPair> {
-  ids = Set.of(earlier.calendars.keys() + newer.calendars.keys()).keys().sorted()
+  ids = ids_in_either(earlier.calendars, newer.calendars)
   ids.map(id => CalendarPair { id, was: earlier.usual_hours(id), now: newer.usual_hours(id) })
 }
 

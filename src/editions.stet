@@ -4,7 +4,7 @@ import ./agenda { Agenda, When, Year, when_due }
 import ./calendars { Calendar, Hours }
 import ./days { Day }
 import ./deadlines { Deadline }
-import ./rulebook { Rulebook }
+import ./rulebook { Participant, Rulebook }
 
 // What matches a recurrence with itself in another edition.
 pub data RecurrenceKey { id: Text, reference: Day }
@@ -13,6 +13,7 @@ pub type Edition {
   pub readonly agenda: Agenda,
   pub readonly calendars: Map<Text, Frozen<Calendar>>,
   pub readonly deadlines: Map<Text, Frozen<Deadline>>,
+  pub readonly participants: Map<Text, Participant>,
 }
 
 pub fn Edition.new(book: Rulebook, year: Year) -> Edition {
@@ -20,6 +21,7 @@ pub fn Edition.new(book: Rulebook, year: Year) -> Edition {
     agenda: Agenda(book, year),
     calendars: Map.of(book.calendars, calendar => (calendar.id, calendar)),
     deadlines: Map.of(book.deadlines, deadline => (deadline.id, deadline)),
+    participants: Map.of(book.participants, participant => (participant.id, participant)),
   }
 }
 

@@ -27,20 +27,22 @@ data Publish {
 }
 
 data Changes {
-  was: cli.File,  // the earlier edition: a rules file, or a folder of .rules files
+  was: cli.File,       // the earlier edition: a rules file, or a folder of .rules files
+  participant: Text?,  // compare just this participant's calendars and deadlines
 }
 
 Command is cli.Cli
 Publish is cli.Cli { out as "-o --out FOLDER" }
-Changes is cli.Cli { was as "--was OLD" }
+Changes is cli.Cli { was as "--was OLD", participant as "--participant ID" }
 
 const rules_refused: u8 = 1
+const wrong_argument: u8 = 2
 const unreadable_input: u8 = 2
 const output_failed: u8 = 3
 
 data OutputFailed { message: Text }
 data EarlierRefused { reason: Text }
-data NoRulesFiles { folder: Text }
+data WrongArgument { message: Text }
 
 fn read_source(file: cli.File) -> Source {
   Source { name: file.text(), text: io.read_text(file.path()) }
@@ -59,7 +61,10 @@ fn read_folder(folder: cli.File) -> List<Source> {
     })
   }
 
-  if sources.is_empty() { fail NoRulesFiles { folder: folder.text() } }
+  if sources.is_empty() {
+    fail WrongArgument { message: "the folder {folder.text()} has no .rules files" }
+  }
+
   sources
 }
 
@@ -91,7 +96,19 @@ fn publish(book: Rulebook, year: Year, folder: cli.File) {
 
 fn print_changes(book: Rulebook, year: Year, options: Changes) {
   earlier_book = load_earlier(options.was)
-  print(notices.write(compare(earlier_book, Edition(book, year)).notice()))
+  if options.participant is some(id)
+      and not (book.has_participant(id) or earlier_book.has_participant(id)) {
+    fail WrongArgument { message: "neither edition has a participant called {id}" }
+  }
+
+  comparison = compare(earlier_book, Edition(book, year))
+  audience = if options.participant is some(id) {
+    comparison.participants[id]
+  } else {
+    comparison.everyone
+  }
+
+  print(notices.write(comparison.notice(audience)))
 }
 
 // A count near New Year reaches into the years on either side.
@@ -133,8 +150,7 @@ fn main() -> u8 {
       agenda.Impossible(impossible) => report(rules_refused, impossible.message)
       EarlierRefused(refusal) => report(rules_refused, "earlier edition: {refusal.reason}")
       io.Error(reason) => report(unreadable_input, "{reason}")
-      NoRulesFiles(empty) =>
-        report(unreadable_input, "the folder {empty.folder} has no .rules files")
+      WrongArgument(wrong) => report(wrong_argument, wrong.message)
       OutputFailed(lost) => report(output_failed, lost.message)
     }
   }

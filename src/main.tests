@@ -829,6 +829,7 @@ test "a date that can't be published makes a recurrence new, or else refuses eve
     (`holiday "Shut" 2026-12-02 to 2028-01-01; DUE forward`, "more than 90 closed days"),
   )
   common = """
+    participant bystander "Bystander"; calendars b
     deadline a "Report"; calendars b; due 2026-12-01; if closed forward; at 16:00
     calendar b; short "Early" 08:00-12:00 2026-12-02; calendar c;
     """
@@ -842,6 +843,77 @@ test "a date that can't be published makes a recurrence new, or else refuses eve
     usual = run_on(faulty, "explain 2026")
     expect usual.exit_code == 1 and usual.stderr.contains(reason)
     expect run_between(sound, faulty, "changes 2027") == usual
+    expect run_between(sound, faulty, "changes 2027 --participant bystander") == usual
     expect run_between(faulty, faulty, "changes 2027").stdout.ends_with("Nothing changed.\n")
+  })
+}
+
+const december_edition = december_markets + fx_deadlines + """
+  participant dealers "Dealers"; calendars br us; deadlines report settle
+  participant leaver "Leaver"; calendars us; deadlines audit
+  participant abroad "Abroad"; calendars us; deadlines settle
+  """
+
+const july_edition = december_markets + mourning + fx_deadlines + """
+  participant dealers "FX dealers"; calendars us; deadlines report settle audit
+  participant joiner "Joiner"; calendars br; deadlines audit
+  participant abroad "Banks abroad"; calendars us; deadlines settle
+  """
+
+test "a participant's notice compares what it has in each edition" with scenarios {
+  with_tool(() => {
+    expect run_between(december_edition, july_edition, "changes 2027 --participant dealers")
+      == printed("""
+        Changes for FX dealers, 2027 (Brasília time)
+
+        Markets:
+          br: calendar removed
+
+        Due earlier:
+          FX report [report] for 2027-07-31: Thu 2027-07-29 16:00 -> Wed 2027-07-28 16:00
+
+        New:
+          Audit [audit] for 2027-06-15: Tue 2027-06-15
+        """)
+    expect run_between(december_edition, july_edition, "changes 2027 --participant abroad")
+      == printed("Changes for Banks abroad, 2027 (Brasília time)\n\nNothing changed.")
+    expect run_between(december_edition, july_edition, "changes 2027 --participant nobody")
+      == refused(2, "neither edition has a participant called nobody")
+  })
+}
+
+test "a participant has nothing in an edition that lacks it" with scenarios {
+  (id, title, calendar, section) = each(
+    ("leaver", "Leaver", "us: calendar removed", "Withdrawn"),
+    ("joiner", "Joiner", "br: calendar added", "New"),
+  )
+  retitled = july_edition.replace("Audit", "Review")
+  with_tool(() => {
+    expect run_between(december_edition, retitled, "changes 2027 --participant {id}") == printed("""
+      Changes for {title}, 2027 (Brasília time)
+
+      Markets:
+        {calendar}
+
+      {section}:
+        Review [audit] for 2027-06-15: Tue 2027-06-15
+      """)
+  })
+}
+
+test "a deadline that's gained or lost as it crosses New Year is told in just one year"
+    with scenarios {
+  earlier = """
+    deadline d "Return"; calendars b; due 2027-12-31; if closed forward
+    calendar b; participant p "P"; calendars b
+    """
+  newer = earlier.replace("due", "due 3 days after") + "; deadlines d"
+  line = "  Return [d] for 2027-12-31: Mon 2028-01-03\n"
+  (was, now, section) = each((earlier, newer, "New"), (newer, earlier, "Withdrawn"))
+  with_tool(() => {
+    expect run_between(was, now, "changes 2027 --participant p").stdout
+      .ends_with("Nothing changed.\n")
+    expect run_between(was, now, "changes 2028 --participant p").stdout
+      .ends_with(")\n\n{section}:\n{line}")
   })
 }

@@ -5,7 +5,8 @@ import ./days { date_of, show }
 import ./reports { heading, indented, state }
 
 pub fn write(notice: Notice) -> Text {
-  top = heading("Changes", notice.year)
+  title: Text = if notice.addressee is some(name) { "Changes for {name}" } else { "Changes" }
+  top = heading(title, notice.year)
   if notice.is_empty() { return "{top}\nNothing changed.\n" }
   var text =
     top + section("Markets", notice.calendars.map(calendar_line) + notice.days.map(day_line))

@@ -20,6 +20,10 @@ pub data Rulebook {
   participants: List<Participant>,
 } where calendars.size > 0
 
+pub fn Rulebook.has_participant(self, id: Str) -> Bool {
+  @participants.any(participant => participant.id == id)
+}
+
 type Linked<T> = Map<Text, Frozen<T>>
 
 pub fn load(sources: [Source]) -> Rulebook { link(definitions.parse(sources)) }
