@@ -23,7 +23,8 @@ type Command =
 type RuleFiles = List<cli.File> where it.size > 0
 
 data Publish {
-  out: cli.File,  // the folder to create, which has to be new or empty
+  out: cli.File,   // the folder to create, which has to be new or empty
+  was: cli.File?,  // also write what changed since this rules file, or folder of .rules files
 }
 
 data Changes {
@@ -32,7 +33,7 @@ data Changes {
 }
 
 Command is cli.Cli
-Publish is cli.Cli { out as "-o --out FOLDER" }
+Publish is cli.Cli { out as "-o --out FOLDER", was as "--was OLD" }
 Changes is cli.Cli { was as "--was OLD", participant as "--participant ID" }
 
 const rules_refused: u8 = 1
@@ -87,8 +88,15 @@ fn print(text: Str) {
   }
 }
 
-fn publish(book: Rulebook, year: Year, folder: cli.File) {
-  documents = publication.documents(Agenda(book, year), book.participants, Clock.now())
+fn publish(book: Rulebook, year: Year, options: Publish) {
+  earlier_book = options.was.map(was => load_earlier(was))
+  edition = Edition(book, year)
+  var documents = publication.documents(edition.agenda, book.participants, Clock.now())
+  if earlier_book is some(earlier) {
+    documents.append(publication.notice_documents(compare(earlier, edition)))
+  }
+
+  folder = options.out
   publication.save(folder.path(), documents) catch e {
     fail OutputFailed { message: "couldn't create the folder {folder.text()}: {e}" }
   }
@@ -129,7 +137,7 @@ fn run(command: Command) {
     | :changes(year, files, _) = command
   book = rulebook.load(files.map(file => read_source(file)))
   match command {
-    :publish(_, _, options) => publish(book, year, options.out)
+    :publish(_, _, options) => publish(book, year, options)
     :timetable(_, _) => print(reports.timetable(Agenda(book, year)))
     :explain(_, _) => print(reports.explanations(Agenda(book, year)))
     :changes(_, _, options) => print_changes(book, year, options)

@@ -642,9 +642,13 @@ test "either edition's rules or year can refuse a notice, and the earlier is nam
     ),
   )
   with_tool(() => {
-    expect run_between(wrong, markets, "changes 2027") == refused(1, "earlier edition: {reason}")
-    expect run_between(markets, wrong, "changes 2027") == refused(1, reason)
-    expect run_between(wrong, wrong, "changes 2027") == refused(1, reason)
+    for command in ["changes 2027", "publish 2027 -o out"] {
+      expect run_between(wrong, markets, command) == refused(1, "earlier edition: {reason}")
+      expect run_between(markets, wrong, command) == refused(1, reason)
+      expect run_between(wrong, wrong, command) == refused(1, reason)
+    }
+
+    expect read_file("out/timetable.txt") is none
   })
 }
 
@@ -844,6 +848,8 @@ test "a date that can't be published makes a recurrence new, or else refuses eve
     expect usual.exit_code == 1 and usual.stderr.contains(reason)
     expect run_between(sound, faulty, "changes 2027") == usual
     expect run_between(sound, faulty, "changes 2027 --participant bystander") == usual
+    expect run_between(sound, faulty, "publish 2027 -o out") == usual
+    expect read_file("out/timetable.txt") is none
     expect run_between(faulty, faulty, "changes 2027").stdout.ends_with("Nothing changed.\n")
   })
 }
@@ -916,4 +922,25 @@ test "a deadline that's gained or lost as it crosses New Year is told in just on
     expect run_between(was, now, "changes 2028 --participant p").stdout
       .ends_with(")\n\n{section}:\n{line}")
   })
+}
+
+test "publish adds the whole notice, and one for each participant with a change" with scenarios {
+  with_tool(() => {
+    expect run_between(december_edition, july_edition, "publish 2027 -o out") == CommandResult {}
+    expect published("out/changes.txt") == run_command("changes 2027 rules --was earlier").stdout
+    for id in ["dealers", "leaver", "joiner"] {
+      expect published("out/changes/{id}.txt")
+        == run_command("changes 2027 rules --was earlier --participant {id}").stdout
+    }
+
+    expect read_file("out/changes/abroad.txt") is none
+
+    expect run_command("publish 2027 rules --was rules -o same") == CommandResult {}
+    expect published("same/changes.txt") == "Changes, 2027 (Brasília time)\n\nNothing changed.\n"
+    expect read_file("same/changes/dealers.txt") is none
+  })
+}
+
+test "whatever fails, a year and its notices are published whole or not at all" with scenarios {
+  with_tool(() => check_all_or_nothing("publish 2027 markets fees --was markets -o out"))
 }

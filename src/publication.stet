@@ -2,7 +2,9 @@
 import file_trees
 import system
 import ./agenda { Agenda }
+import ./changes { Comparison }
 import ./icalendar
+import ./notices
 import ./reports
 import ./rulebook { Participant }
 import ./sheet
@@ -28,6 +30,20 @@ fn participant_documents(year: Agenda, participant: Participant, now: Moment) ->
   ]
   if icalendar.write(own, participant.title, now) is some(contents) {
     files.push(Document { name: "{stem}.ics", contents })
+  }
+
+  files
+}
+
+// The whole notice, and one for each participant for whom something changed.
+pub fn notice_documents(comparison: Comparison) -> List<Document> {
+  whole = notices.write(comparison.notice(comparison.everyone))
+  var files: List<Document> = [Document { name: "changes.txt", contents: whole }]
+  for id, audience in comparison.participants {
+    notice = comparison.notice(audience)
+    if not notice.is_empty() {
+      files.push(Document { name: "changes/{id}.txt", contents: notices.write(notice) })
+    }
   }
 
   files

@@ -61,10 +61,19 @@ ln -s december old/markets.rules
 expect_exit 0 "$PROGRAM" changes 2027 rules --was old
 expect_text out 'eu: calendar removed'
 for target in missing ../rules; do
-  ln -sf $target old/more.rules
+  ln -s $target old/more.rules
   expect_exit 2 "$PROGRAM" changes 2027 rules --was old
   expect_text err 'more.rules'
+  rm old/more.rules
 done
+
+# The notices are all that --was adds to a folder.
+printf 'participant p "Bank"\ncalendars br\n' > bank
+expect_exit 0 "$PROGRAM" publish 2027 rules bank --out plain
+expect_exit 0 "$PROGRAM" publish 2027 rules bank --out old/compared --was old
+rm old/compared/changes.txt old/compared/changes/p.txt
+rmdir old/compared/changes
+diff -r plain old/compared
 
 expect_exit 2 "$PROGRAM" timetable 2027 missing
 expect_text err 'no such file or folder'
