@@ -207,9 +207,20 @@ pub data Entry {
   is_out_of_order: Bool,
 }
 
-// What lands in the year or has its reference day there, in the timetable's order. A link is
-// shifted if it would have landed elsewhere with no holidays and no rule for closed days.
+pub fn Entry.can_be_published(self) -> Bool {
+  not @is_out_of_order and (@usual_time is none or @time is not none)
+}
+
+// What lands in the year or has its reference day there.
 pub fn World.entries(self, year: Int) -> List<Entry> {
+  all = @sweep()
+  if all.any(entry => entry.day.year == year and not entry.can_be_published()) { fail Refused {} }
+  all.filter(entry => entry.day.year == year or entry.reference.year == year)
+}
+
+// Every recurrence near 2027 and 2028, in the timetable's order. A link is shifted if it would have
+// landed elsewhere with no holidays and no rule for closed days.
+pub fn World.sweep(self) -> List<Entry> {
   joints = @chain.map(link => Joint(@markets, link.named))
   plain = joints.map(joint => joint.without_holidays())
   var entries = List<Entry>()
@@ -225,36 +236,32 @@ pub fn World.entries(self, year: Int) -> List<Entry> {
       was_moved = link.rule is not none and landed != plus(day, link.distance)
       route.push(landed)
       obstacles.append(joints[depth].obstacles(link, day, landed))
-      if landed.year == year or reference.year == year {
-        usual_time = link.at.map(at => at.wanted(joints[depth].hours(none)))
-        time = joints[depth].time(link, landed)
-        if landed.year == year and link.at is not none and time is none { fail Refused {} }
-        var is_out_of_order = false
-        if depth > 0 {
-          previous = When { day, time: joints[depth - 1].time(@chain[depth - 1], day) }
-          is_out_of_order = When { day: landed, time }.compare(previous) * link.distance < 0
-        }
-
-        if landed.year == year and is_out_of_order { fail Refused {} }
-        var shifts = List<Text>()
-        if @start is :day_30 and reference.day != 30 { shifts.push("month too short") }
-        if follows_shift { shifts.push("follows a shifted date") }
-        if skipped_holiday { shifts.push("holiday not counted") }
-        if was_moved { shifts.push("moved off a closed day") }
-        if time is not none and time != usual_time { shifts.push("time changed by a short day") }
-        entries.push(Entry {
-          depth,
-          named: link.named,
-          reference,
-          day: landed,
-          time,
-          shifts,
-          route,
-          obstacles,
-          usual_time,
-          is_out_of_order,
-        })
+      usual_time = link.at.map(at => at.wanted(joints[depth].hours(none)))
+      time = joints[depth].time(link, landed)
+      var is_out_of_order = false
+      if depth > 0 {
+        previous = When { day, time: joints[depth - 1].time(@chain[depth - 1], day) }
+        is_out_of_order = When { day: landed, time }.compare(previous) * link.distance < 0
       }
+
+      var shifts = List<Text>()
+      if @start is :day_30 and reference.day != 30 { shifts.push("month too short") }
+      if follows_shift { shifts.push("follows a shifted date") }
+      if skipped_holiday { shifts.push("holiday not counted") }
+      if was_moved { shifts.push("moved off a closed day") }
+      if time is not none and time != usual_time { shifts.push("time changed by a short day") }
+      entries.push(Entry {
+        depth,
+        named: link.named,
+        reference,
+        day: landed,
+        time,
+        shifts,
+        route,
+        obstacles,
+        usual_time,
+        is_out_of_order,
+      })
 
       if skipped_holiday or was_moved { follows_shift = true }
       day = landed

@@ -107,6 +107,10 @@ pub fn date(text: Str) -> Date { Date.parse(text) else panic("not a date") }
 pub fn plus(start: Date, count: Int) -> Date { start.plus_days(count) else panic("it's near 2027") }
 pub fn whole_month(day: Date) -> List<Date> { day.with_day(1).through(day.with_day(31)) }
 
+const weekday_names: List<Text> = ["Mon", "Tue", "Wed", "Thu", "Fri", "Sat", "Sun"]
+
+pub fn show(day: Date) -> Text { "{weekday_names[day.weekday() - 1]} {day}" }
+
 const easters: List<Text> = ["2026-04-05", "2027-03-28", "2028-04-16", "2029-04-01", "2030-04-21"]
 
 // Its days from 2026 to 2029.

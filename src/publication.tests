@@ -1,14 +1,12 @@
 // Reads each published file back, and compares what it says with the slow model.
 import csv
-import time { Date }
+import ./editions { Edition }
 import ./helpers { rules }
 import ./model_deadlines { Entry, Named, World }
-import ./model_markets { Refused, clock, date, plus }
+import ./model_markets { Refused, clock, date, plus, show }
+import ./model_notices { Revision }
 import ./rulebook
 
-const weekday_names: List<Text> = ["Mon", "Tue", "Wed", "Thu", "Fri", "Sat", "Sun"]
-
-fn show(day: Date) -> Text { "{weekday_names[day.weekday() - 1]} {day}" }
 fn cells(row: Str) -> List<Text> { row.split('|').map(cell => copy cell) }
 fn squeezed(line: Str) -> Text { line.words().map(word => copy word).join(" ") }
 
@@ -172,5 +170,31 @@ test "a participant has an iCalendar file just when there's an event to put in i
     expect events is none
   } else {
     expect events == occasions + deadlines
+  }
+}
+
+fn notices_of(revision: Revision, year: agenda.Year) -> List<Document> {
+  earlier = Edition(rulebook.load(rules(revision.was.text())), year)
+  newer = Edition(rulebook.load(rules(revision.now.text())), year)
+  notice_documents(Comparison(earlier, newer))
+}
+
+test "the notices are the model's, and are refused only if they have to be" (seed: u64) {
+  revision = Revision.drawn(seed)
+  for year in [2027, 2028] {
+    revision.check(year) catch Refused(_) {
+      expect notices_of(revision, year) fails agenda.Impossible { .. }
+      continue
+    }
+
+    whole = Document { name: "changes.txt", contents: revision.notice(year, :staff) }
+    own = Document { name: "changes/p.txt", contents: revision.notice(year, :participant) }
+    expected: List<Document> = if own.contents.ends_with("Nothing changed.\n") {
+      [whole]
+    } else {
+      [whole, own]
+    }
+
+    expect notices_of(revision, year) == expected
   }
 }
