@@ -116,6 +116,55 @@ pub fn count_backward(markets: Markets, start: Day, count: Count) -> Day? {
 
 pub type Direction = forward | backward
 
+// Whether a search from `first` meets a long closure before it has found `count` open days. It
+// looks no further into the closure than it has to.
+pub fn is_cut_off(markets: Markets, first: Int, direction: Direction, count: Count) -> Bool {
+  claim if result {
+    any day: Day {
+      begins_long_closure(markets, day) and match direction {
+        :forward =>
+          first <= day and open_before(markets, day + 91) - open_before(markets, first) < count
+        :backward =>
+          day + 90 <= first and open_before(markets, first + 1) - open_before(markets, day) < count
+      }
+    }
+  }
+
+  var next = first, found = 0, closed = 0
+  while found < count {
+    invariant 0 <= closed <= 90 and (next == first or first_day <= first <= last_day)
+    invariant match direction {
+      :forward => first + closed <= next
+        and found == open_before(markets, next) - open_before(markets, first)
+        and every day: Day {
+          if next - closed <= day < next { not markets.is_open(day) }
+        }
+      :backward => next <= first - closed
+        and found == open_before(markets, first + 1) - open_before(markets, next + 1)
+        and every day: Day {
+          if next < day <= next + closed { not markets.is_open(day) }
+        }
+    }
+
+    day = Day.of(next) else return false
+    if markets.is_open(day) {
+      found += 1
+      closed = 0
+    } else {
+      closed += 1
+    }
+
+    if closed > max_closed_days {
+      prove begins_long_closure(markets, if direction is :forward { day - 90 } else { day })
+      return true
+    }
+
+    next += if direction is :forward { 1 } else { -1 }
+  }
+
+  false
+}
+
 // What a deadline does when it falls on a closed day.
 pub data Roll { direction: Direction, within_month: Bool = false }
 

@@ -102,10 +102,7 @@ fn DuePair.last_date(self) -> When { @now else @was else panic("a change has a d
 
 fn pair_due(earlier: Edition, newer: Edition, key: RecurrenceKey) -> DuePair {
   deadline = newer.deadlines.get(key.id) else earlier.deadlines[key.id]
-
-  // Nobody was told of an earlier date that couldn't be published.
-  was = earlier.when_due(key) catch agenda.Impossible(_) { none }
-  DuePair { key, title: deadline.title, was, now: newer.when_due(key) }
+  DuePair { key, title: deadline.title, was: earlier.when_published(key), now: newer.when_due(key) }
 }
 
 fn whole_share(edition: Edition) -> Share {

@@ -206,6 +206,31 @@ pub fn Deadline.date_for(self, reference: Day) -> Day {
   day
 }
 
+// A quick way to rule a recurrence out. To give the reason, `date_for` has to cross the closure.
+pub fn Deadline.is_cut_off(self, reference: Day) -> Bool {
+  claim if result {
+    has_no_date(self, reference) or meets_long_closure(self, reference)
+  }
+
+  var day = reference
+  for at, step in @steps {
+    invariant destination(@steps[..at], reference) == day
+
+    if step.is_cut_off(day) {
+      prove if step.apply(day) is none { has_no_date(self, reference) } by {
+        steps.stays_stuck(@steps, reference, at + 1)
+      }
+
+      prove if step.apply(day) is not none { goes_too_far_at(@steps, reference, at) }
+      return true
+    }
+
+    day = step.apply(day) else return false
+  }
+
+  false
+}
+
 // The days from `first` up to, but not including, `end`.
 data Origins { first: Boundary, end: Boundary }
 

@@ -44,3 +44,9 @@ pub fn Edition.landing_in_year(self) -> Set<RecurrenceKey> {
 pub fn Edition.when_due(self, key: RecurrenceKey) -> When? {
   when_due((try @deadlines.get(key.id)).value, key.reference)
 }
+
+// The same, except that a date that can't be published counts as none.
+pub fn Edition.when_published(self, key: RecurrenceKey) -> When? {
+  if (try @deadlines.get(key.id)).is_cut_off(key.reference) { return none }
+  @when_due(key) catch agenda.Impossible(_) { none }
+}

@@ -82,6 +82,19 @@ pub fn Step.passes_long_closure(self, start: Day, landed: Day) -> Bool {
   }
 }
 
+// Sees a long closure coming, without the cost of crossing it.
+pub fn Step.is_cut_off(self, start: Day) -> Bool {
+  claim if result and @apply(start) is some(landed) { goes_too_far(self, start, landed) }
+
+  match @move {
+    :calendar_days(offset, roll) =>
+      not roll.within_month and business.is_cut_off(@markets, start + offset, roll.direction, 1)
+    :business_days(:forward, count) => business.is_cut_off(@markets, start + 1, :forward, count)
+    :business_days(:backward, count) => business.is_cut_off(@markets, start - 1, :backward, count)
+    :nth_business_day(_) | :last_business_day => false
+  }
+}
+
 // There are 91 closed days in a row, and it passes over both ends of them.
 pub spec fn goes_too_far(step: Step, start: Day, landed: Day) -> Bool {
   any first: Day {

@@ -54,6 +54,16 @@ expect_exit 0 timeout 10 "$PROGRAM" explain 5000 weekly ended
 expect_exit 1 timeout 10 "$PROGRAM" explain 9001 weekly ended
 expect_text err 'more than 90 closed days in a row for 2030-01-15'
 
+# A notice doesn't follow each of the earlier edition's recurrences across such a closure either.
+echo 'calendar x' > reopened
+for n in $(seq 50); do
+  printf 'deadline d%s "Fee"\ncalendars x\n' "$n"
+  echo 'due 20 business days after 2029-12-01 to 2029-12-31'
+done > daily
+cat weekly daily > closing
+expect_exit 0 timeout 10 "$PROGRAM" changes 2030 reopened daily --was closing
+expect_text out 'Fee [d50] for 2029-12-31: Mon 2030-01-28'
+
 # A link among an earlier edition's files is read or refused, and never skipped.
 mkdir old
 echo 'calendar eu' > old/december
