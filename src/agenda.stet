@@ -83,6 +83,16 @@ pub fn Agenda.new(book: Rulebook, year: Year) -> Agenda {
     are_departures(result.elsewhere, book.deadlines, year_span(year))
   }
 
+  // It agrees with `when_due`, which is asked about one recurrence at a time.
+  claim if succeeds {
+    every id: Text {
+      every reference: Day {
+        is_listed(result.days, id, reference)
+          == is_published_in(book.deadlines, id, reference, year)
+      }
+    }
+  }
+
   span = year_span(year)
   var pages = market_pages(book.calendars, span)
   for at, deadline in book.deadlines {
@@ -96,6 +106,14 @@ pub fn Agenda.new(book: Rulebook, year: Year) -> Agenda {
   }
 
   for edit page in pages { page.due.sort_by(due => due.place_in_day()) }
+  prove every id: Text {
+    every reference: Day {
+      is_listed(pages, id, reference) == is_published_in(book.deadlines, id, reference, year)
+    }
+  } by {
+    lists_the_published(pages, book.deadlines, id, reference, year)
+  }
+
   Agenda { year, days: pages, elsewhere: landing_elsewhere(book.deadlines, span) }
 }
 
@@ -249,6 +267,9 @@ fn check_schedulable(deadline: Deadline, occurrence: Occurrence) {
 // When one recurrence is due, whichever year that's in. It's none if the deadline doesn't recur on
 // this reference day, and refused if its date can't be published.
 pub fn when_due(deadline: Deadline, reference: Day) -> When? {
+  claim fails == cant_be_published(deadline, reference)
+  claim if succeeds { result == published_date(deadline, reference) }
+
   if not deadline.recurrence.has(reference) { return none }
   day = deadline.date_for(reference) catch failure {
     fail match failure {

@@ -124,6 +124,85 @@ spec fn cant_be_scheduled(deadline: Deadline, occurrence: Occurrence) -> Bool {
   has_no_time(deadline, occurrence.day) or is_out_of_order(deadline, occurrence)
 }
 
+pub spec fn cant_be_published(deadline: Deadline, reference: Day) -> Bool {
+  if not deadline.recurrence.has(reference) { return false }
+  day = destination(deadline.steps, reference) else return true
+  deadlines.meets_long_closure(deadline, reference)
+    or cant_be_scheduled(deadline, Occurrence { reference, day })
+}
+
+pub spec fn published_date(deadline: Deadline, reference: Day) -> When? {
+  if not deadline.recurrence.has(reference) or cant_be_published(deadline, reference) {
+    return none
+  }
+
+  day = try destination(deadline.steps, reference)
+  When { day, time: deadline.time_on(day) }
+}
+
+pub spec fn lands_in(due: When?, year: Year) -> Bool {
+  due is some(date) and year_span(year).has(date.day)
+}
+
+pub spec fn is_listed(pages: [AgendaDay], id: Text, reference: Day) -> Bool {
+  any page in pages {
+    any due in page.due {
+      due.deadline.id == id and due.occurrence.reference == reference
+    }
+  }
+}
+
+spec fn is_published_in(all: [Frozen<Deadline>], id: Text, reference: Day, year: Year) -> Bool {
+  any deadline in all {
+    deadline.id == id and lands_in(published_date(deadline.value, reference), year)
+  }
+}
+
+proof fn listed_is_published(due: Due, day: Day, year: Year) {
+  require is_due_on(due, day) and year_span(year).has(day)
+  require drops_none(due.deadline.value, year_span(year))
+  claim lands_in(published_date(due.deadline.value, due.occurrence.reference), year)
+
+  deadline = due.deadline.value
+  reference = due.occurrence.reference
+  prove not is_stranded(deadline, year_span(year), reference)
+  prove not deadlines.meets_long_closure(deadline, reference)
+  prove not has_no_time(deadline, day)
+  prove not cant_be_published(deadline, reference)
+}
+
+proof fn lists_the_published(
+  pages: [AgendaDay],
+  all: [Frozen<Deadline>],
+  id: Text,
+  reference: Day,
+  year: Year,
+) {
+  require has_each_day(pages, year_span(year))
+  require every deadline in all { drops_none(deadline.value, year_span(year)) }
+  require every page in pages { has_only_due(page, all) }
+  require every page in pages {
+    every deadline in all { has_all_due(page, deadline) }
+  }
+
+  claim is_listed(pages, id, reference) == is_published_in(all, id, reference, year)
+
+  span = year_span(year)
+  prove every page in pages {
+    every due in page.due {
+      lands_in(published_date(due.deadline.value, due.occurrence.reference), year)
+    }
+  } by {
+    listed_is_published(due, page.day, year)
+  }
+
+  prove every deadline in all {
+    if published_date(deadline.value, reference) is some(date) and span.has(date.day) {
+      lists(pages[date.day - span.first], deadline, reference)
+    }
+  }
+}
+
 // All but the last of its steps are those of the deadline that it depends on.
 spec fn is_out_of_order(deadline: Deadline, occurrence: Occurrence) -> Bool {
   other = deadline.depends_on else return false

@@ -1,8 +1,10 @@
 // One edition of the rules, for a year that it can meet, arranged so that it can be compared with
 // another by id.
-import ./agenda { Agenda, When, Year, when_due }
+import ./agenda {
+  Agenda, When, Year, cant_be_published, is_listed, lands_in, published_date, when_due,
+}
 import ./calendars { Calendar, Hours }
-import ./days { Day }
+import ./days { Day, year_span }
 import ./deadlines { Deadline }
 import ./rulebook { Participant, Rulebook }
 
@@ -15,12 +17,26 @@ pub type Edition {
   pub readonly deadlines: Map<Text, Frozen<Deadline>>,
   pub readonly participants: Map<Text, Participant>,
 }
+  claim every key: RecurrenceKey {
+    is_listed(@agenda.days, key.id, key.reference)
+      == lands_in(date_by(@deadlines, key), @agenda.year)
+  }
+
+pub spec fn date_by(all: Map<Text, Frozen<Deadline>>, key: RecurrenceKey) -> When? {
+  published_date((try all.get(key.id)).value, key.reference)
+}
+
+pub spec fn is_refused_by(all: Map<Text, Frozen<Deadline>>, key: RecurrenceKey) -> Bool {
+  all.get(key.id) is some(deadline) and cant_be_published(deadline.value, key.reference)
+}
 
 pub fn Edition.new(book: Rulebook, year: Year) -> Edition {
+  by_id = Map.of(book.deadlines, deadline => (deadline.id, deadline))
+  if by_id.size != book.deadlines.size { panic("a repeated id refuses the rules") }
   Edition {
     agenda: Agenda(book, year),
     calendars: Map.of(book.calendars, calendar => (calendar.id, calendar)),
-    deadlines: Map.of(book.deadlines, deadline => (deadline.id, deadline)),
+    deadlines: by_id,
     participants: Map.of(book.participants, participant => (participant.id, participant)),
   }
 }
@@ -30,9 +46,25 @@ pub fn Edition.usual_hours(self, calendar_id: Text) -> Hours? {
 }
 
 pub fn Edition.landing_in_year(self) -> Set<RecurrenceKey> {
+  claim every key: RecurrenceKey {
+    result.has(key) == lands_in(date_by(@deadlines, key), @agenda.year)
+  }
+
   var keys = Set<RecurrenceKey>()
-  for page in @agenda.days {
-    for due in page.due {
+  for at, page in @agenda.days {
+    invariant every key: RecurrenceKey {
+      keys.has(key) == is_listed(@agenda.days[..at], key.id, key.reference)
+    }
+
+    for place, due in page.due {
+      invariant every key: RecurrenceKey {
+        keys.has(key)
+          == (is_listed(@agenda.days[..at], key.id, key.reference)
+            or any done in page.due[..place] {
+              done.deadline.id == key.id and done.occurrence.reference == key.reference
+            })
+      }
+
       keys.add(RecurrenceKey { id: due.deadline.id, reference: due.occurrence.reference })
     }
   }
@@ -42,11 +74,16 @@ pub fn Edition.landing_in_year(self) -> Set<RecurrenceKey> {
 
 // This doesn't depend on the year, so a move across New Year reads the same on both sides.
 pub fn Edition.when_due(self, key: RecurrenceKey) -> When? {
+  claim fails == is_refused_by(@deadlines, key)
+  claim if succeeds { result == date_by(@deadlines, key) }
+
   when_due((try @deadlines.get(key.id)).value, key.reference)
 }
 
 // The same, except that a date that can't be published counts as none.
 pub fn Edition.when_published(self, key: RecurrenceKey) -> When? {
+  claim result == date_by(@deadlines, key)
+
   if (try @deadlines.get(key.id)).is_cut_off(key.reference) { return none }
   @when_due(key) catch agenda.Impossible(_) { none }
 }
