@@ -11,7 +11,7 @@ spec fn has_each_market(page: AgendaDay, all: [Frozen<Calendar>]) -> Bool {
     and every at, market in page.markets { is_market_day(market, all[at].value, page.day) }
 }
 
-spec fn is_market_day(market: MarketDay, calendar: Calendar, day: Day) -> Bool {
+pub spec fn is_market_day(market: MarketDay, calendar: Calendar, day: Day) -> Bool {
   is_short = any short in calendar.short_days { short.occasion.is_kept_on(day) }
   market.calendar_id == calendar.id and match market.status {
     :weekend => calendar.is_weekend(day)

@@ -1,8 +1,10 @@
 // What changed in a year between two editions of the rules.
-import ./agenda { MarketDay, Status, When, Year, market_day }
+import ./agenda { MarketDay, Status, When, Year, is_market_day, lands_in, market_day }
 import ./calendars { Calendar, Hours }
 import ./days { Day, Span, year_span }
-import ./editions { Edition, RecurrenceKey }
+import ./editions { Edition, RecurrenceKey, date_by, is_refused_by }
+
+part changes_terms
 
 // A calendar's usual hours. They're none in an edition that lacks the calendar.
 pub data CalendarPair { id: Text, was: Hours?, now: Hours? }
@@ -15,6 +17,10 @@ pub data DuePair { key: RecurrenceKey, title: Text, was: When?, now: When? }
 pub type Change = earlier | later | added | withdrawn
 
 pub fn DuePair.change(self) -> Change {
+  claim if @was is some(was) and @now is some(now) and was != now {
+    (result is :earlier) == is_sooner(now, was) and (result is :later) == is_sooner(was, now)
+  }
+
   was = @was else return :added
   now = @now else return :withdrawn
   if now.place() < was.place() { :earlier } else { :later }
@@ -51,15 +57,21 @@ pub type Comparison {
 // It's refused if a recurrence has left the year for a date that can't be published.
 pub fn Comparison.new(earlier: Edition, newer: Edition) -> Comparison {
   require earlier.agenda.year == newer.agenda.year
+  claim fails == strands_a_recurrence(earlier, newer)
+  claim if succeeds { compares(result, earlier, newer) }
+  claim if succeeds {
+    is_whole(result.everyone.was, earlier)
+      and is_whole(result.everyone.now, newer)
+      and are_audiences(result.participants, earlier, newer)
+  }
 
-  keys = earlier.landing_in_year().union(newer.landing_in_year()).keys()
   Comparison {
     everyone: Audience { title: none, was: whole_share(earlier), now: whole_share(newer) },
     participants: pair_participants(earlier, newer),
     year: newer.agenda.year,
     calendars: pair_calendars(earlier, newer),
     changed_days: changed_days(earlier, newer),
-    due: keys.map(key => pair_due(earlier, newer, key)),
+    due: pair_recurrences(earlier, newer),
   }
 }
 
@@ -95,17 +107,46 @@ fn DuePair.as_told_to(self, audience: Audience, year: Span) -> DuePair? {
 fn is_in(due: When?, year: Span) -> Bool { due is some(date) and year.has(date.day) }
 
 fn in_order(take changed: List<DuePair>) -> List<DuePair> {
+  claim is_permutation(old changed, result)
+
   changed.sorted_by(pair => (pair.last_date().place(), pair.key.id[..], pair.key.reference))
 }
 
 fn DuePair.last_date(self) -> When { @now else @was else panic("a change has a date") }
 
+fn pair_recurrences(earlier: Edition, newer: Edition) -> List<DuePair> {
+  proved require earlier.agenda.year == newer.agenda.year
+  claim fails == strands_a_recurrence(earlier, newer)
+  claim if succeeds { are_due_pairs(result, earlier, newer) }
+
+  keys = earlier.landing_in_year().union(newer.landing_in_year()).keys()
+  prove every key: RecurrenceKey { keys.has(key) == lands_in_either(key, earlier, newer) }
+  var pairs = List<DuePair>()
+  for at, key in keys {
+    invariant pairs.size == at
+    invariant every done, pair in pairs {
+      pair.key == keys[done] and is_due_pair(pair, earlier, newer)
+    }
+
+    invariant every done in keys[..at] { not is_refused_by(newer.deadlines, done) }
+
+    pairs.push(pair_due(earlier, newer, key))
+  }
+
+  pairs
+}
+
 fn pair_due(earlier: Edition, newer: Edition, key: RecurrenceKey) -> DuePair {
+  claim fails == is_refused_by(newer.deadlines, key)
+  claim if succeeds { result.key == key and is_due_pair(result, earlier, newer) }
+
   deadline = newer.deadlines.get(key.id) else earlier.deadlines[key.id]
   DuePair { key, title: deadline.title, was: earlier.when_published(key), now: newer.when_due(key) }
 }
 
 fn whole_share(edition: Edition) -> Share {
+  claim is_whole(result, edition)
+
   Share {
     calendar_ids: Set.of(edition.calendars.keys()),
     deadline_ids: Set.of(edition.deadlines.keys()),
@@ -113,44 +154,87 @@ fn whole_share(edition: Edition) -> Share {
 }
 
 fn share_of(edition: Edition, participant_id: Text) -> Share {
+  claim is_own(result, edition, participant_id)
+
   participant = edition.participants.get(participant_id) else return Share {}
   Share { calendar_ids: participant.calendar_ids, deadline_ids: participant.deadline_ids }
 }
 
 fn ids_in_either<T>(earlier: Map<Text, T>, newer: Map<Text, T>) -> List<Text> {
+  claim every id: Text { result.has(id) == (earlier.has(id) or newer.has(id)) }
+  claim result.all_distinct(id => id)
+
   Set.of(earlier.keys() + newer.keys()).keys().sorted()
 }
 
 fn pair_participants(earlier: Edition, newer: Edition) -> Map<Text, Audience> {
+  claim are_audiences(result, earlier, newer)
+
   Map.of(ids_in_either(earlier.participants, newer.participants), id => {
     participant = newer.participants.get(id) else earlier.participants[id]
-    (
-      id,
-      Audience { title: participant.title, was: share_of(earlier, id), now: share_of(newer, id) },
-    )
+    title = participant.title
+    (id, Audience { title, was: share_of(earlier, id), now: share_of(newer, id) })
   })
 }
 
 fn pair_calendars(earlier: Edition, newer: Edition) -> List<CalendarPair> {
+  claim are_calendar_pairs(result, earlier, newer)
+
   ids = ids_in_either(earlier.calendars, newer.calendars)
   ids.map(id => CalendarPair { id, was: earlier.usual_hours(id), now: newer.usual_hours(id) })
 }
 
 fn changed_days(earlier: Edition, newer: Edition) -> List<DayPair> {
-  span = year_span(newer.agenda.year)
+  claim are_changed_days(result, earlier, newer)
+
   var changed = List<DayPair>()
-  for id, calendar in newer.calendars {
-    former = earlier.calendars.get(id) else continue
-    for day in span.first..span.last + 1 {
-      pair = DayPair { day, id, was: day_in(former.value, day), now: day_in(calendar.value, day) }
-      if is_day_changed(pair.was.status, pair.now.status) { changed.push(pair) }
-    }
+  ids = newer.calendars.keys()
+  for at, id in ids {
+    invariant changed.all_distinct(pair => (pair.day, pair.id))
+    invariant every pair in changed { ids[..at].has(pair.id) and is_day_pair(pair, earlier, newer) }
+    invariant every done in ids[..at] { has_changed_days(changed, done, earlier, newer) }
+
+    prove not ids[..at].has(id)
+    changed.append(changed_days_of(id, earlier, newer))
   }
 
-  changed.sorted_by(pair => (pair.day, pair.id[..]))
+  spec unsorted = changed
+  sorted = changed.sorted_by(pair => (pair.day, pair.id[..]))
+  proof permutation_distinct(unsorted, sorted, pair => (pair.day, pair.id))
+  sorted
+}
+
+fn changed_days_of(id: Text, earlier: Edition, newer: Edition) -> List<DayPair> {
+  claim result.all_distinct(pair => pair.day) and has_changed_days(result, id, earlier, newer)
+  claim every pair in result { pair.id == id and is_day_pair(pair, earlier, newer) }
+
+  was = earlier.calendars.get(id) else return []
+  now = newer.calendars.get(id) else return []
+  span = year_span(newer.agenda.year)
+  var changed = List<DayPair>()
+  for day in span.first..span.last + 1 {
+    invariant changed.all_distinct(pair => pair.day)
+    invariant every pair in changed {
+      pair.id == id and pair.day < day and is_day_pair(pair, earlier, newer)
+    }
+
+    invariant every done: Day {
+      if span.first <= done < day and differ_on(was.value, now.value, done) {
+        any pair in changed { pair.day == done }
+      }
+    }
+
+    pair = DayPair { day, id, was: day_in(was.value, day), now: day_in(now.value, day) }
+    prove is_day_changed(pair.was.status, pair.now.status) == differ_on(was.value, now.value, day)
+    if is_day_changed(pair.was.status, pair.now.status) { changed.push(pair) }
+  }
+
+  changed
 }
 
 fn day_in(calendar: Calendar, day: Day) -> MarketDay {
+  claim is_market_day(result, calendar, day)
+
   market_day(calendar, day) catch _ { panic("a day with no hours refuses its edition") }
 }
 
