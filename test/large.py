@@ -27,12 +27,15 @@ def count(date, distance, calendars):
 
 month_ends = [datetime.date(y, m, 1) - ONE_DAY for y in range(2025, 2030) for m in range(1, 13)]
 expected = []
+chains = []
 for chain in range(50):
     anchor, dates = "month end", month_ends
     names = [f"d{chain}-{depth}" for depth in range(20)]
+    chains.append([])
     for name in names:
         calendars = rng.sample(sorted(closed), 3)
         distance = rng.choice([-9, -2, -1, 1, 3, 8])
+        chains[-1].append((name, distance, calendars))
         side = "after" if distance > 0 else "before"
         lines += [f'deadline {name} "Due"', "calendars " + " ".join(calendars)]
         lines += [f"due {abs(distance)} business days {side} {anchor}"]
@@ -53,3 +56,30 @@ def deadlines_in(path):
 assert sorted(deadlines_in("out/timetable.csv")) == sorted(expected)
 shares = [row for chain in range(50) for row in deadlines_in(f"out/participants/p{chain}.csv")]
 assert sorted(shares) == sorted(expected)
+
+
+def all_dates():
+    dates = {}
+    for links in chains:
+        for reference in month_ends:
+            date = reference
+            for name, distance, calendars in links:
+                date = dates[name, reference] = count(date, distance, calendars)
+    return dates
+
+
+# A strike over New Year moves dates within the year, into it and out of it.
+before = all_dates()
+closed["c1"] |= {datetime.date(2027, 12, 20) + ONE_DAY * n for n in range(22)}
+moves = [
+    f"  Due [{name}] for {reference}: {was:%a %F} -> {now:%a %F}"
+    for (name, reference), now in all_dates().items()
+    if (was := before[name, reference]) != now and 2027 in (was.year, now.year)
+]
+
+lines.insert(lines.index("calendar c1") + 1, 'holiday "Strike" 2027-12-20 to 2028-01-10')
+with open("revised", "w") as file:
+    file.write("\n".join(lines))
+command = [os.environ["PROGRAM"], "changes", "2027", "revised", "--was", "rules"]
+notice = subprocess.check_output(command, encoding="utf-8").splitlines()
+assert moves and sorted(line for line in notice if "[" in line) == sorted(moves)
