@@ -6,12 +6,15 @@ days across several markets. Build it with `stet build`, which writes tmp/main.
     tmp/main timetable 2027 examples/*.rules               # each day's hours and deadlines
     tmp/main explain 2027 examples/*.rules                 # why each shifted date was shifted
     tmp/main publish 2027 examples/*.rules --out tmp/2027  # all the files below
+    tmp/main changes 2027 examples/*.rules --was old       # what changed since an earlier edition
 
 | File | What it has |
 |-|-|
 | timetable.txt, timetable.csv | Every day's hours in every market, and what falls due |
 | shifts.txt | An explanation of every shifted date |
 | participants/ID.txt, .csv, .ics | One participant's holidays, short days and deadlines. With none, there's no .ics |
+| changes.txt | With `--was`, the whole notice of changes |
+| changes/ID.txt | With `--was`, the notice of each participant, of either edition, for whom something changed |
 
 The folder has to be new or empty, so publishing never replaces anything. The exit code is 1 if the
 rules are refused, 2 for a wrong argument or an unreadable file, and 3 if the output can't be written.
@@ -114,9 +117,45 @@ where it would land. So while a market is shut, stop its deadlines with `from` o
 
 A participant has a `calendars` line, and may have a `deadlines` line.
 
+## Notices of changes
+`--was` names the earlier edition: a rules file, or a folder, meaning the files directly in it that
+end in `.rules`.
+
+    Changes, 2027 (Brasília time)
+
+    Markets:
+      cn: calendar added
+      us: usual hours all day -> 10:00-19:00
+      Thu 2027-07-29  br: open 06:30-18:30 -> closed (Luto)
+
+    Due earlier:
+      FX report [report] for 2027-07-31: Thu 2027-07-29 16:00 -> Wed 2027-07-28 16:00
+
+`Due later:`, `New:` and `Withdrawn:` follow. Empty sections are left out, and a notice with none
+says `Nothing changed.` Names, titles and reasons for a shift aren't changes.
+
+- **Days** are compared in the calendars that both editions have. One changes if it goes between
+  closed, open and short, or stays short with other hours.
+- **Deadlines** are compared if they land in the year in either edition, and are matched by id and
+  reference day. So changing `day 15` to `day 20` shows as withdrawn and new, and not as due later.
+  Times are those after short days, and a missing one counts as later than any other that day. Each
+  section is in order of the last date and time on the line, then id, then reference day.
+- **A move across New Year** has both dates, in both years' notices. The date outside the year may be
+  one that can't be published: there's none, or it has no possible time, is out of order or passes a
+  long closure. In the earlier edition, that makes the recurrence new. In the new edition, it refuses
+  every notice for the year, and `publish --was` with them.
+- **`--participant ID`** compares that participant's own calendars and deadlines in each edition. So a
+  deadline that it gains is new, and a calendar that it loses is removed. It has nothing in an edition
+  that lacks it.
+
+If either edition's rules or year are refused, the exit code is 1, and the reason follows
+`earlier edition:` if it's that one. It's 2 for a folder with no rules files, or a participant in
+neither edition. Unlisted holidays are warned of for the new edition only.
+
 ## What's proved, and what's tested
 The proofs begin once the rules have been read, and hold for any rules. They end at the *agenda* and
-its explanations. That's the year, worked out day by day, from which every file is written.
+its explanations, and at the list of changes in a notice. The agenda is the year, worked out day by
+day, from which every other file is written.
 
 **Linking the rules**
 - Circular deadlines and circular calendars are refused, however long the circle. This relies on
@@ -145,7 +184,7 @@ its explanations. That's the year, worked out day by day, from which every file 
   days are in. So no date depends on which year was asked for. No recurrence is listed twice, given
   that ids differ.
 - Apart from its days, it has just the recurrences that start in the year and land in another, with
-  the dates and times that they have there.
+  the dates and times that they have there. Just those that are out of order are marked so.
 - A date is marked with each way in which it was shifted, and no other. Each marked date gets an
   explanation, with a line for every step, for every closed day that shifted it, and for a short
   month or a changed time. Those closed days are enough to work out each step's date, along with the
@@ -158,6 +197,16 @@ its explanations. That's the year, worked out day by day, from which every file 
   closed days in a row, or a recurrence has no date and could belong to that year, as NOTES.md
   describes. Any such recurrence does refuse it.
 
+**A notice,** whether it's the whole one or a participant's
+- Applying it to the reader's earlier year gives exactly their deadlines in the new edition. Each
+  entry has the recurrence's date and time in both, and is rightly called earlier or later.
+- It has just the calendars that the reader gains or loses or whose usual hours differ, and just the
+  changed days of those that they keep, with their state and hours in both editions.
+- Nothing unchanged is listed, and nothing is listed twice.
+- A move across New Year is the same entry in both years' notices, if neither is refused.
+- Once both editions' years are accepted, the notices are refused just when a recurrence has left the
+  year for a date that can't be published.
+
 These are only tested:
 - Reading the rules, which includes refusing a repeated id or rules with no calendar, and turning
   `5th business day` or `last business day` into a step.
@@ -169,6 +218,8 @@ These are only tested:
 - Which calendars are warned of for listing no holiday in a year.
 - The wording and order of explanations, the wording of messages, and writing the agenda out as
   text, CSV and iCalendar.
+- The wording and order of a notice, which files make up an earlier edition, and which notice is
+  printed or written where.
 - That a participant with no events gets no .ics.
 - That a market that's shut for thousands of years gets a prompt answer.
 - That a folder is published whole or not at all, even after a power cut.
@@ -177,7 +228,8 @@ These are only tested:
 For most of these, generated rules are compared with a slow model that shares no code with the
 program. They have fixed, Easter and observed holidays, `holidays from`, hours, short days, times,
 short months, chains and participants, and every published file is read back. Other models say
-which years a missing date or a long closure refuses, and which warnings are due.
+which years a missing date or a long closure refuses, which warnings are due, and what each notice
+says.
 
-test/large.py checks 1,000 deadlines, in chains of 20, over 30 markets with 200 holidays each. That
-takes about 8 seconds.
+test/large.py checks 1,000 deadlines, in chains of 20, over 30 markets with 200 holidays each.
+Publishing those takes about 8 seconds, and so does a notice of their changes.

@@ -1,5 +1,5 @@
-// A year, worked out day by day. Everything that's published is written from this one value, so no
-// two outputs can disagree.
+// A year, worked out day by day. All of an edition's files are written from this one value, so no
+// two of them can disagree.
 import ./business { max_closed_days }
 import ./calendars { Calendar, Hours, Minute, are_trading, is_trading, show_time }
 import ./days { Day, Span, show, year_span }
