@@ -163,12 +163,7 @@ proof fn listed_is_published(due: Due, day: Day, year: Year) {
   require drops_none(due.deadline.value, year_span(year))
   claim lands_in(published_date(due.deadline.value, due.occurrence.reference), year)
 
-  deadline = due.deadline.value
-  reference = due.occurrence.reference
-  prove not is_stranded(deadline, year_span(year), reference)
-  prove not deadlines.meets_long_closure(deadline, reference)
-  prove not has_no_time(deadline, day)
-  prove not cant_be_published(deadline, reference)
+  prove not has_no_time(due.deadline.value, day)
 }
 
 proof fn lists_the_published(

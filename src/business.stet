@@ -154,10 +154,7 @@ pub fn is_cut_off(markets: Markets, first: Int, direction: Direction, count: Cou
       closed += 1
     }
 
-    if closed > max_closed_days {
-      prove begins_long_closure(markets, if direction is :forward { day - 90 } else { day })
-      return true
-    }
+    if closed > max_closed_days { return true }
 
     next += if direction is :forward { 1 } else { -1 }
   }

@@ -194,7 +194,6 @@ fn changed_days(earlier: Edition, newer: Edition) -> List<DayPair> {
     invariant every pair in changed { ids[..at].has(pair.id) and is_day_pair(pair, earlier, newer) }
     invariant every done in ids[..at] { has_changed_days(changed, done, earlier, newer) }
 
-    prove not ids[..at].has(id)
     changed.append(changed_days_of(id, earlier, newer))
   }
 
@@ -213,7 +212,6 @@ fn changed_days_of(id: Text, earlier: Edition, newer: Edition) -> List<DayPair> 
   span = year_span(newer.agenda.year)
   var changed = List<DayPair>()
   for day in span.first..span.last + 1 {
-    invariant changed.all_distinct(pair => pair.day)
     invariant every pair in changed {
       pair.id == id and pair.day < day and is_day_pair(pair, earlier, newer)
     }

@@ -114,10 +114,6 @@ proof fn lists_just_the_changes(
         == (pair.key == whole.key and is_change_for(audience, pair, earlier, newer))
     }
   }
-
-  prove every pair: DuePair {
-    if is_change_for(audience, pair, earlier, newer) { lands_in_either(pair.key, earlier, newer) }
-  }
 }
 
 proof fn told_once(pairs: [DuePair], audience: Audience, year: Span) {

@@ -221,7 +221,6 @@ pub fn Deadline.is_cut_off(self, reference: Day) -> Bool {
         steps.stays_stuck(@steps, reference, at + 1)
       }
 
-      prove if step.apply(day) is not none { goes_too_far_at(@steps, reference, at) }
       return true
     }
 

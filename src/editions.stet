@@ -52,10 +52,6 @@ pub fn Edition.landing_in_year(self) -> Set<RecurrenceKey> {
 
   var keys = Set<RecurrenceKey>()
   for at, page in @agenda.days {
-    invariant every key: RecurrenceKey {
-      keys.has(key) == is_listed(@agenda.days[..at], key.id, key.reference)
-    }
-
     for place, due in page.due {
       invariant every key: RecurrenceKey {
         keys.has(key)
