@@ -1,13 +1,17 @@
 # Notes
 
 ## Open questions
-None.
+- May a date that's set by hand break rule 1, 2 or 9 below? The ticket doesn't say so, and those rules
+  are kept. So a set date refuses the year if it's on a closed day, takes a `within month` deadline
+  out of its month, or is out of order. The second means that staff can't grant such a deadline a
+  day in the next month, short of dropping `within month`.
 
 ## Rules that must always hold
 1. A deadline always lands on a day that's open in every calendar it names.
 2. A deadline that's marked to stay within its month never leaves it. It moves backward when moving
    forward would.
-3. A deadline that falls on an open day stays there, and any other moves no further than it has to.
+3. Unless its date is set by hand, a deadline that falls on an open day stays there, and any other
+   moves no further than it has to.
 4. A count of business days counts exactly the days that are open in all the deadline's calendars.
 5. Dates near New Year come out the same whichever year is generated. None is lost between two
    years, and none is in the timetables or calendars of both.
@@ -21,6 +25,8 @@ None.
     edition's deadlines, and its days and hours in the calendars that they keep. Nothing unchanged is
     listed, and nothing is listed twice.
 12. A move across New Year reads the same in both years' notices.
+13. A recurrence whose date is set is never published with any other date.
+14. Setting a date moves only that recurrence and those that depend on it.
 
 ## Other rules
 - The year is from 1583 to 9998.
@@ -35,8 +41,8 @@ None.
 - A deadline's `of`, `from` and `until` choose its reference days, and not where it lands.
 - If two recurrences of a deadline land on the same day, both are listed.
 - A date counts as shifted if it was moved off a closed day, its count skipped a holiday, its month
-  was too short, it follows such a date, or a short day changed its time. Skipping a weekend in a
-  count isn't a shift.
+  was too short, it was set by hand, it follows such a date, or a short day changed its time.
+  Skipping a weekend in a count isn't a shift.
 - A holiday or a weekend beats a short day. A short day only narrows the usual hours, and several on
   one day leave the hours that they share. Hours can't run past midnight.
 - For the warning that a calendar lists no holiday in a year, a holiday falls on its listed dates,
@@ -52,6 +58,15 @@ None.
   included. Calendar days, as in `100 days after`, may span any closure. Only the move that follows is
   limited.
 - A recurrence that passes a long closure and then has no date is refused for having no date.
+- A date may be set for a recurrence that would have no date or would pass a long closure. Neither
+  then counts against it, or against those that count from it.
+- A set date that's closed, or outside the month that the deadline has to stay within, leaves the
+  recurrence with no date. That refuses the year of its reference day, and those where it and the
+  deadlines that count from it would have landed, and no others.
+- A set date is held to the month that the recurrence would have fallen in without that line. If an
+  earlier step has no date, there's no such month. Nor is there an order to keep with a deadline that
+  has no date.
+- A `for` line may be repeated with the same two dates, since that's still one date.
 - If a year can't be met for several reasons, only the first that's found is reported.
 - A participant's calendar leaves out ordinary days, weekends, and holidays that fall at a weekend.
 - The folder for `--out` has to be inside one that exists, and can't be `.` or a link.
