@@ -209,7 +209,7 @@ spec fn is_out_of_order(deadline: Deadline, occurrence: Occurrence) -> Bool {
     :calendar_days(offset, _) => offset > 0 and is_earlier or offset < 0 and is_later
     :business_days(:forward, _) => is_earlier
     :business_days(:backward, _) => is_later
-    :nth_business_day(_) | :last_business_day => false
+    :nth_business_day(_) | :last_business_day | :set_by_hand(_) => false
   }
 }
 

@@ -10,6 +10,7 @@ part shifts_terms
 
 pub table Shift | label: Str {
   short_month   | "month too short"
+  set_by_hand   | "date set by hand"
   inherited     | "follows a shifted date"
   holiday       | "holiday not counted"
   closed_day    | "moved off a closed day"
@@ -49,13 +50,19 @@ pub fn shifts_of(deadline: Deadline, occurrence: Occurrence) -> List<Shift> {
           or any done in 0..at { shift_at(deadline, occurrence.reference, done) == shift })
     }
 
-    if stage.obstacles().is_empty() { continue }
-    own: Shift = if stage.step.move is :calendar_days(_, _) { :closed_day } else { :holiday }
+    own = stage.shift() else continue
     found.push_unique(if stage.step.deadline_id == deadline.id { own } else { :inherited })
   }
 
   if time_change(deadline, occurrence.day) is not none { found.push(:short_day) }
   found
+}
+
+// How the step shifted its own deadline. A date that's set by hand counts, even the usual one.
+fn Stage.shift(self) -> Shift? {
+  if @step.move is :set_by_hand(_) { return :set_by_hand }
+  if @obstacles().is_empty() { return none }
+  if @step.move is :calendar_days(_, _) { :closed_day } else { :holiday }
 }
 
 // The closed days that made a difference to where the step landed. A count of business days is
@@ -72,6 +79,7 @@ fn Stage.obstacles(self) -> List<Day> {
     :business_days(:backward, _) => closed_between(markets, @start - 1, @landed)
     :nth_business_day(_) => closed_between(markets, month_span(@start).first, @landed)
     :last_business_day => closed_between(markets, month_span(@start).last, @landed)
+    :set_by_hand(_) => return []
   }
 
   passed.filter(day => not markets.is_weekend(day))
@@ -194,6 +202,7 @@ fn Stage.describe(self) -> Text {
       "business day {count} of {month_name(@start)} in {markets} is {show(@landed)}"
     :last_business_day =>
       "the last business day of {month_name(@start)} in {markets} is {show(@landed)}"
+    :set_by_hand(_) => "the date is set by hand to {show(@landed)}"
   }
 }
 

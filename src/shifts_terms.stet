@@ -7,7 +7,7 @@ pub spec fn are_its_shifts(marks: [Shift], deadline: Deadline, occurrence: Occur
     marks.has(shift) == match shift {
       :short_month => is_month_too_short(deadline, occurrence.reference)
       :short_day => is_time_changed(deadline, occurrence.day)
-      :inherited | :holiday | :closed_day => any at in 0..deadline.steps.size {
+      :set_by_hand | :inherited | :holiday | :closed_day => any at in 0..deadline.steps.size {
         shift_at(deadline, occurrence.reference, at) == shift
       }
     }
@@ -36,8 +36,10 @@ spec fn stage_at(deadline: Deadline, reference: Day, at: Int) -> Stage? {
 
 spec fn shift_at(deadline: Deadline, reference: Day, at: Int) -> Shift? {
   stage = try stage_at(deadline, reference, at)
-  if not is_shifted(stage) { return none }
+  is_set = stage.step.move is :set_by_hand(_)
+  if not (is_set or is_shifted(stage)) { return none }
   if stage.step.deadline_id != deadline.id { return :inherited }
+  if is_set { return :set_by_hand }
   if stage.step.move is :calendar_days(_, _) { :closed_day } else { :holiday }
 }
 
@@ -59,6 +61,7 @@ spec fn is_obstacle(stage: Stage, day: Day) -> Bool {
     :nth_business_day(_) =>
       is_holiday and is_between(day, month_span(stage.start).first, stage.landed)
     :last_business_day => is_holiday and is_between(day, stage.landed, month_span(stage.start).last)
+    :set_by_hand(_) => false
   }
 }
 

@@ -14,6 +14,7 @@ pub type Move =
   | business_days(Direction, Count)
   | nth_business_day(Count)  // This and the next are days of the month that the step starts in.
   | last_business_day
+  | set_by_hand(Day)  // It lands there, wherever it starts, and never moves.
 
 pub data Step {
   deadline_id: Text,  // The deadline whose definition has this step.
@@ -38,6 +39,7 @@ pub fn Step.apply(self, day: Day) -> Day? {
     :business_days(:backward, count) => count_backward(@markets, day, count)
     :nth_business_day(count) => nth_open(@markets, month_span(day), count)
     :last_business_day => last_open(@markets, month_span(day).first, month_span(day).last)
+    :set_by_hand(set) => if @markets.is_open(set) { set } else { none }
   }
 }
 
@@ -55,6 +57,7 @@ spec fn is_as_stated(step: Step, day: Day, landed: Day) -> Bool {
     :last_business_day => month.has(landed) and every later: Day {
       if landed < later <= month.last { not markets.is_open(later) }
     }
+    :set_by_hand(set) => landed == set
   }
 }
 
@@ -78,7 +81,7 @@ pub fn Step.passes_long_closure(self, start: Day, landed: Day) -> Bool {
     }
     :business_days(:forward, _) => has_long_closure(@markets, start + 1, landed)
     :business_days(:backward, _) => has_long_closure(@markets, landed, start - 1)
-    :nth_business_day(_) | :last_business_day => false
+    :nth_business_day(_) | :last_business_day | :set_by_hand(_) => false
   }
 }
 
@@ -91,7 +94,7 @@ pub fn Step.is_cut_off(self, start: Day) -> Bool {
       not roll.within_month and business.is_cut_off(@markets, start + offset, roll.direction, 1)
     :business_days(:forward, count) => business.is_cut_off(@markets, start + 1, :forward, count)
     :business_days(:backward, count) => business.is_cut_off(@markets, start - 1, :backward, count)
-    :nth_business_day(_) | :last_business_day => false
+    :nth_business_day(_) | :last_business_day | :set_by_hand(_) => false
   }
 }
 
@@ -109,20 +112,24 @@ spec fn passes_over(move: Move, start: Day, landed: Day, day: Int) -> Bool {
     return start + offset <= day < landed or landed < day <= start + offset
   }
 
-  start < day < landed or landed < day < start
+  move is not :set_by_hand(_) and (start < day < landed or landed < day < start)
 }
 
 // A day of the month that the step has to land in, if it's held to one.
 fn Step.confined_to(self, day: Day) -> Day? {
   match @move {
     :calendar_days(offset, roll) => if roll.within_month { Day.of(day + offset) } else { none }
-    :business_days(_, _) => none
+    :business_days(_, _) | :set_by_hand(_) => none
     :nth_business_day(_) | :last_business_day => day
   }
 }
 
 // Why `apply` found nowhere to land.
 pub fn Step.why_stuck(self, day: Day) -> Text {
+  if @move is :set_by_hand(set) {
+    return "it's set by hand to {days.show(set)}, which is closed in {@markets.show()}"
+  }
+
   month = @confined_to(day) else return "there's no such day in the years 0 to 9999"
   "{days.date_of(month).year_month()} has too few business days in {@markets.show()}"
 }
@@ -130,7 +137,8 @@ pub fn Step.why_stuck(self, day: Day) -> Text {
 pub type Side = earliest | latest
 
 // Where the step lands, or else the earliest or the latest that it could have. That's an end of the
-// month that has too few business days, or the end of the calendar that it ran off.
+// month that has too few business days, the end of the calendar that it ran off, or the day that it
+// was set to.
 fn Step.limit(self, day: Day, side: Side) -> Day {
   claim never panics
   claim if @apply(day) is some(landed) { result == landed }
@@ -144,7 +152,8 @@ fn Step.limit(self, day: Day, side: Side) -> Day {
     }
   }
 
-  claim if @apply(day) is none and @confined_to(day) is none {
+  claim if @move is :set_by_hand(set) { result == set }
+  claim if @apply(day) is none and @confined_to(day) is none and @move is not :set_by_hand(_) {
     result == days.first_day or result == days.last_day
   }
 
@@ -156,6 +165,7 @@ fn Step.limit(self, day: Day, side: Side) -> Day {
     }
     :business_days(direction, _) => end_of_calendar(direction)
     :nth_business_day(_) | :last_business_day => end_of_month(day, side)
+    :set_by_hand(set) => set
   }
 }
 
@@ -248,6 +258,7 @@ fn Step.first_to_reach(self, target: Boundary, side: Side) -> Boundary {
       month = month_span(target)
       if target <= @limit(target, side) { month.first } else { month.last + 1 }
     }
+    :set_by_hand(set) => if target <= set { days.first_day } else { days.last_day + 1 }
   }
 }
 

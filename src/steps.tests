@@ -24,3 +24,12 @@ test "a chain with a step that can't be taken leads nowhere" {
   expect follow([step(:nth_business_day(25)), step(:last_business_day)], day("2027-01-01")) is none
   expect step(:calendar_days(1, Roll { direction: :backward })).apply(days.last_day) is none
 }
+
+test "a step that's set by hand lands on its day from anywhere, unless that's closed" {
+  start = day(each("2020-01-01", "2027-07-30", "2040-12-31"))
+  set: Move = :set_by_hand(day("2027-07-30"))
+  expect step(set).apply(start) == day("2027-07-30")
+  expect step(set, ["2027-07-30"]).apply(start) is none
+  expect step(set, ["2027-07-30"]).why_stuck(start)
+    == "it's set by hand to Fri 2027-07-30, which is closed in br"
+}

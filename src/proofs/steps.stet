@@ -34,7 +34,7 @@ pub proof fn count_ignores_other_days(step: Step, other: Markets, start: Day, la
     :business_days(:backward, _) => same_days_add_alike(step.markets, other, landed, start)
     :nth_business_day(_) =>
       same_days_add_alike(step.markets, other, month_span(start).first, landed + 1)
-    :calendar_days(_, _) | :last_business_day => {}
+    :calendar_days(_, _) | :last_business_day | :set_by_hand(_) => {}
   }
 
   prove other.is_open(landed) and is_as_stated(Step { ..step, markets: other }, start, landed)
@@ -45,6 +45,7 @@ pub spec fn is_passed(move: Move, start: Day, landed: Day, day: Day) -> Bool {
     :business_days(_, _) => start < day <= landed or landed <= day < start
     :nth_business_day(_) => month_span(start).first <= day <= landed
     :last_business_day => landed <= day <= month_span(start).last
+    :set_by_hand(_) => day == landed
     :calendar_days(_, _) => false
   }
 }
