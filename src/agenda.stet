@@ -312,10 +312,11 @@ fn order_fault(deadline: Deadline, occurrence: Occurrence) -> Impossible? {
   claim (result is not none) == is_out_of_order(deadline, occurrence)
 
   other = deadline.depends_on else return none
-  inherited = deadline.steps[..deadline.steps.size - 1]
+  chain = deadline.steps_for(occurrence.reference)
+  inherited = chain[..chain.size - 1]
 
   // A count of business days always ends on its stated side, and plain `due deadline a` has none.
-  :calendar_days(offset, _) = deadline.steps[inherited.size].move else return none
+  :calendar_days(offset, _) = chain[inherited.size].move else return none
   if offset == 0 { return none }
   other_day = follow(inherited, occurrence.reference) else panic("an occurrence has a date")
   own = When { day: occurrence.day, time: deadline.time_on(occurrence.day) }
@@ -333,7 +334,7 @@ fn order_fault(deadline: Deadline, occurrence: Occurrence) -> Impossible? {
 // Blames the step that had nowhere to land, which may belong to a deadline that this one follows.
 fn no_date(deadline: Deadline, reference: Day) -> Impossible {
   var day = reference
-  for step in deadline.steps {
+  for step in deadline.steps_for(reference) {
     day = step.apply(day) else return Impossible {
       message: "deadline {step.deadline_id} has no date for {days.date_of(reference)}: {step.why_stuck(day)}",
     }

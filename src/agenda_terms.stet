@@ -126,7 +126,7 @@ spec fn cant_be_scheduled(deadline: Deadline, occurrence: Occurrence) -> Bool {
 
 pub spec fn cant_be_published(deadline: Deadline, reference: Day) -> Bool {
   if not deadline.recurrence.has(reference) { return false }
-  day = destination(deadline.steps, reference) else return true
+  day = destination(deadline.steps_for(reference), reference) else return true
   deadlines.meets_long_closure(deadline, reference)
     or cant_be_scheduled(deadline, Occurrence { reference, day })
 }
@@ -136,7 +136,7 @@ pub spec fn published_date(deadline: Deadline, reference: Day) -> When? {
     return none
   }
 
-  day = try destination(deadline.steps, reference)
+  day = try destination(deadline.steps_for(reference), reference)
   When { day, time: deadline.time_on(day) }
 }
 
@@ -201,11 +201,12 @@ proof fn lists_the_published(
 // All but the last of its steps are those of the deadline that it depends on.
 spec fn is_out_of_order(deadline: Deadline, occurrence: Occurrence) -> Bool {
   other = deadline.depends_on else return false
-  last = deadline.steps.size - 1
-  other_day = destination(deadline.steps[..last], occurrence.reference) else return false
+  chain = deadline.steps_for(occurrence.reference)
+  last = chain.size - 1
+  other_day = destination(chain[..last], occurrence.reference) else return false
   is_earlier = is_due_first(deadline, occurrence.day, other.value, other_day)
   is_later = is_due_first(other.value, other_day, deadline, occurrence.day)
-  match deadline.steps[last].move {
+  match chain[last].move {
     :calendar_days(offset, _) => offset > 0 and is_earlier or offset < 0 and is_later
     :business_days(:forward, _) => is_earlier
     :business_days(:backward, _) => is_later

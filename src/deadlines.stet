@@ -6,7 +6,9 @@
 import ./calendars { Markets, Minute, are_trading }
 import ./days { Boundary, Day, Span }
 import ./patterns { Pattern }
-import ./steps { Step, destination, first_to_reach, follow, goes_too_far, limit_of }
+import ./steps {
+  Step, destination, first_to_reach, follow, follow_to_limit, goes_too_far, limit_of,
+}
 
 pub type Recurrence = on(Pattern) | business_days(Markets)
 
@@ -29,7 +31,24 @@ pub data Deadline {
   steps: List<Frozen<Step>>,
   time: DueTime? = none,
   depends_on: Frozen<Deadline>? = none,
-} where steps.size > 0
+
+  // What replaces `steps` for a reference day whose date is set by hand, for this deadline or for
+  // one that it depends on. Each begins with the step that sets it.
+  set_steps: Map<Day, List<Frozen<Step>>> = Map(),
+}
+  where steps.size > 0
+    and set_steps.all((_, chain) => ends_with(chain, steps[steps.size - 1].value))
+
+// The last step is this one, or else sets a date by hand in the same markets.
+fn ends_with(chain: [Frozen<Step>], usual: Step) -> Bool {
+  chain.last() is some(last)
+    and last.markets == usual.markets
+    and (last.move == usual.move or last.move is :set_by_hand(_))
+}
+
+pub fn Deadline.steps_for(self, reference: Day) -> read List<Frozen<Step>> {
+  @set_steps.get(reference) else @steps
+}
 
 pub fn Deadline.markets(self) -> read Markets { @steps[@steps.size - 1].markets }
 
@@ -45,15 +64,17 @@ pub data NoDate { reference: Day }
 pub data LongClosure { reference: Day, step: Frozen<Step> }
 
 pub spec fn is_occurrence(deadline: Deadline, reference: Day, day: Day) -> Bool {
-  deadline.recurrence.has(reference) and destination(deadline.steps, reference) == day
+  deadline.recurrence.has(reference)
+    and destination(deadline.steps_for(reference), reference) == day
 }
 
 pub spec fn has_no_date(deadline: Deadline, reference: Day) -> Bool {
-  destination(deadline.steps, reference) is none
+  destination(deadline.steps_for(reference), reference) is none
 }
 
 pub spec fn meets_long_closure(deadline: Deadline, reference: Day) -> Bool {
-  any at in 0..deadline.steps.size { goes_too_far_at(deadline.steps, reference, at) }
+  chain = deadline.steps_for(reference)
+  any at in 0..chain.size { goes_too_far_at(chain, reference, at) }
 }
 
 spec fn goes_too_far_at(chain: [Frozen<Step>], reference: Day, at: Int) -> Bool {
@@ -68,7 +89,7 @@ spec fn goes_too_far_at(chain: [Frozen<Step>], reference: Day, at: Int) -> Bool 
 pub spec fn is_stranded(deadline: Deadline, span: Span, reference: Day) -> Bool {
   deadline.recurrence.has(reference)
     and (has_no_date(deadline, reference) or meets_long_closure(deadline, reference))
-    and (span.has(reference) or could_land_in(deadline.steps, reference, span))
+    and (span.has(reference) or could_land_in(deadline.steps_for(reference), reference, span))
 }
 
 // For a start that has a date, this is whether it does land there.
@@ -121,9 +142,10 @@ pub fn Deadline.occurrences(self, span: Span) -> List<Occurrence> {
     }
   }
 
-  origins = origins_of(@steps, span)
+  usual = origins_of(@steps, span)
+  searched = @days_to_search(span, usual)
   var listed = List<Occurrence>()
-  for reference in min(origins.first, span.first)..max(origins.end, span.last + 1) {
+  for reference in searched.first..searched.end {
     invariant every found in listed {
       is_occurrence(self, found.reference, found.day)
         and span.has(found.day)
@@ -138,7 +160,7 @@ pub fn Deadline.occurrences(self, span: Span) -> List<Occurrence> {
       }
     }
 
-    if not (origins.has(reference) or span.has(reference)) { continue }
+    if not (span.has(reference) or @could_reach(span, usual, reference)) { continue }
     if not @recurrence.has(reference) { continue }
     day = @date_for(reference)
     if span.has(day) { listed.push(Occurrence { reference, day }) }
@@ -158,15 +180,16 @@ pub fn Deadline.departures(self, span: Span) -> List<Occurrence> {
   proved require drops_none(self, span)
   claim every found: Occurrence { result.has(found) == is_departure(self, span, found) }
 
-  origins = origins_of(@steps, span)
+  usual = origins_of(@steps, span)
   var listed = List<Occurrence>()
   for reference in span.first..span.last + 1 {
     invariant every found: Occurrence {
       listed.has(found) == (is_departure(self, span, found) and found.reference < reference)
     }
 
-    if origins.has(reference) or not @recurrence.has(reference) { continue }
-    day = follow(@steps, reference) else panic("a recurrence with no date refuses its own span")
+    if @could_reach(span, usual, reference) or not @recurrence.has(reference) { continue }
+    day = follow(@steps_for(reference), reference)
+      else panic("a recurrence with no date refuses its own span")
     listed.push(Occurrence { reference, day })
   }
 
@@ -184,17 +207,18 @@ pub fn Deadline.date_for(self, reference: Day) -> Day {
   }
 
   claim if succeeds {
-    destination(@steps, reference) == result and not meets_long_closure(self, reference)
+    destination(@steps_for(reference), reference) == result
+      and not meets_long_closure(self, reference)
   }
 
+  chain = @steps_for(reference)
   var day = reference, too_far: Frozen<Step>? = none
-  for at, step in @steps {
-    invariant destination(@steps[..at], reference) == day
-    invariant (too_far is not none)
-      == any done in 0..at { goes_too_far_at(@steps, reference, done) }
+  for at, step in chain {
+    invariant destination(chain[..at], reference) == day
+    invariant (too_far is not none) == any done in 0..at { goes_too_far_at(chain, reference, done) }
 
     landed = step.apply(day) else {
-      proof steps.stays_stuck(@steps, reference, at + 1)
+      proof steps.stays_stuck(chain, reference, at + 1)
       fail NoDate { reference }
     }
 
@@ -212,13 +236,14 @@ pub fn Deadline.is_cut_off(self, reference: Day) -> Bool {
     has_no_date(self, reference) or meets_long_closure(self, reference)
   }
 
+  chain = @steps_for(reference)
   var day = reference
-  for at, step in @steps {
-    invariant destination(@steps[..at], reference) == day
+  for at, step in chain {
+    invariant destination(chain[..at], reference) == day
 
     if step.is_cut_off(day) {
       prove if step.apply(day) is none { has_no_date(self, reference) } by {
-        steps.stays_stuck(@steps, reference, at + 1)
+        steps.stays_stuck(chain, reference, at + 1)
       }
 
       return true
@@ -244,6 +269,39 @@ fn origins_of(chain: [Frozen<Step>], span: Span) -> Origins {
     first: first_to_reach(chain, span.first, :latest),
     end: first_to_reach(chain, span.last + 1, :earliest),
   }
+}
+
+spec fn are_origins(origins: Origins, chain: [Frozen<Step>], span: Span) -> Bool {
+  every start: Day { origins.has(start) == could_land_in(chain, start, span) }
+}
+
+// A date that's set by hand can be anywhere, so the usual steps' origins say nothing of it.
+fn Deadline.could_reach(self, span: Span, usual: Origins, reference: Day) -> Bool {
+  proved require are_origins(usual, @steps, span)
+  claim result == could_land_in(@steps_for(reference), reference, span)
+
+  chain = @set_steps.get(reference) else return usual.has(reference)
+  span.first <= follow_to_limit(chain, reference, :latest)
+    and follow_to_limit(chain, reference, :earliest) <= span.last
+}
+
+// They take in the span, and every reference day that could reach it.
+fn Deadline.days_to_search(self, span: Span, usual: Origins) -> Origins {
+  proved require are_origins(usual, @steps, span)
+  claim every reference: Day {
+    if span.has(reference) or could_land_in(@steps_for(reference), reference, span) {
+      result.has(reference)
+    }
+  }
+
+  var first = min(usual.first, span.first), end = max(usual.end, span.last + 1)
+  for reference, _ in @set_steps {
+    if first <= reference < end or not @could_reach(span, usual, reference) { continue }
+    first = min(first, reference)
+    end = max(end, reference + 1)
+  }
+
+  Origins { first, end }
 }
 
 // The time on an ordinary day. It's none if that's outside the hours that the markets share.

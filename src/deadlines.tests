@@ -85,6 +85,31 @@ test "a missing date refuses just its own year, and those that it could have lan
   expect last.occurrences(year_span(2027)).map(found => days.date_of(found.day)) == expected
 }
 
+// It's due on 31 December, except for this one reference day.
+fn with_set_date(reference: Str, date: Str) -> Deadline {
+  usual = deadline(:yearly(12, 31), :calendar_days(0, Roll { direction: :forward }))
+  set = Frozen.of(Step { ..usual.steps[0].value, move: :set_by_hand(day(date)) })
+  Deadline { ..usual, set_steps: Map.of_pairs([(day(reference), [set])]) }
+}
+
+test "a set date is in the year where it lands, however far that is from its reference day" {
+  earlier = with_set_date("2040-12-31", "2027-03-01")
+  expect earlier.occurrences(year_span(2027))
+    == [due("2027-12-31", "2027-12-31"), due("2040-12-31", "2027-03-01")]
+  expect earlier.occurrences(year_span(2040)) == [due("2039-12-31", "2040-01-02")]
+  expect with_set_date("2019-12-31", "2027-03-01").occurrences(year_span(2027))
+    == [due("2019-12-31", "2027-03-01"), due("2027-12-31", "2027-12-31")]
+}
+
+test "a set date that's closed refuses its own year and its reference day's, and no other" {
+  closed = with_set_date("2026-12-31", "2029-01-01")
+  for year in [2026, 2029] {
+    expect closed.occurrences(year_span(year)) fails NoDate { .. }
+  }
+
+  expect closed.occurrences(year_span(2027)) == [due("2027-12-31", "2027-12-31")]
+}
+
 test "a short day pulls a time into its hours" {
   eve = day("2027-12-24")
   short = ShortDay { occasion: occasion(eve, eve), hours: Hours { opens: 600, closes: 780 } }

@@ -21,12 +21,13 @@ pub table Shift | label: Str {
 data Stage { step: Frozen<Step>, start: Day, landed: Day }
 
 fn retrace(deadline: Deadline, reference: Day) -> List<Stage> {
-  claim result.size == deadline.steps.size
+  claim result.size == deadline.steps_for(reference).size
   claim every at, stage in result { stage_at(deadline, reference, at) == stage }
 
+  chain = deadline.steps_for(reference)
   var stages = List<Stage>(), start = reference
-  for at, step in deadline.steps {
-    invariant destination(deadline.steps[..at], reference) == start
+  for at, step in chain {
+    invariant destination(chain[..at], reference) == start
 
     landed = step.apply(start) else panic("an occurrence's steps have been taken before")
     stages.push(Stage { step, start, landed })
@@ -110,8 +111,10 @@ fn closed_between(markets: Markets, one: Day, other: Day) -> List<Day> {
   closed
 }
 
-// The day of the month that the deadline asks for, if this month is too short to have it.
+// The day of the month that the deadline asks for, if this month is too short to have it. That
+// makes no difference once a date is set by hand.
 fn missing_day(deadline: Deadline, reference: Day) -> Int? {
+  if deadline.set_steps.has(reference) { return none }
   :on(pattern) = deadline.recurrence else return none
   if pattern.shape is :monthly(number) and number != date_of(reference).day { number } else { none }
 }
@@ -131,7 +134,7 @@ fn time_change(deadline: Deadline, day: Day) -> TimeChange? {
 // depends on, since those may be in another year's calendar, or not in this participant's.
 pub fn explain(deadline: Deadline, occurrence: Occurrence) -> List<Text> {
   // It tells of each step, and of everything that shifted the date.
-  claim every at in 0..deadline.steps.size {
+  claim every at in 0..deadline.steps_for(occurrence.reference).size {
     if stage_at(deadline, occurrence.reference, at) is some(stage) {
       result.has(stage.line()) and every day: Day {
         if is_obstacle(stage, day) { result.has(stage.obstacle_line(day)) }

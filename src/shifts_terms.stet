@@ -7,7 +7,9 @@ pub spec fn are_its_shifts(marks: [Shift], deadline: Deadline, occurrence: Occur
     marks.has(shift) == match shift {
       :short_month => is_month_too_short(deadline, occurrence.reference)
       :short_day => is_time_changed(deadline, occurrence.day)
-      :set_by_hand | :inherited | :holiday | :closed_day => any at in 0..deadline.steps.size {
+      :set_by_hand | :inherited | :holiday | :closed_day => any at in 0..deadline.steps_for(
+        occurrence.reference
+      ).size {
         shift_at(deadline, occurrence.reference, at) == shift
       }
     }
@@ -15,7 +17,8 @@ pub spec fn are_its_shifts(marks: [Shift], deadline: Deadline, occurrence: Occur
 }
 
 spec fn is_month_too_short(deadline: Deadline, reference: Day) -> Bool {
-  deadline.recurrence is :on(pattern)
+  not deadline.set_steps.has(reference)
+    and deadline.recurrence is :on(pattern)
     and pattern.shape is :monthly(number)
     and date_of(reference).day != number
 }
@@ -29,8 +32,9 @@ spec fn is_time_changed(deadline: Deadline, day: Day) -> Bool {
 }
 
 spec fn stage_at(deadline: Deadline, reference: Day, at: Int) -> Stage? {
-  step = try deadline.steps.get(at)
-  start = try destination(deadline.steps[..at], reference)
+  chain = deadline.steps_for(reference)
+  step = try chain.get(at)
+  start = try destination(chain[..at], reference)
   Stage { step, start, landed: try step.apply(start) }
 }
 

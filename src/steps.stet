@@ -223,6 +223,15 @@ pub spec fn limit_of(steps: [Frozen<Step>], start: Day, side: Side) -> Day {
   last.limit(limit_of(steps[..steps.size - 1], start, side), side)
 }
 
+pub fn follow_to_limit(steps: [Frozen<Step>], start: Day, side: Side) -> Day {
+  claim never panics
+  claim result == limit_of(steps, start, side)
+
+  var reached = start
+  for step in steps { reached = step.limit(reached, side) }
+  reached
+}
+
 // Just the starts from this day on have a limit of `target` or later. It's found by taking the
 // steps in reverse, so a closure is crossed once, however long it is and however many starts are in
 // it.
