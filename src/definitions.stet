@@ -1,7 +1,7 @@
 // Reads rules files into definitions, which still refer to each other by id.
 import ./business { Count, Direction, Roll }
 import ./calendars { Calendar, Minute, ShortDay }
-import ./days { Weekday }
+import ./days { Day, Weekday, date_of }
 import ./deadlines { DueTime }
 import ./patterns { Offset, Pattern }
 import ./phrases
@@ -18,6 +18,9 @@ pub data CalendarDefinition { calendar: Calendar, holidays_from: References }
 // What a deadline is counted from.
 pub type Anchor = on(Pattern) | every_business_day | deadline(id: Text)
 
+// A line such as `for 2027-07-31 due 2027-07-30`.
+pub data SetDate { place: Place, reference: Day, day: Day }
+
 pub data DeadlineDefinition {
   place: Place,
   id: Text,
@@ -26,6 +29,7 @@ pub data DeadlineDefinition {
   anchor: Anchor,
   moves: List<Move>,
   time: DueTime?,
+  set_dates: Map<Day, SetDate>,  // By reference day.
 } where moves.size > 0 and (anchor is not :deadline(_) or moves.size == 1)
 
 pub data ParticipantDefinition { title: Text, calendars: References, deadlines: References }
@@ -90,7 +94,7 @@ fn split_blocks(source: Source) -> List<Block> {
 fn keywords_of(kind: Kind) -> List<Str> {
   match kind {
     :calendar => ["weekend", "hours", "holiday", "holidays from", "short"]
-    :deadline => ["calendars", "due", "if closed", "at"]
+    :deadline => ["calendars", "due", "if closed", "at", "for"]
     :participant => ["calendars", "deadlines"]
   }
 }
@@ -201,6 +205,7 @@ fn read_deadline(edit block: Block) -> DeadlineDefinition {
   due = block.required("due", read_due)
   roll = block.optional("if closed", read_roll)
   time = block.optional("at", read_time)
+  set_dates = block.repeated("for", read_set_date)
   DeadlineDefinition {
     place: block.heading.place,
     id: block.id,
@@ -209,7 +214,26 @@ fn read_deadline(edit block: Block) -> DeadlineDefinition {
     anchor: due.anchor,
     moves: plan_moves(block, due, roll),
     time,
+    set_dates: by_reference(block.id, set_dates),
   }
+}
+
+fn read_set_date(edit line: Line) -> SetDate {
+  reference = phrases.read_date(edit line)
+  if not line.eat("due") { fail line.expected("`due`") }
+  day = phrases.read_date(edit line)
+  SetDate { place: line.place, reference, day }
+}
+
+fn by_reference(id: Str, lines: [SetDate]) -> Map<Day, SetDate> {
+  var dates = Map<Day, SetDate>()
+  for set in lines {
+    if dates.get_or_insert(set.reference, set).day != set.day {
+      fail set.place.mistake("deadline {id} has more than one date for {date_of(set.reference)}")
+    }
+  }
+
+  dates
 }
 
 // There's no default rule for a closed day. Nor is a rule allowed where it could never apply, since

@@ -61,3 +61,22 @@ test "a deadline is complete, and its count is possible" {
   expect refusal(`deadline d "D"; calendars br; due 9999999 days after day 5`)
     == "rules:3: no two dates are 9999999 days apart"
 }
+
+test "a `for` line has two single dates, and a reference day gets just one" {
+  start = `deadline d "D"; calendars br; due last business day;`
+  (lines, message) = each(
+    ("for jul 31 due 2027-07-30", "rules:4: expected a date such as 2027-03-05, but found `jul`"),
+    ("for 2027-07-31 due", "rules:4: expected a date such as 2027-03-05, but the line ends"),
+    ("for 2027-07-30 to 2027-07-31 due 2027-07-30", "rules:4: expected `due`, but found `to`"),
+    (
+      "for 2027-07-31 due 2027-07-29 to 2027-07-30",
+      "rules:4: expected the end of the line, but found `to`",
+    ),
+    (
+      "for 2027-07-31 due 2027-07-30; for 2027-08-31 due 2027-07-30; for 2027-07-31 due 2027-07-27",
+      "rules:6: deadline d has more than one date for 2027-07-31",
+    ),
+    ("for 2027-07-31 due 2027-07-30; for 2027-07-31 due 2027-07-30", "accepted"),
+  )
+  expect refusal(start + lines) == message
+}

@@ -12,7 +12,7 @@ pub fn read_pattern(edit line: Line) -> Pattern {
 
 fn read_shape(edit line: Line) -> Shape {
   if line.accept(to_day) is some(first) {
-    last = if line.eat("to") { line.need("a date such as 2027-03-05", to_day) } else { first }
+    last = if line.eat("to") { read_date(edit line) } else { first }
     if last < first { fail line.place.mistake("the last date is before the first") }
     return :dates(Span { first, last })
   }
@@ -77,6 +77,8 @@ pub fn read_occasion(edit line: Line, name: Str) -> Occasion {
 pub fn read_hours(edit line: Line) -> Hours {
   line.need("hours within one day, such as 06:30-18:30", to_hours)
 }
+
+pub fn read_date(edit line: Line) -> Day { line.need("a date such as 2027-03-05", to_day) }
 
 fn read_weekday(edit line: Line) -> Weekday { line.need("a day of the week", to_weekday) }
 

@@ -1,10 +1,11 @@
 // Links definitions together, and refuses those that are circular or name something unknown.
 import graph
 import ./calendars { Calendar, Markets, Occasion }
-import ./days { Weekday }
+import ./days { Day, Weekday, date_of }
 import ./deadlines { Deadline, Recurrence }
 import ./definitions {
-  CalendarDefinition, DeadlineDefinition, Definitions, ParticipantDefinition, References, Source,
+  CalendarDefinition, DeadlineDefinition, Definitions, ParticipantDefinition, References, SetDate,
+  Source,
 }
 import ./steps { Step }
 import ./words
@@ -294,14 +295,40 @@ fn link_deadline(
     move,
   })))
 
-  Deadline {
+  usual = Deadline {
     id: definition.id,
     title: definition.title,
     recurrence,
     steps: chain,
     time: definition.time,
     depends_on,
+    set_steps: inherited_set_steps(depends_on, chain[chain.size - 1]),
   }
+
+  with_set_dates(usual, definition.set_dates)
+}
+
+// A deadline takes its own step from each date that's set for the one that it depends on.
+fn inherited_set_steps(
+  depends_on: Frozen<Deadline>?,
+  own: Frozen<Step>,
+) -> Map<Day, List<Frozen<Step>>> {
+  other = depends_on else return Map()
+  Map.of(other.set_steps.keys(), reference => (reference, other.set_steps[reference] + [own]))
+}
+
+fn with_set_dates(usual: Deadline, dates: Map<Day, SetDate>) -> Deadline {
+  var set_steps = usual.set_steps
+  for reference, set in dates {
+    if not usual.recurrence.has(reference) {
+      fail set.place.mistake("{date_of(reference)} isn't a reference day of deadline {usual.id}")
+    }
+
+    step = Step { deadline_id: usual.id, markets: usual.markets(), move: :set_by_hand(set.day) }
+    set_steps[reference] = [Frozen.of(step)]
+  }
+
+  Deadline { ..usual, set_steps }
 }
 
 fn link_markets(named: References, all_calendars: Linked<Calendar>) -> Markets {

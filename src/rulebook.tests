@@ -112,3 +112,18 @@ test "a deadline that could never be met is refused" {
   expect refusal(daily + "at 13:00; calendar a; hours 09:00-13:00; calendar b; hours 13:00-18:00")
     == "rules:1: deadline d is due outside the usual hours of a+b"
 }
+
+test "a date can be set only for a reference day, which is that of the chain's first deadline" {
+  (due, reference, other) = each(
+    ("2 business days before month end", "2027-07-31", "2027-07-29"),
+    ("5th business day", "2027-07-01", "2027-07-07"),
+    ("day 30; if closed forward", "2027-02-28", "2027-03-01"),
+    ("last business day of jul until 2027", "2027-07-31", "2028-07-31"),
+    ("every business day", "2027-07-28", "2027-07-29"),
+  )
+  first = "calendar br; holiday \"Luto\" 2027-07-29; deadline a \"A\"; calendars br; due {due};"
+  (text, id) = each((first, "a"), (first + after("b", "a"), "b"))
+  expect refusal("{text} for {reference} due 2027-07-30") == "accepted"
+  expect refusal("{text} for {other} due 2027-07-30")
+    == "rules:{text.count(";") + 1}: {other} isn't a reference day of deadline {id}"
+}
