@@ -1,6 +1,6 @@
 // A year, worked out day by day. All of an edition's files are written from this one value, so no
 // two of them can disagree.
-import ./business { max_closed_days }
+import ./business { Direction, max_closed_days }
 import ./calendars { Calendar, Hours, Minute, are_trading, is_trading, show_time }
 import ./days { Day, Span, show, year_span }
 import ./deadlines {
@@ -8,7 +8,7 @@ import ./deadlines {
 }
 import ./rulebook { Participant, Rulebook }
 import ./shifts { Shift, are_its_shifts }
-import ./steps { destination, follow }
+import ./steps { Move, destination, follow }
 
 part agenda_terms
 
@@ -313,21 +313,39 @@ fn order_fault(deadline: Deadline, occurrence: Occurrence) -> Impossible? {
 
   other = deadline.depends_on else return none
   chain = deadline.steps_for(occurrence.reference)
-  inherited = chain[..chain.size - 1]
+  taken = chain[chain.size - 1].move
 
-  // A count of business days always ends on its stated side, and plain `due deadline a` has none.
-  :calendar_days(offset, _) = chain[inherited.size].move else return none
-  if offset == 0 { return none }
-  other_day = follow(inherited, occurrence.reference) else panic("an occurrence has a date")
+  // A count of business days always ends on its stated side.
+  if taken is :business_days(_, _) { return none }
+  is_after = (try stated_direction(deadline.steps[deadline.steps.size - 1].move)) is :forward
+
+  // Only a deadline that's set by hand can have a date when the other has none.
+  others_steps = if taken is :set_by_hand(_) {
+    other.steps_for(occurrence.reference)[..]
+  } else {
+    chain[..chain.size - 1]
+  }
+
+  other_day = try follow(others_steps, occurrence.reference)
   own = When { day: occurrence.day, time: deadline.time_on(occurrence.day) }
   others = When { day: other_day, time: other.time_on(other_day) }
-  is_reversed = if offset > 0 { own.is_before(others) } else { others.is_before(own) }
+  is_reversed = if is_after { own.is_before(others) } else { others.is_before(own) }
   if not is_reversed { return none }
-  side = if offset > 0 { "after" } else { "before" }
+  side = if is_after { "after" } else { "before" }
   Impossible {
     message: "deadline {deadline.id} is out of order for {days.date_of(occurrence.reference)}: "
       + "it's due {own.show()}, but has to be {side} deadline {other.id}, "
       + "which is due {others.show()}",
+  }
+}
+
+// Plain `due deadline a` has none.
+fn stated_direction(move: Move) -> Direction? {
+  match move {
+    :calendar_days(offset, _) if offset > 0 => :forward
+    :calendar_days(offset, _) if offset < 0 => :backward
+    :business_days(direction, _) => direction
+    else => none
   }
 }
 

@@ -198,20 +198,28 @@ proof fn lists_the_published(
   }
 }
 
-// All but the last of its steps are those of the deadline that it depends on.
 spec fn is_out_of_order(deadline: Deadline, occurrence: Occurrence) -> Bool {
   other = deadline.depends_on else return false
-  chain = deadline.steps_for(occurrence.reference)
-  last = chain.size - 1
-  other_day = destination(chain[..last], occurrence.reference) else return false
+  other_day = day_depended_on(deadline, other.value, occurrence.reference) else return false
   is_earlier = is_due_first(deadline, occurrence.day, other.value, other_day)
   is_later = is_due_first(other.value, other_day, deadline, occurrence.day)
-  match chain[last].move {
+  match deadline.steps[deadline.steps.size - 1].move {
     :calendar_days(offset, _) => offset > 0 and is_earlier or offset < 0 and is_later
     :business_days(:forward, _) => is_earlier
     :business_days(:backward, _) => is_later
     :nth_business_day(_) | :last_business_day | :set_by_hand(_) => false
   }
+}
+
+// Unless its own date is set, all but the last of its steps are those of the other deadline.
+spec fn day_depended_on(deadline: Deadline, other: Deadline, reference: Day) -> Day? {
+  chain = deadline.steps_for(reference)
+  last = chain.size - 1
+  if chain[last].move is :set_by_hand(_) {
+    return destination(other.steps_for(reference), reference)
+  }
+
+  destination(chain[..last], reference)
 }
 
 spec fn is_due_first(one: Deadline, day: Day, other: Deadline, other_day: Day) -> Bool {

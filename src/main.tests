@@ -1115,3 +1115,56 @@ test "a set date mends a recurrence that has no date or passes a long closure" w
       .ends_with("Fee [f] for 2027-02-01: Fri 2027-06-04 -> Thu 2027-06-03\n")
   })
 }
+
+test "a set date keeps its order with the deadline that it depends on" with scenarios {
+  // The report is usually due on Thursday 2027-07-29 at 16:00.
+  (report_line, due, set, exit_code) = each(
+    ("", "2 business days after", "2027-07-28", 1),
+    ("", "2 business days after", "2027-07-29", 1),
+    ("", "2 business days after", "2027-07-30", 0),
+    ("", "2 business days before", "2027-07-29", 0),
+    ("", "2 business days before", "2027-07-30", 1),
+    (granted, "2 business days after", "2027-07-30", 1),
+    (granted, "2 business days before", "2027-07-30", 0),
+    ("", "4 days after", "2027-07-28", 1),
+    ("", "", "2027-07-28", 0),
+  )
+  rule = if due.contains("business") { "" } else { "if closed forward" }
+  fee = """
+    ; deadline f "Fee"; calendars br; due {due} deadline report; {rule}; at 14:00
+    for 2027-07-31 due {set}
+    """
+  with_tool(() => {
+    run = run_on(fx_with("", report_line) + fee, "timetable 2027")
+    expect Int(run.exit_code) == exit_code
+    expect run.stderr.contains("deadline f is out of order for 2027-07-31") == (exit_code == 1)
+  })
+}
+
+test "a set date that's out of order refuses just the year in which it lands" with scenarios {
+  early = """
+    calendar b; deadline a "Report"; calendars b; due jan 15; if closed forward
+    deadline f "Fee"; calendars b; due 1 business day after deadline a; for 2027-01-15 due 2026-12-30
+    """
+  with_tool(() => {
+    expect run_on(early, "explain 2026") == refused(
+      1,
+      "deadline f is out of order for 2027-01-15: it's due Wed 2026-12-30, but has to be after deadline a, which is due Fri 2027-01-15",
+    )
+    expect run_on(early, "explain 2027").stdout
+      .contains("Wed 2026-12-30  Fee [f]: date set by hand (out of order)\n")
+  })
+}
+
+test "a set date is published in its year, even if the one that it depends on has none"
+    with scenarios {
+  rules = """
+    calendar b; deadline a "Report"; calendars b; due 21st business day of feb from 2027 until 2027
+    deadline f "Fee"; calendars b; due 1 business day after deadline a; for 2027-02-01 due 2028-01-04
+    """
+  with_tool(() => {
+    expect run_on(rules, "explain 2028").stdout.contains("Tue 2028-01-04  Fee [f]: date set")
+    expect run_on(rules, "explain 2027")
+      == refused(1, "deadline a has no date for 2027-02-01: 2027-02 has too few business days in b")
+  })
+}
