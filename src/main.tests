@@ -1168,3 +1168,44 @@ test "a set date is published in its year, even if the one that it depends on ha
       == refused(1, "deadline a has no date for 2027-02-01: 2027-02 has too few business days in b")
   })
 }
+
+test "a set date can't take a deadline out of the month that it has to stay within" with scenarios {
+  (report_line, due, set, month) = each(
+    ("", "month end", "2027-07-01", ""),
+    ("", "month end", "2027-08-02", "2027-07"),
+    ("", "month end", "2027-06-30", "2027-07"),
+    // Its month is that of its date before any move, and not of its reference day.
+    ("", "5 days after month end", "2027-08-31", ""),
+    ("", "5 days after month end", "2027-07-30", "2027-08"),
+    ("", "1 day after deadline report", "2027-08-04", "2027-07"),
+    ("for 2027-07-31 due 2027-08-02", "1 day after deadline report", "2027-08-04", ""),
+  )
+  rules = fx_with("", report_line) + """
+    ; deadline f "Fee"; calendars br; due {due}; if closed backward within month
+    for 2027-07-31 due {set}
+    """
+  with_tool(() => {
+    run = run_on(rules, "explain 2027")
+    if month.is_empty() {
+      expect run.stdout.contains(" {set}  Fee [f]: date set by hand\n")
+      return
+    }
+
+    expect run.exit_code == 1
+    expect run.stderr.starts_with(
+      "settlecal: deadline f has no date for 2027-07-31: it's set by hand"
+    )
+    expect run.stderr.ends_with(" {set}, but has to stay within {month}\n")
+    expect run_on(rules, "explain 2028").exit_code == 0
+    expect run_on(rules.replace("within month", ""), "explain 2027").exit_code == 0
+  })
+}
+
+test "a month's business day isn't marked to stay there, so it can be set in another"
+    with scenarios {
+  rules =
+    `calendar b; deadline d "D"; calendars b; due last business day; for 2027-07-31 due 2027-08-02`
+  with_tool(() => {
+    expect run_on(rules, "explain 2027").stdout.contains("Mon 2027-08-02  D [d]: date set by hand")
+  })
+}

@@ -7,7 +7,7 @@ import ./definitions {
   CalendarDefinition, DeadlineDefinition, Definitions, ParticipantDefinition, References, SetDate,
   Source,
 }
-import ./steps { Step }
+import ./steps { Move, SetDay, Step, month_to_stay_in }
 import ./words
 
 part rulebook_terms, proofs/rulebook
@@ -324,8 +324,11 @@ fn with_set_dates(usual: Deadline, dates: Map<Day, SetDate>) -> Deadline {
       fail set.place.mistake("{date_of(reference)} isn't a reference day of deadline {usual.id}")
     }
 
-    step = Step { deadline_id: usual.id, markets: usual.markets(), move: :set_by_hand(set.day) }
-    set_steps[reference] = [Frozen.of(step)]
+    month = month_to_stay_in(usual.steps_for(reference), reference)
+    move: Move = :set_by_hand(SetDay { day: set.day, month })
+    set_steps[reference] = [
+      Frozen.of(Step { deadline_id: usual.id, markets: usual.markets(), move }),
+    ]
   }
 
   Deadline { ..usual, set_steps }

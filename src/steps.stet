@@ -14,7 +14,12 @@ pub type Move =
   | business_days(Direction, Count)
   | nth_business_day(Count)  // This and the next are days of the month that the step starts in.
   | last_business_day
-  | set_by_hand(Day)  // It lands there, wherever it starts, and never moves.
+  | set_by_hand(SetDay)  // It lands there, wherever it starts, and never moves.
+
+// The month is the one that the deadline has to stay within, if it's marked so.
+pub data SetDay { day: Day, month: days.Span? = none }
+
+fn SetDay.leaves_month(self) -> Bool { @month is some(month) and not month.has(@day) }
 
 pub data Step {
   deadline_id: Text,  // The deadline whose definition has this step.
@@ -39,7 +44,11 @@ pub fn Step.apply(self, day: Day) -> Day? {
     :business_days(:backward, count) => count_backward(@markets, day, count)
     :nth_business_day(count) => nth_open(@markets, month_span(day), count)
     :last_business_day => last_open(@markets, month_span(day).first, month_span(day).last)
-    :set_by_hand(set) => if @markets.is_open(set) { set } else { none }
+    :set_by_hand(set) => if @markets.is_open(set.day) and not set.leaves_month() {
+      set.day
+    } else {
+      none
+    }
   }
 }
 
@@ -57,7 +66,8 @@ spec fn is_as_stated(step: Step, day: Day, landed: Day) -> Bool {
     :last_business_day => month.has(landed) and every later: Day {
       if landed < later <= month.last { not markets.is_open(later) }
     }
-    :set_by_hand(set) => landed == set
+    :set_by_hand(set) => landed == set.day
+      and if set.month is some(own) { own.first <= landed <= own.last }
   }
 }
 
@@ -127,7 +137,12 @@ fn Step.confined_to(self, day: Day) -> Day? {
 // Why `apply` found nowhere to land.
 pub fn Step.why_stuck(self, day: Day) -> Text {
   if @move is :set_by_hand(set) {
-    return "it's set by hand to {days.show(set)}, which is closed in {@markets.show()}"
+    start = "it's set by hand to {days.show(set.day)}"
+    if set.leaves_month() and set.month is some(month) {
+      return "{start}, but has to stay within {days.date_of(month.first).year_month()}"
+    }
+
+    return "{start}, which is closed in {@markets.show()}"
   }
 
   month = @confined_to(day) else return "there's no such day in the years 0 to 9999"
@@ -152,7 +167,7 @@ fn Step.limit(self, day: Day, side: Side) -> Day {
     }
   }
 
-  claim if @move is :set_by_hand(set) { result == set }
+  claim if @move is :set_by_hand(set) { result == set.day }
   claim if @apply(day) is none and @confined_to(day) is none and @move is not :set_by_hand(_) {
     result == days.first_day or result == days.last_day
   }
@@ -165,7 +180,7 @@ fn Step.limit(self, day: Day, side: Side) -> Day {
     }
     :business_days(direction, _) => end_of_calendar(direction)
     :nth_business_day(_) | :last_business_day => end_of_month(day, side)
-    :set_by_hand(set) => set
+    :set_by_hand(set) => set.day
   }
 }
 
@@ -212,6 +227,15 @@ pub fn follow(steps: [Frozen<Step>], start: Day) -> Day? {
   }
 
   reached
+}
+
+// The month that the last step is marked to stay within, which is that of its day before any move.
+pub fn month_to_stay_in(steps: [Frozen<Step>], start: Day) -> days.Span? {
+  proved require steps.size > 0
+
+  last = steps[steps.size - 1]
+  if last.move is not :calendar_days(_, Roll { within_month: true, .. }) { return none }
+  month_span(try last.confined_to(try follow(steps[..steps.size - 1], start)))
 }
 
 // The same as `destination` where there is one, and otherwise the earliest or the latest day that
@@ -267,7 +291,7 @@ fn Step.first_to_reach(self, target: Boundary, side: Side) -> Boundary {
       month = month_span(target)
       if target <= @limit(target, side) { month.first } else { month.last + 1 }
     }
-    :set_by_hand(set) => if target <= set { days.first_day } else { days.last_day + 1 }
+    :set_by_hand(set) => if target <= set.day { days.first_day } else { days.last_day + 1 }
   }
 }
 
