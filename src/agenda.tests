@@ -2,7 +2,7 @@
 import csv
 import ./helpers { rules }
 import ./model_closures { Closures }
-import ./model_deadlines { Chain, Link, Start, World }
+import ./model_deadlines { Chain, Grant, Link, Start, World }
 import ./model_markets { Feast, Kept, Market, Markets, Refused, markets_text }
 import ./sheet
 import ./words
@@ -25,15 +25,15 @@ test "each market's days and hours are the model's, and a year is refused only i
   }
 }
 
-fn check_against_model(world: World) {
+fn check_against_model(world: World, grants: [Grant] = []) {
   if not world.is_well_formed() {
     expect rulebook.load(rules(world.text())) fails words.Mistake { .. }
     return
   }
 
-  book = rulebook.load(rules(world.text()))
+  book = rulebook.load(rules(world.text(grants)))
   for year in [2027, 2028] {
-    expected = world.rows(year) catch Refused(_) {
+    expected = world.rows(year, grants) catch Refused(_) {
       expect Agenda(book, year) fails Impossible { .. }
       continue
     }
@@ -50,6 +50,13 @@ test "a year has the model's dates, times and shifts, and is refused only if it 
 
 test "a crowded year has the model's dates, times and shifts too" (seed: u64) {
   check_against_model(World.crowded(seed))
+}
+
+test "a year with dates set by hand is the model's, and is refused only if it has to be" (
+  seed: u64,
+) {
+  world = World.roomy(seed)
+  check_against_model(world, world.draw_grants(seed))
 }
 
 type NearNewYear = Feast where Int(it) <= Int(Feast.jan_3)

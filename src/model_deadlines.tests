@@ -62,8 +62,41 @@ pub fn World.crowded(seed: u64) -> World {
   World { markets, start: pick(edit rng, Start.all), chain }
 }
 
+// With fewer short days, a year is seldom refused for its hours.
+pub fn World.roomy(seed: u64) -> World {
+  var world = World.crowded(seed)
+  for edit market in world.markets { market.short_days.truncate(1) }
+  world
+}
+
+// A date that's set by hand, for the deadline at this depth of the chain.
+pub data Grant { depth: Int, reference: Date, day: Date }
+
+// They share a few reference days around New Year, so that one builds on another. Most are open
+// days near the usual date, so that most years can still be met.
+pub fn World.draw_grants(self, seed: u64) -> List<Grant> {
+  var rng = random.new(~seed), grants = List<Grant>()
+  for from in ["2027-02-25", "2027-12-20", "2028-01-01"] {
+    for depth, link in @chain {
+      if rng.below(4) > 0 { continue }
+      usual = @sweep(grants)
+          .filter(entry => entry.depth == depth and entry.reference >= date(from))
+          .min_by(entry => entry.reference)
+        else panic("every start recurs each year")
+      if grants.any(one => one.depth == depth and one.reference == usual.reference) { continue }
+      joint = Joint(@markets, link.named)
+      var day = plus(usual.day, pick(edit rng, [-150, -8, -2, -1, 0, 0, 1, 1, 2, 8, 30]))
+      if not joint.is_open(day) and rng.below(5) > 0 { day = joint.next(day, 1) }
+      if day.year == 2026 and day.month < 7 { continue }  // The model's holidays begin that year.
+      grants.push(Grant { depth, reference: usual.reference, day })
+    }
+  }
+
+  grants
+}
+
 // Each deadline is written before the one that it depends on.
-pub fn World.text(self) -> Text {
+pub fn World.text(self, grants: [Grant] = []) -> Text {
   var text = markets_text(@markets)
   for depth, link in reverse @chain {
     anchor: Text = if depth == 0 { @start.text } else { "deadline d{depth - 1}" }
@@ -71,12 +104,20 @@ pub fn World.text(self) -> Text {
     side = if link.distance > 0 { "after" } else { "before" }
     distance: Text = if link.distance == 0 { "" } else { "{link.distance.abs()} {unit} {side}" }
     text += "deadline d{depth} \"D\"; calendars {link.named.text}; due {distance} {anchor};"
-    is_always_open = depth == 0 and @start.is_open and link.distance == 0
-    if link.rule is some(rule) and not is_always_open { text += "if closed {rule.text};" }
+    if @stated_rule(depth) is some(rule) { text += "if closed {rule.text};" }
     if link.at is some(at) { text += "at {at.text};" }
+    for grant in grants {
+      if grant.depth == depth { text += "for {grant.reference} due {grant.day};" }
+    }
   }
 
   text
+}
+
+// A deadline that's always on an open day can't have a rule.
+fn World.stated_rule(self, depth: Int) -> Rule? {
+  link = @chain[depth]
+  if depth == 0 and @start.is_open and link.distance == 0 { none } else { link.rule }
 }
 
 // The calendars that one link names.
@@ -205,22 +246,25 @@ pub data Entry {
   obstacles: List<Date>,  // The closed days that made a difference on the way.
   usual_time: Int?,
   is_out_of_order: Bool,
+  set_at: Int?,    // The last link so far whose date was set by hand. The route begins there.
+  has_date: Bool,  // If not, a set date broke a rule, and `day` is where it would have landed.
 }
 
 pub fn Entry.can_be_published(self) -> Bool {
-  not @is_out_of_order and (@usual_time is none or @time is not none)
+  @has_date and not @is_out_of_order and (@usual_time is none or @time is not none)
 }
 
 // What lands in the year or has its reference day there.
-pub fn World.entries(self, year: Int) -> List<Entry> {
-  all = @sweep()
+pub fn World.entries(self, year: Int, grants: [Grant] = []) -> List<Entry> {
+  all = @sweep(grants)
+  if all.any(entry => entry.reference.year == year and not entry.has_date) { fail Refused {} }
   if all.any(entry => entry.day.year == year and not entry.can_be_published()) { fail Refused {} }
   all.filter(entry => entry.day.year == year or entry.reference.year == year)
 }
 
 // Every recurrence near 2027 and 2028, in the timetable's order. A link is shifted if it would have
 // landed elsewhere with no holidays and no rule for closed days.
-pub fn World.sweep(self) -> List<Entry> {
+pub fn World.sweep(self, grants: [Grant] = []) -> List<Entry> {
   joints = @chain.map(link => Joint(@markets, link.named))
   plain = joints.map(joint => joint.without_holidays())
   var entries = List<Entry>()
@@ -229,23 +273,44 @@ pub fn World.sweep(self) -> List<Entry> {
     var day = joints[0].anchor(@start, reference), follows_shift = false
     var route = List<Date>(), obstacles = joints[0].holidays(reference, day)
     if not @start.is_open { obstacles.clear() }
+    var set_at: Int? = none, has_date = true
     for depth, link in @chain {
-      landed = joints[depth].land(link, day)
-      skipped_holiday = link.rule is none and landed != plain[depth].land(link, day)
-        or depth == 0 and day != plain[0].anchor(@start, reference)
-      was_moved = link.rule is not none and landed != plus(day, link.distance)
-      route.push(landed)
-      obstacles.append(joints[depth].obstacles(link, day, landed))
+      set = grants.first_where(one => one.depth == depth and one.reference == reference)?.day
+      landed = set else joints[depth].land(link, day)
+      skipped_holiday = set is none
+        and (link.rule is none and landed != plain[depth].land(link, day)
+          or depth == 0 and day != plain[0].anchor(@start, reference))
+      was_moved = set is none and link.rule is not none and landed != plus(day, link.distance)
+      follows_a_date = has_date
+      if set is none {
+        route.push(landed)
+        obstacles.append(joints[depth].obstacles(link, day, landed))
+      } else {
+        leaves_month = follows_a_date
+          and @stated_rule(depth) is some(rule)
+          and rule.stays
+          and landed.with_day(1) != plus(day, link.distance).with_day(1)
+        has_date = joints[depth].is_open(landed) and not leaves_month
+        set_at = depth
+        route = [landed]
+        obstacles.clear()
+        follows_shift = false
+      }
+
       usual_time = link.at.map(at => at.wanted(joints[depth].hours(none)))
       time = joints[depth].time(link, landed)
       var is_out_of_order = false
-      if depth > 0 {
+      if depth > 0 and follows_a_date {
         previous = When { day, time: joints[depth - 1].time(@chain[depth - 1], day) }
         is_out_of_order = When { day: landed, time }.compare(previous) * link.distance < 0
       }
 
       var shifts = List<Text>()
-      if @start is :day_30 and reference.day != 30 { shifts.push("month too short") }
+      if set is not none { shifts.push("date set by hand") }
+      if @start is :day_30 and reference.day != 30 and set_at is none {
+        shifts.push("month too short")
+      }
+
       if follows_shift { shifts.push("follows a shifted date") }
       if skipped_holiday { shifts.push("holiday not counted") }
       if was_moved { shifts.push("moved off a closed day") }
@@ -261,9 +326,11 @@ pub fn World.sweep(self) -> List<Entry> {
         obstacles,
         usual_time,
         is_out_of_order,
+        set_at,
+        has_date,
       })
 
-      if skipped_holiday or was_moved { follows_shift = true }
+      if skipped_holiday or was_moved or set is not none { follows_shift = true }
       day = landed
     }
   }
@@ -278,8 +345,8 @@ pub fn Entry.row(self) -> Text {
 }
 
 // All the rows of the year's timetable.csv.
-pub fn World.rows(self, year: Int) -> List<Text> {
-  landed = @entries(year).filter(entry => entry.day.year == year)
+pub fn World.rows(self, year: Int, grants: [Grant] = []) -> List<Text> {
+  landed = @entries(year, grants).filter(entry => entry.day.year == year)
   rows = model_markets.rows(@markets, year) + landed.map(entry => entry.row())
   rows.sorted_by(row => copy row[..10])
 }

@@ -2,13 +2,13 @@
 // full, knowing nothing of years, and then compares them a line at a time.
 import random
 import time { Date }
-import ./model_deadlines { Entry, Link, Named, World }
+import ./model_deadlines { Entry, Grant, Link, Named, World }
 import ./model_markets { Almanac, Place, Refused, Window, clock, date, pick, show }
 
 // What the participant has: these calendars, and the deadlines at these depths of the chain.
 pub data Holdings { named: Named, depths: List<Int> }
 
-pub data Issue { world: World, participant: Holdings? }
+pub data Issue { world: World, participant: Holdings?, grants: List<Grant> = [] }
 pub data Revision { was: Issue, now: Issue }
 
 // The editions have much in common, and few enough short days that most years can be met.
@@ -36,11 +36,20 @@ pub fn Revision.drawn(seed: u64) -> Revision {
   Revision { was: issues[0], now: issues[1] }
 }
 
+// The same rules, with other dates set by hand.
+pub fn Revision.of_grants(seed: u64) -> Revision {
+  issue = Revision.drawn(seed).was
+  Revision {
+    was: Issue { ..issue, grants: issue.world.draw_grants(seed) },
+    now: Issue { ..issue, grants: issue.world.draw_grants(seed +% 1) },
+  }
+}
+
 pub fn Issue.text(self) -> Text {
-  own = @participant else return @world.text()
+  own = @participant else return @world.text(@grants)
   ids = own.depths.map(depth => "d{depth}").join(" ")
   deadlines: Text = if ids.is_empty() { "" } else { "deadlines {ids}" }
-  "{@world.text()} participant p \"P\"; calendars {own.named.text}; {deadlines}"
+  "{@world.text(@grants)} participant p \"P\"; calendars {own.named.text}; {deadlines}"
 }
 
 pub type Reader = staff | participant
@@ -51,7 +60,7 @@ fn Issue.almanac(self, place: Place, reader: Reader) -> Almanac? {
 }
 
 fn Issue.dates(self, reader: Reader) -> Map<Text, Entry> {
-  entries = @world.sweep().filter(entry => {
+  entries = @world.sweep(@grants).filter(entry => {
     reader is :staff or @participant is some(own) and own.depths.has(entry.depth)
   })
 
@@ -138,7 +147,7 @@ fn Revision.due_lines(self, year: Int, reader: Reader) -> List<Line> {
 
 // It fails if every notice for the year is refused.
 pub fn Revision.check(self, year: Int) {
-  for issue in [@was, @now] { _ = issue.world.rows(year) }
+  for issue in [@was, @now] { _ = issue.world.rows(year, issue.grants) }
   _ = @due_lines(year, :staff)
 }
 

@@ -2,7 +2,7 @@
 import csv
 import ./editions { Edition }
 import ./helpers { rules }
-import ./model_deadlines { Entry, Named, World }
+import ./model_deadlines { Entry, Grant, Named, World }
 import ./model_markets { Refused, clock, date, plus, show }
 import ./model_notices { Revision }
 import ./rulebook
@@ -57,8 +57,16 @@ fn check_explanation(paragraph: Str, entry: Entry) {
   expect lines[0] == "{show(entry.day)}{at}  D [d{entry.depth}]: {entry.shifts.join(", ")}{mark}"
   expect lines[1] == "  The reference day is {show(entry.reference)}."
   expect paragraph.contains("has no day 30") == entry.shifts.has("month too short")
-  for depth, landed in entry.route {
-    expect lines.any(line => line.starts_with("  d{depth}: ") and line.contains(show(landed)))
+  first = entry.set_at else 0
+  for taken, landed in entry.route {
+    expect lines.any(
+      line => line.starts_with("  d{first + taken}: ") and line.contains(show(landed))
+    )
+  }
+
+  for depth in 0..first { expect not paragraph.contains("  d{depth}: ") }
+  if entry.set_at is some(depth) {
+    expect lines[2] == "  d{depth}: the date is set by hand to {show(entry.route[0])}."
   }
 
   closed = lines.filter_map(line => {
@@ -116,13 +124,11 @@ fn check_events(written: Str, rows: [Text]) {
 }
 
 // The participant has these calendars, and two of the four deadlines.
-test "every published file says what the model does" (seed: u64, named: Named, is_leap_year: Bool) {
-  world = World.crowded(seed)
-  year = if is_leap_year { 2028 } else { 2027 }
-  rows = world.rows(year) catch Refused(_) { return }
-  entries = world.entries(year)
+fn check_files(world: World, grants: [Grant], named: Named, year: agenda.Year) {
+  rows = world.rows(year, grants) catch Refused(_) { return }
+  entries = world.entries(year, grants)
   book = rulebook.load(
-    rules(world.text() + "participant p \"P\"; calendars {named.text}; deadlines d3 d0")
+    rules(world.text(grants) + "participant p \"P\"; calendars {named.text}; deadlines d3 d0")
   )
   files = documents(Agenda(book, year), book.participants, Moment.epoch())
   expect files.map(file => file.name).join(" ")
@@ -143,6 +149,16 @@ test "every published file says what the model does" (seed: u64, named: Named, i
   check_explanations(explained, entries.filter(entry => entry.depth is 0 | 3), year)
   check_sheet(files[4].contents, own_rows)
   check_events(files[5].contents, own_rows)
+}
+
+test "every published file says what the model does" (seed: u64, named: Named, is_leap_year: Bool) {
+  check_files(World.crowded(seed), [], named, if is_leap_year { 2028 } else { 2027 })
+}
+
+test "every published file has the model's dates that are set by hand" (seed: u64, named: Named) {
+  world = World.roomy(seed)
+  grants = world.draw_grants(seed)
+  for year in [2027, 2028] { check_files(world, grants, named, year) }
 }
 
 test "a participant has an iCalendar file just when there's an event to put in it" {
@@ -179,8 +195,7 @@ fn notices_of(revision: Revision, year: agenda.Year) -> List<Document> {
   notice_documents(Comparison(earlier, newer))
 }
 
-test "the notices are the model's, and are refused only if they have to be" (seed: u64) {
-  revision = Revision.drawn(seed)
+fn check_notices(revision: Revision) {
   for year in [2027, 2028] {
     revision.check(year) catch Refused(_) {
       expect notices_of(revision, year) fails agenda.Impossible { .. }
@@ -197,4 +212,12 @@ test "the notices are the model's, and are refused only if they have to be" (see
 
     expect notices_of(revision, year) == expected
   }
+}
+
+test "the notices are the model's, and are refused only if they have to be" (seed: u64) {
+  check_notices(Revision.drawn(seed))
+}
+
+test "the notices of dates that are set by hand are the model's too" (seed: u64) {
+  check_notices(Revision.of_grants(seed))
 }
