@@ -6,9 +6,7 @@
 import ./calendars { Markets, Minute, are_trading }
 import ./days { Boundary, Day, Span }
 import ./patterns { Pattern }
-import ./steps {
-  Step, destination, first_to_reach, follow, follow_to_limit, goes_too_far, limit_of,
-}
+import ./steps { Step, destination, first_to_reach, follow, goes_too_far, limit_of }
 
 pub type Recurrence = on(Pattern) | business_days(Markets)
 
@@ -33,17 +31,17 @@ pub data Deadline {
   depends_on: Frozen<Deadline>? = none,
 
   // What replaces `steps` for a reference day whose date is set by hand, for this deadline or for
-  // one that it depends on. Each begins with the step that sets it.
+  // one that it depends on.
   set_steps: Map<Day, List<Frozen<Step>>> = Map(),
-}
-  where steps.size > 0
-    and set_steps.all((_, chain) => ends_with(chain, steps[steps.size - 1].value))
+} where steps.size > 0 and set_steps.all((_, chain) => stands_in_for(chain, steps))
 
-// The last step is this one, or else sets a date by hand in the same markets.
-fn ends_with(chain: [Frozen<Step>], usual: Step) -> Bool {
-  chain.last() is some(last)
-    and last.markets == usual.markets
-    and (last.move == usual.move or last.move is :set_by_hand(_))
+// It sets a date in place of one of the usual steps, in the same markets, and goes on as usual.
+fn stands_in_for(chain: [Frozen<Step>], usual: [Frozen<Step>]) -> Bool {
+  at = usual.size - chain.size
+  0 <= at < usual.size
+    and chain[0].move is :set_by_hand(_)
+    and chain[0].markets == usual[at].markets
+    and chain[1..] == usual[at + 1..]
 }
 
 pub fn Deadline.steps_for(self, reference: Day) -> read List<Frozen<Step>> {
@@ -142,8 +140,8 @@ pub fn Deadline.occurrences(self, span: Span) -> List<Occurrence> {
     }
   }
 
-  usual = origins_of(@steps, span)
-  searched = @days_to_search(span, usual)
+  origins = origins_of(@steps, span)
+  searched = @days_to_search(span, origins)
   var listed = List<Occurrence>()
   for reference in searched.first..searched.end {
     invariant every found in listed {
@@ -160,7 +158,7 @@ pub fn Deadline.occurrences(self, span: Span) -> List<Occurrence> {
       }
     }
 
-    if not (span.has(reference) or @could_reach(span, usual, reference)) { continue }
+    if not (span.has(reference) or @could_reach(span, origins, reference)) { continue }
     if not @recurrence.has(reference) { continue }
     day = @date_for(reference)
     if span.has(day) { listed.push(Occurrence { reference, day }) }
@@ -180,14 +178,14 @@ pub fn Deadline.departures(self, span: Span) -> List<Occurrence> {
   proved require drops_none(self, span)
   claim every found: Occurrence { result.has(found) == is_departure(self, span, found) }
 
-  usual = origins_of(@steps, span)
+  origins = origins_of(@steps, span)
   var listed = List<Occurrence>()
   for reference in span.first..span.last + 1 {
     invariant every found: Occurrence {
       listed.has(found) == (is_departure(self, span, found) and found.reference < reference)
     }
 
-    if @could_reach(span, usual, reference) or not @recurrence.has(reference) { continue }
+    if @could_reach(span, origins, reference) or not @recurrence.has(reference) { continue }
     day = follow(@steps_for(reference), reference)
       else panic("a recurrence with no date refuses its own span")
     listed.push(Occurrence { reference, day })
@@ -260,43 +258,48 @@ data Origins { first: Boundary, end: Boundary }
 
 fn Origins.has(self, day: Day) -> Bool { @first <= day < @end }
 
-// The days from which the chain lands in the span, or could have. There's no fixed margin, because
-// a chain can carry a date any number of years from its reference day.
-fn origins_of(chain: [Frozen<Step>], span: Span) -> Origins {
-  claim every start: Day { result.has(start) == could_land_in(chain, start, span) }
+// The days from which the chain lands in the span, or could have, by how many of its steps are
+// left. There's no fixed margin, because a chain can carry a date any number of years from its
+// reference day.
+fn origins_of(chain: [Frozen<Step>], span: Span) -> List<Origins> {
+  claim are_origins(result, chain, span)
 
-  Origins {
-    first: first_to_reach(chain, span.first, :latest),
-    end: first_to_reach(chain, span.last + 1, :earliest),
+  firsts = first_to_reach(chain, span.first, :latest)
+  ends = first_to_reach(chain, span.last + 1, :earliest)
+  List.filled_by(firsts.size, left => Origins { first: firsts[left], end: ends[left] })
+}
+
+spec fn are_origins(origins: [Origins], chain: [Frozen<Step>], span: Span) -> Bool {
+  origins.size == chain.size + 1 and every left, found in origins {
+    every start: Day {
+      found.has(start) == could_land_in(chain[chain.size - left..], start, span)
+    }
   }
 }
 
-spec fn are_origins(origins: Origins, chain: [Frozen<Step>], span: Span) -> Bool {
-  every start: Day { origins.has(start) == could_land_in(chain, start, span) }
-}
-
-// A date that's set by hand can be anywhere, so the usual steps' origins say nothing of it.
-fn Deadline.could_reach(self, span: Span, usual: Origins, reference: Day) -> Bool {
-  proved require are_origins(usual, @steps, span)
+// A date that's set by hand can be anywhere, so it's judged by the steps that are left after it.
+fn Deadline.could_reach(self, span: Span, origins: [Origins], reference: Day) -> Bool {
+  proved require are_origins(origins, @steps, span)
   claim result == could_land_in(@steps_for(reference), reference, span)
 
-  chain = @set_steps.get(reference) else return usual.has(reference)
-  span.first <= follow_to_limit(chain, reference, :latest)
-    and follow_to_limit(chain, reference, :earliest) <= span.last
+  chain = @set_steps.get(reference) else return origins[@steps.size].has(reference)
+  :set_by_hand(set) = chain[0].move else panic("the first of these steps sets the date")
+  origins[chain.size - 1].has(set.day)
 }
 
 // They take in the span, and every reference day that could reach it.
-fn Deadline.days_to_search(self, span: Span, usual: Origins) -> Origins {
-  proved require are_origins(usual, @steps, span)
+fn Deadline.days_to_search(self, span: Span, origins: [Origins]) -> Origins {
+  proved require are_origins(origins, @steps, span)
   claim every reference: Day {
     if span.has(reference) or could_land_in(@steps_for(reference), reference, span) {
       result.has(reference)
     }
   }
 
+  usual = origins[@steps.size]
   var first = min(usual.first, span.first), end = max(usual.end, span.last + 1)
   for reference, _ in @set_steps {
-    if first <= reference < end or not @could_reach(span, usual, reference) { continue }
+    if first <= reference < end or not @could_reach(span, origins, reference) { continue }
     first = min(first, reference)
     end = max(end, reference + 1)
   }

@@ -247,28 +247,24 @@ pub spec fn limit_of(steps: [Frozen<Step>], start: Day, side: Side) -> Day {
   last.limit(limit_of(steps[..steps.size - 1], start, side), side)
 }
 
-pub fn follow_to_limit(steps: [Frozen<Step>], start: Day, side: Side) -> Day {
+// For each number of steps that are left to take, just the starts from this day on have a limit of
+// `target` or later. They're found by taking the steps in reverse, so a closure is crossed once,
+// however long it is and however many starts are in it.
+pub fn first_to_reach(steps: [Frozen<Step>], target: Boundary, side: Side) -> List<Boundary> {
   claim never panics
-  claim result == limit_of(steps, start, side)
-
-  var reached = start
-  for step in steps { reached = step.limit(reached, side) }
-  reached
-}
-
-// Just the starts from this day on have a limit of `target` or later. It's found by taking the
-// steps in reverse, so a closure is crossed once, however long it is and however many starts are in
-// it.
-pub fn first_to_reach(steps: [Frozen<Step>], target: Boundary, side: Side) -> Boundary {
-  claim never panics
-  claim every start: Day {
-    (result <= start) == (target <= limit_of(steps, start, side))
+  claim result.size == steps.size + 1
+  claim every left, first in result {
+    every start: Day {
+      (first <= start) == (target <= limit_of(steps[steps.size - left..], start, side))
+    }
   }
 
-  var first = target
-  for step in reverse steps { first = step.first_to_reach(first, side) }
+  var firsts: List<Boundary> = [target]
+  for step in reverse steps {
+    firsts.push(step.first_to_reach(firsts[firsts.size - 1], side))
+  }
 
-  first
+  firsts
 }
 
 // There's such a day only because a later start never lands earlier. A new kind of Move has to keep

@@ -64,13 +64,26 @@ def all_dates():
         for reference in month_ends:
             date = reference
             for name, distance, calendars in links:
-                date = dates[name, reference] = count(date, distance, calendars)
+                date = granted.get((name, reference)) or count(date, distance, calendars)
+                dates[name, reference] = date
     return dates
 
 
 # A strike over New Year moves dates within the year, into it and out of it.
+granted = {}
 before = all_dates()
 closed["c1"] |= {datetime.date(2027, 12, 20) + ONE_DAY * n for n in range(22)}
+
+# In every month, one deadline of each chain is also set by hand, at or beyond its usual date.
+for links in chains:
+    for reference in month_ends:
+        date = reference
+        for name, distance, calendars in links[: rng.randrange(1, 21)]:
+            date = count(date, distance, calendars)
+        granted[name, reference] = count(date, distance * rng.randrange(4), calendars)
+        at = lines.index(f'deadline {name} "Due"') + 1
+        lines.insert(at, f"for {reference} due {granted[name, reference]}")
+
 moves = [
     f"  Due [{name}] for {reference}: {was:%a %F} -> {now:%a %F}"
     for (name, reference), now in all_dates().items()

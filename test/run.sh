@@ -64,6 +64,16 @@ cat weekly daily > closing
 expect_exit 0 timeout 10 "$PROGRAM" changes 2030 reopened daily --was closing
 expect_text out 'Fee [d50] for 2029-12-31: Mon 2030-01-28'
 
+# Nor is each date that's set by hand followed across one.
+printf 'calendar c\nweekend none\ndeadline a "Report"\ncalendars c\ndue day 15\n' > granted
+echo 'if closed forward' >> granted
+for year in $(seq 2031 2230); do echo "for $year-01-15 due $year-01-20"; done >> granted
+for n in $(seq 10); do
+  printf 'deadline d%s "Fee"\ncalendars x\ndue 2 business days after deadline a\n' "$n"
+done >> granted
+expect_exit 0 timeout 10 "$PROGRAM" timetable 2027 weekly granted
+expect_text out 'Fee [d10]  for 2027-12-15'
+
 # A link among an earlier edition's files is read or refused, and never skipped.
 mkdir old
 echo 'calendar eu' > old/december
