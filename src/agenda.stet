@@ -241,7 +241,7 @@ fn schedule(deadline: Frozen<Deadline>, occurrence: Occurrence) -> Due {
   proved require is_occurrence(deadline.value, occurrence.reference, occurrence.day)
   claim fails == cant_be_scheduled(deadline.value, occurrence)
   claim if succeeds {
-    result.deadline == deadline
+    identical(result.deadline, deadline)
       and result.occurrence == occurrence
       and is_timed_and_marked(result)
       and not result.is_out_of_order
@@ -283,7 +283,7 @@ pub fn when_due(deadline: Deadline, reference: Day) -> When? {
 }
 
 fn Due.new(deadline: Frozen<Deadline>, occurrence: Occurrence) -> Due {
-  claim result.deadline == deadline
+  claim identical(result.deadline, deadline)
     and result.occurrence == occurrence
     and is_timed_and_marked(result)
     and not result.is_out_of_order

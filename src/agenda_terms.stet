@@ -22,7 +22,11 @@ pub spec fn is_market_day(market: MarketDay, calendar: Calendar, day: Day) -> Bo
 }
 
 spec fn has_only_due(page: AgendaDay, all: [Frozen<Deadline>]) -> Bool {
-  every due in page.due { all.has(due.deadline) and is_due_on(due, page.day) }
+  every due in page.due { is_one_of(due.deadline, all) and is_due_on(due, page.day) }
+}
+
+spec fn is_one_of(deadline: Frozen<Deadline>, all: [Frozen<Deadline>]) -> Bool {
+  any other in all { identical(other, deadline) }
 }
 
 spec fn is_due_on(due: Due, day: Day) -> Bool {
@@ -50,14 +54,14 @@ spec fn has_all_due(page: AgendaDay, deadline: Frozen<Deadline>) -> Bool {
 
 spec fn lists(page: AgendaDay, deadline: Frozen<Deadline>, reference: Day) -> Bool {
   any due in page.due {
-    due.deadline == deadline and due.occurrence.reference == reference
+    identical(due.deadline, deadline) and due.occurrence.reference == reference
   }
 }
 
 // They're just the recurrences that start in the span and land outside it.
 spec fn are_departures(listed: [Due], all: [Frozen<Deadline>], span: Span) -> Bool {
   (every due in listed {
-    all.has(due.deadline)
+    is_one_of(due.deadline, all)
       and is_departure(due.deadline.value, span, due.occurrence)
       and is_timed_and_marked(due)
       and due.is_out_of_order == is_out_of_order(due.deadline.value, due.occurrence)
@@ -65,7 +69,9 @@ spec fn are_departures(listed: [Due], all: [Frozen<Deadline>], span: Span) -> Bo
     and every deadline in all {
       every found: Occurrence {
         if is_departure(deadline.value, span, found) {
-          any due in listed { due.deadline == deadline and due.occurrence == found }
+          any due in listed {
+            identical(due.deadline, deadline) and due.occurrence == found
+          }
         }
       }
     }
@@ -87,9 +93,9 @@ spec fn adds_only(page: AgendaDay, before: AgendaDay, deadline: Frozen<Deadline>
   page.day == before.day
     and page.markets == before.markets
     and kept <= page.due.size
-    and every at in 0..kept { page.due[at] == before.due[at] }
+    and every at in 0..kept { identical(page.due[at], before.due[at]) }
     and every at in kept..page.due.size {
-      page.due[at].deadline == deadline
+      identical(page.due[at].deadline, deadline)
         and is_due_on(page.due[at], page.day)
         and every earlier in kept..at {
           page.due[earlier].occurrence.reference < page.due[at].occurrence.reference

@@ -226,6 +226,17 @@ fn read_set_date(edit line: Line) -> SetDate {
 }
 
 fn by_reference(id: Str, lines: [SetDate]) -> Map<Day, SetDate> {
+  // No line is lost or invented, and only two different dates for one reference day are refused.
+  claim fails == any one in lines {
+    any other in lines { one.reference == other.reference and one.day != other.day }
+  }
+
+  claim if succeeds {
+    (every set in lines {
+      result.get(set.reference) is some(kept) and kept.day == set.day
+    }) and every reference, kept in result { kept.reference == reference and lines.has(kept) }
+  }
+
   var dates = Map<Day, SetDate>()
   for set in lines {
     if dates.get_or_insert(set.reference, set).day != set.day {

@@ -7,7 +7,7 @@ import ./definitions {
   CalendarDefinition, DeadlineDefinition, Definitions, ParticipantDefinition, References, SetDate,
   Source,
 }
-import ./steps { Move, SetDay, Step, month_to_stay_in }
+import ./steps { Move, SetDay, Step, destination, month_to_stay_in }
 import ./words
 
 part rulebook_terms, proofs/rulebook
@@ -313,11 +313,39 @@ fn inherited_set_steps(
   depends_on: Frozen<Deadline>?,
   own: Frozen<Step>,
 ) -> Map<Day, List<Frozen<Step>>> {
+  claim every reference: Day {
+    if depends_on is some(other) and other.set_steps.get(reference) is some(chain) {
+      result.get(reference) is some(longer) and longer == chain + [own]
+    } else {
+      not result.has(reference)
+    }
+  }
+
   other = depends_on else return Map()
   Map.of(other.set_steps.keys(), reference => (reference, other.set_steps[reference] + [own]))
 }
 
 fn with_set_dates(usual: Deadline, dates: Map<Day, SetDate>) -> Deadline {
+  claim fails == any reference, _ in dates { not usual.recurrence.has(reference) }
+  claim if succeeds {
+    identical(result, Deadline { ..usual, set_steps: result.set_steps })
+  }
+
+  claim if succeeds {
+    every reference: Day {
+      if dates.get(reference) is some(line) {
+        is_set_to(
+          result,
+          reference,
+          line.day,
+          month_to_stay_in(usual.steps_for(reference), reference),
+        )
+      } else {
+        result.set_steps.get(reference) == usual.set_steps.get(reference)
+      }
+    }
+  }
+
   var set_steps = usual.set_steps
   for reference, set in dates {
     if not usual.recurrence.has(reference) {

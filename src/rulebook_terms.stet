@@ -67,17 +67,61 @@ spec fn is_as_written(
       deadline.steps[inherited + at].value
         == Step { deadline_id: definition.id, markets: deadline.markets(), move }
     })
+    and (every reference: Day { has_steps_as_written(deadline, definition, reference) })
     and (deadline.depends_on is not none) == (definition.anchor is :deadline(_))
     and match definition.anchor {
       :on(pattern) => inherited == 0 and deadline.recurrence == :on(pattern)
       :every_business_day =>
         inherited == 0 and deadline.recurrence == :business_days(deadline.markets())
       :deadline(id) => deadline_called(id) is some(other)
-        and deadline.depends_on == other
+        and identical(deadline.depends_on, some(other))
         and deadline.recurrence == other.recurrence
         and deadline.steps[..inherited] == other.steps
         and inherited == deadline.steps.size - 1
     }
+}
+
+// Its own `for` line gives a recurrence one step. Without one, it has the usual steps, unless it
+// counts from a date that's set for another deadline.
+spec fn has_steps_as_written(
+  deadline: Deadline,
+  definition: DeadlineDefinition,
+  reference: Day,
+) -> Bool {
+  line = definition.set_dates.get(reference) else return has_no_line(deadline, reference)
+  is_set_to(deadline, reference, line.day, month_marked(deadline, reference))
+}
+
+spec fn is_set_to(deadline: Deadline, reference: Day, day: Day, month: days.Span?) -> Bool {
+  deadline.recurrence.has(reference)
+    and deadline.set_steps.get(reference) is some([step])
+    and step.deadline_id == deadline.id
+    and step.move == :set_by_hand(SetDay { day, month })
+}
+
+spec fn has_no_line(deadline: Deadline, reference: Day) -> Bool {
+  other = deadline.depends_on else return not deadline.set_steps.has(reference)
+  deadline.set_steps.has(reference) == other.set_steps.has(reference)
+    and deadline.steps_for(reference)
+      == other.steps_for(reference) + [deadline.steps[deadline.steps.size - 1]]
+}
+
+// The month that it falls in before any move, if it's marked to stay there.
+spec fn month_marked(deadline: Deadline, reference: Day) -> days.Span? {
+  last = deadline.steps.size - 1
+  :calendar_days(offset, roll) = deadline.steps[last].move else return none
+  if not roll.within_month { return none }
+  start = try if deadline.depends_on is some(other) {
+    destination(other.steps_for(reference), reference)
+  } else {
+    destination(deadline.steps[..last], reference)
+  }
+
+  if days.first_day <= start + offset <= days.last_day {
+    days.month_span(start + offset)
+  } else {
+    none
+  }
 }
 
 spec fn are_named(
