@@ -1,8 +1,9 @@
 // Links definitions together, and refuses those that are circular or name something unknown.
 import graph
+import ./agenda
 import ./calendars { Calendar, Markets, Occasion }
 import ./days { Day, Weekday, date_of }
-import ./deadlines { Deadline, Recurrence }
+import ./deadlines { Deadline, Recurrence, is_occurrence }
 import ./definitions {
   CalendarDefinition, DeadlineDefinition, Definitions, ParticipantDefinition, References, SetDate,
   Source,
