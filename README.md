@@ -104,6 +104,7 @@ A partly listed year, or a list that's mixed with recurring holidays, isn't noti
 | `due START`, `due 3 days after START`, `due 2 business days before START` | Required. START is a DAY, `every business day`, `5th business day`, `last business day` or `deadline ID`. A month's business day takes `of`, `from` and `until` too |
 | `if closed forward`, `if closed backward` | Required if it can fall on a closed day, and refused otherwise. Add `within month` to have it turn around where it would leave its month |
 | `at 16:00`, `at close`, `at 30 minutes before close` | Optional. A short day in any of its calendars pulls the time into that day's hours |
+| `for 2027-07-31 due 2027-07-30` | Any number. Sets one recurrence's date by hand, as described below |
 
 A deadline that's stated as `after` another is *out of order* if it lands on an earlier day than that
 one, for the same reference day, or at an earlier time on the same day. For `before`, it's the
@@ -116,6 +117,23 @@ recurrence that would, at any step of its chain, refuses the year of its referen
 where it would land. So while a market is shut, stop its deadlines with `from` or `until`.
 
 A participant has a `calendars` line, and may have a `deadlines` line.
+
+### Setting a date by hand
+In `for 2027-07-31 due 2027-07-30`, the first date is a reference day, as the timetable shows it. That
+recurrence is due on the second, in place of the date that would be worked out. Its time still comes
+from `at` and any short day, and deadlines that depend on it count from the set date. It counts as
+shifted even if it's the usual date, and the steps to the usual date are left out:
+
+    Fri 2027-07-30 16:00  FX report [report]: date set by hand
+      The reference day is Sat 2027-07-31.
+      report: the date is set by hand to Fri 2027-07-30.
+
+The rules are refused, whichever year is asked for, if the first date isn't a reference day of that
+deadline, or if the deadline has more than one date for it.
+
+A set date is never moved. If it's closed in any of the deadline's calendars, or takes a `within
+month` deadline out of its month, the recurrence has no date. That refuses the year of its reference
+day, and those where it and its dependents would have landed. It can be out of order like any other.
 
 ## Notices of changes
 `--was` names the earlier edition: a rules file, or a folder, meaning the files directly in it that
@@ -164,15 +182,21 @@ day, from which every other file is written.
   another recurs with that one, and begins with all of its steps.
 - A calendar has the holidays of all those that it takes them from, however indirectly, and keeps
   its own weekend, hours and short days.
+- A recurrence whose date is set by hand has that date and no other. It has none just when that day
+  is closed, or outside the month that the deadline has to stay within. Only a reference day's date
+  can be set.
+- Any other recurrence is worked out by its deadline's own steps, from its reference day, or from the
+  date that the deadline it depends on has for that day. So setting a date moves only that recurrence
+  and those that depend on it.
 
 **A day and a date**
 - A holiday or a short day is kept on the days that it matches and where those are observed, and on
   no others. A day's hours are just those that the usual hours and its short days share.
 - A deadline lands on a day that's open in every calendar it names.
-- A day that's open isn't moved. A closed one moves the stated way if it can, and never past an open
-  day.
+- Unless a date is set by hand, a day that's open isn't moved. A closed one moves the stated way if
+  it can, and never past an open day.
 - One that has to stay within its month does, turning around if need be. That fails only if the
-  whole month is closed.
+  whole month is closed, or on a date that's set by hand, as above.
 - A count of business days counts exactly the shared open days, and gives up only if there are too
   few.
 - A deadline's time is within each of its calendars' hours that day, and as near to the stated time
@@ -188,7 +212,8 @@ day, from which every other file is written.
 - A date is marked with each way in which it was shifted, and no other. Each marked date gets an
   explanation, with a line for every step, for every closed day that shifted it, and for a short
   month or a changed time. Those closed days are enough to work out each step's date, along with the
-  usual weekends for a count of business days.
+  usual weekends for a count of business days. After a date that's set by hand, all this begins at
+  the step that sets it.
 - A participant's share has just its own holidays, short days and deadlines, on every day, and just
   its own deadlines among those that land in another year.
 - No deadline on one of its days is out of order with the one that it depends on.
@@ -208,14 +233,15 @@ day, from which every other file is written.
   year for a date that can't be published.
 
 These are only tested:
-- Reading the rules, which includes refusing a repeated id or rules with no calendar, and turning
-  `5th business day` or `last business day` into a step.
+- Reading the rules, which includes `for` lines, refusing a repeated id or rules with no calendar,
+  and turning `5th business day` or `last business day` into a step.
 - Which weekday a date is, and which days a DAY such as `3rd wed` matches. Easter is compared with a
   second method for every year.
 - That rules with no circle or other mistake are accepted. That's tried for every way to link four
   deadlines, and three calendars.
 - That a calendar has no holidays but its own and those that it takes.
 - Which calendars are warned of for listing no holiday in a year.
+- That a set date's explanation leaves out the usual steps.
 - The wording and order of explanations, the wording of messages, and writing the agenda out as
   text, CSV and iCalendar.
 - The wording and order of a notice, which files make up an earlier edition, and which notice is
@@ -227,9 +253,10 @@ These are only tested:
 
 For most of these, generated rules are compared with a slow model that shares no code with the
 program. They have fixed, Easter and observed holidays, `holidays from`, hours, short days, times,
-short months, chains and participants, and every published file is read back. Other models say
-which years a missing date or a long closure refuses, which warnings are due, and what each notice
-says.
+short months, chains, dates set by hand and participants, and every published file is read back.
+Other models say which years a missing date or a long closure refuses, which warnings are due, and
+what each notice says.
 
 test/large.py checks 1,000 deadlines, in chains of 20, over 30 markets with 200 holidays each.
-Publishing those takes about 8 seconds, and so does a notice of their changes.
+Publishing those takes about 8 seconds, and so does a notice of their changes, with 3,000 dates set
+by hand.
