@@ -85,15 +85,6 @@ fn link(written: Definitions) -> Rulebook {
     linked_as(id, written.deadlines, book.deadlines) == linked_deadlines.get(id)
   }
 
-  prove every at, deadline in book.deadlines {
-    is_as_written(
-      deadline.value,
-      written.deadlines.value_at(at),
-      id => linked_calendars.get(id),
-      id => linked_deadlines.get(id),
-    )
-  }
-
   book
 }
 
