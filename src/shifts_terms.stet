@@ -3,13 +3,12 @@ part of shifts
 
 // An occurrence is marked with each way in which it was shifted, and with no other.
 pub spec fn are_its_shifts(marks: [Shift], deadline: Deadline, occurrence: Occurrence) -> Bool {
+  chain = deadline.steps_for(occurrence.reference)
   every shift: Shift {
     marks.has(shift) == match shift {
       :short_month => is_month_too_short(deadline, occurrence.reference)
       :short_day => is_time_changed(deadline, occurrence.day)
-      :set_by_hand | :inherited | :holiday | :closed_day => any at in 0..deadline.steps_for(
-        occurrence.reference
-      ).size {
+      :set_by_hand | :inherited | :holiday | :closed_day => any at in 0..chain.size {
         shift_at(deadline, occurrence.reference, at) == shift
       }
     }
