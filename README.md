@@ -182,12 +182,15 @@ day, from which every other file is written.
   another recurs with that one, and begins with all of its steps.
 - A calendar has the holidays of all those that it takes them from, however indirectly, and keeps
   its own weekend, hours and short days.
-- A recurrence whose date is set by hand has that date and no other. It has none just when that day
-  is closed, or outside the month that the deadline has to stay within. Only a reference day's date
-  can be set.
+- A date that's set by hand is never swapped for another. The recurrence gets it, unless that day is
+  closed or outside the month that the deadline has to stay within, and then it has no date. A date
+  can be set only for a reference day.
 - Any other recurrence is worked out by its deadline's own steps, from its reference day, or from the
   date that the deadline it depends on has for that day. So setting a date moves only that recurrence
   and those that depend on it.
+
+A set date is held to a month, and to an order, only if what it would have counted from has a date.
+That limits the rules about months and order, here and below.
 
 **A day and a date**
 - A holiday or a short day is kept on the days that it matches and where those are observed, and on
@@ -207,24 +210,27 @@ day, from which every other file is written.
 - A day has just the deadlines that land on it, in order of time, whichever year their reference
   days are in. So no date depends on which year was asked for. No recurrence is listed twice, given
   that ids differ.
-- Apart from its days, it has just the recurrences that start in the year and land in another, with
-  the dates and times that they have there. Just those that are out of order are marked so.
-- A date is marked with each way in which it was shifted, and no other. Each marked date gets an
-  explanation, with a line for every step, for every closed day that shifted it, and for a short
-  month or a changed time. Those closed days are enough to work out each step's date, along with the
-  usual weekends for a count of business days. After a date that's set by hand, all this begins at
-  the step that sets it.
+- A separate list has just the recurrences whose reference days are in the year but which land in
+  another, with their dates and times there. Just those that are out of order are marked so.
+- A date is marked with each way in which it was shifted, and no other.
+- Each marked date gets an explanation, with a line for every step, for every closed day that
+  shifted it, and for a short month or a changed time. Those closed days are enough to work out each
+  step's date, along with the usual weekends for a count of business days. Where a date is set by
+  hand, the marks and the steps begin there. What each line says is only tested.
 - A participant's share has just its own holidays, short days and deadlines, on every day, and just
   its own deadlines among those that land in another year.
-- No deadline on one of its days is out of order with the one that it depends on.
-- A year is refused only if an open market has no hours left, a deadline lands in it out of order or
-  with no hours for its time, a recurrence that starts or would land in it passes over more than 90
-  closed days in a row, or a recurrence has no date and could belong to that year, as NOTES.md
-  describes. Any such recurrence does refuse it.
+- No deadline that lands in the year is out of order with the one that it directly depends on. It
+  isn't compared with those further up its chain.
+- A year is refused just when:
+  - an open market has no hours left on one of its days,
+  - a deadline lands in it out of order, or with no hours for its time,
+  - a recurrence that starts or would land in it passes over more than 90 closed days in a row, or
+  - a recurrence has no date and could belong to that year, as NOTES.md describes.
 
 **A notice,** whether it's the whole one or a participant's
-- Applying it to the reader's earlier year gives exactly their deadlines in the new edition. Each
-  entry has the recurrence's date and time in both, and is rightly called earlier or later.
+- Applying it to the reader's earlier year gives exactly their deadlines in the new edition. One
+  that moved has its date and time in both editions, and is rightly called earlier or later. That the
+  others are rightly called new or withdrawn is only tested.
 - It has just the calendars that the reader gains or loses or whose usual hours differ, and just the
   changed days of those that they keep, with their state and hours in both editions.
 - Nothing unchanged is listed, and nothing is listed twice.
@@ -242,12 +248,17 @@ These are only tested:
 - That a calendar has no holidays but its own and those that it takes.
 - Which calendars are warned of for listing no holiday in a year.
 - That a set date's explanation leaves out the usual steps.
-- The wording and order of explanations, the wording of messages, and writing the agenda out as
-  text, CSV and iCalendar.
-- The wording and order of a notice, which files make up an earlier edition, and which notice is
-  printed or written where.
+- What explanations and messages say, and in what order. That includes the dates that they quote, and
+  which market and holiday are named as the reason for a closed or short day, in any file.
+- That a participant's share, and the list of dates that land in another year, are in order and
+  repeat nothing.
+- Writing the agenda and its explanations out as text, CSV and iCalendar.
+- What a notice is worked out from: which files make up the earlier edition, and that each edition's
+  calendars, deadlines and participants reach the comparison unchanged.
+- The wording and order of a notice, and which notice is printed or written where.
 - That a participant with no events gets no .ics.
-- That a market that's shut for thousands of years gets a prompt answer.
+- That a market that's shut for thousands of years gets a prompt answer, in rules that have no other
+  holidays. With ordinary holidays too, a year can take minutes, as REVIEWS.md shows.
 - That a folder is published whole or not at all, even after a power cut.
 - That the command finishes without a panic. Most of the proofs say nothing of a run that doesn't.
 
