@@ -1,10 +1,7 @@
 # Notes
 
 ## Open questions
-- May a date that's set by hand break rule 1, 2 or 9 below? The ticket doesn't say so, and those rules
-  are kept. So a set date refuses the year if it's on a closed day, takes a `within month` deadline
-  out of its month, or is out of order. The second means that staff can't grant such a deadline a
-  day in the next month, short of dropping `within month`.
+None.
 
 ## Rules that must always hold
 1. A deadline always lands on a day that's open in every calendar it names.
