@@ -660,6 +660,25 @@ test "a notice needs an earlier edition that can be read" with scenarios {
   })
 }
 
+test "an option that's given twice is refused, however it's spelled" with scenarios {
+  (command, options, name) = each(
+    ("changes", "--was fees --was markets", "--was"),
+    ("changes", "--was=markets --was markets", "--was"),
+    ("changes", "--participant banks --was markets --participant banks", "--participant"),
+    ("publish", "--was fees --was markets -o out", "--was"),
+    ("publish", "--out out --out out", "--out"),
+    ("publish", "-o other --out out", "--out"),
+    ("publish", "--out=other -oout", "--out"),
+    ("publish", "-o out -o other", "--out"),
+  )
+  with_tool(() => {
+    run = run_command("{command} 2027 markets fees {options}")
+    expect run.exit_code == 2 and run.stdout == ""
+    expect run.stderr.contains("{name} was given twice")
+    for folder in ["out", "other"] { expect read_file("{folder}/timetable.txt") is none }
+  })
+}
+
 test "a notice warns of unlisted holidays for the new edition only" with scenarios {
   earlier = `calendar cn; holiday "Feast" 2026-05-01; holiday "Feast" 2027-05-01`
   with_tool(() => {
