@@ -18,6 +18,7 @@ days across several markets. Build it with `stet build`, which writes tmp/main.
 
 The folder has to be new or empty, so publishing never replaces anything. The exit code is 1 if the
 rules are refused, 2 for a wrong argument or an unreadable file, and 3 if the output can't be written.
+An option that's given twice is a wrong argument, even with the same value.
 
 ## Writing rules
 Rules are UTF-8 text, in any order and any number of files. `#` begins a comment. All times are in

@@ -151,7 +151,7 @@ fn report(exit_code: u8, message: Str) -> u8 {
 }
 
 fn main() -> u8 {
-  command = cli.read<Command>("settlecal") catch e { return cli.report(e) }
+  command = cli.read<Command>("settlecal", reject_repeats: true) catch e { return cli.report(e) }
   run(command) catch failure {
     return match failure {
       words.Mistake(mistake) => report(rules_refused, mistake.show())
