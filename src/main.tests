@@ -1228,3 +1228,28 @@ test "a month's business day isn't marked to stay there, so it can be set in ano
     expect run_on(rules, "explain 2027").stdout.contains("Mon 2027-08-02  D [d]: date set by hand")
   })
 }
+
+test "a set date with a mistyped year is warned of, and still kept" with scenarios {
+  slip = """
+    calendar br; deadline report "FX report"; calendars br; due 2 business days before month end
+    for 2027-07-31 due 2026-07-30
+    """
+  with_tool(() => {
+    expect run_on(slip, "explain 2027") == CommandResult {
+      stdout: """
+        Shifted dates, 2027 (Brasília time)
+
+        Landing in another year:
+
+        Thu 2026-07-30  FX report [report]: date set by hand
+          The reference day is Sat 2027-07-31.
+          report: the date is set by hand to Thu 2026-07-30.
+
+        """,
+      stderr: "settlecal: warning: rules:5: the set date 2026-07-30 is more than 180 days from its reference day 2027-07-31\n",
+    }
+
+    // A command that fails says only why.
+    expect run_on(slip, "publish 2027 -o markets").stderr.lines().size == 1
+  })
+}
