@@ -5,6 +5,7 @@ import server/scenarios {
   write_file,
 }
 import ./model_listings { Listings }
+import ./model_slips { Slips }
 
 const markets = """
   calendar br
@@ -1251,5 +1252,18 @@ test "a set date with a mistyped year is warned of, and still kept" with scenari
 
     // A command that fails says only why.
     expect run_on(slip, "publish 2027 -o markets").stderr.lines().size == 1
+  })
+}
+
+test "every command warns of just the new edition's distant set dates" (seed: u64) with scenarios {
+  slips = Slips.drawn(seed)
+  (rules, warnings) = slips.written()
+  with_tool(() => {
+    for command in ["timetable", "explain", "publish -o out", "changes --was rules"] {
+      run = run_on(rules, "{command} {slips.year}")
+      expect run.exit_code == 0 and run.stderr == warnings
+    }
+
+    expect run_between(rules, markets, "publish {slips.year} -o mended") == CommandResult {}
   })
 }

@@ -1,0 +1,38 @@
+// A model of which `for` lines are warned of, which shares no code with the program.
+import random
+import time { Date }
+import ./model_markets { date, pick, plus }
+
+pub data Slip { reference: Date, distance: Int }
+
+// The lines of each deadline in a chain.
+pub data Slips { chain: List<List<Slip>>, year: Int }
+
+// Many are within a day of the limit, and some lines are repeated.
+pub fn Slips.drawn(seed: u64) -> Slips {
+  var rng = random.new(seed)
+  chain = List.filled_by(3, _ => ["2028-02-29", "2027-07-31", "2031-12-31"].flat_map(reference => {
+    distance = pick(edit rng, [-1, 1]) * pick(edit rng, [0, 31, 180, 181, 365, 7305])
+    List.filled(rng.below(3), Slip { reference: date(reference), distance })
+  }))
+
+  Slips { chain, year: 2024 + rng.below(8) }
+}
+
+// The rules, and the warnings that they're due. Each deadline depends on the next.
+pub fn Slips.written(self) -> (Text, Text) {
+  var lines: List<Text> = ["calendar c", "weekend none"], warnings = ""
+  for at, slips in @chain {
+    start: Text = if at + 1 < @chain.size { "deadline d{at + 1}" } else { "month end" }
+    lines.append(["deadline d{at} \"D\"", "calendars c", "due {start}", "if closed forward"])
+    for slip in slips {
+      day = plus(slip.reference, slip.distance)
+      lines.push("for {slip.reference} due {day}")
+      if -180 <= slip.distance <= 180 { continue }
+      warnings += "settlecal: warning: rules:{lines.size}: the set date {day} is more than "
+        + "180 days from its reference day {slip.reference}\n"
+    }
+  }
+
+  (lines.join("\n"), warnings)
+}
