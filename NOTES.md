@@ -63,7 +63,9 @@ None.
 - A set date is held to the month that the recurrence would have fallen in without that line. If an
   earlier step has no date, there's no such month. Nor is there an order to keep with a deadline that
   has no date.
-- A `for` line may be repeated with the same two dates, since that's still one date.
+- A `for` line may be repeated with the same two dates, since that's still one date. If they're more
+  than 180 days apart, each line is warned of. Those warnings come after any of unlisted holidays, in
+  the order that the lines were written.
 - If a year can't be met for several reasons, only the first that's found is reported.
 - A participant's calendar leaves out ordinary days, weekends, and holidays that fall at a weekend.
 - The folder for `--out` has to be inside one that exists, and can't be `.` or a link.

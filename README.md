@@ -136,6 +136,13 @@ A set date is never moved. If it's closed in any of the deadline's calendars, or
 month` deadline out of its month, the recurrence has no date. That refuses the year of its reference
 day, and those where it and its dependents would have landed. It can be out of order like any other.
 
+A mistyped year would take a deadline out of its timetable. So whichever year is asked for, a command
+that succeeds warns of each `for` line whose two dates are more than 180 days apart, and keeps the date:
+
+    settlecal: warning: a.rules:5: the set date 2026-07-30 is more than 180 days from its reference day 2027-07-31
+
+A slip that leaves them within 180 days, as a wrong month may, isn't noticed.
+
 ## Notices of changes
 `--was` names the earlier edition: a rules file, or a folder, meaning the files directly in it that
 end in `.rules`.
@@ -169,7 +176,7 @@ says `Nothing changed.` Names, titles and reasons for a shift aren't changes.
 
 If either edition's rules or year are refused, the exit code is 1, and the reason follows
 `earlier edition:` if it's that one. It's 2 for a folder with no rules files, or a participant in
-neither edition. Unlisted holidays are warned of for the new edition only.
+neither edition. Unlisted holidays and distant set dates are warned of for the new edition only.
 
 ## What's proved, and what's tested
 The proofs begin once the rules have been read, and hold for any rules. They end at the *agenda* and
@@ -247,7 +254,7 @@ These are only tested:
 - That rules with no circle or other mistake are accepted. That's tried for every way to link four
   deadlines, and three calendars.
 - That a calendar has no holidays but its own and those that it takes.
-- Which calendars are warned of for listing no holiday in a year.
+- Which calendars are warned of for listing no holiday in a year, and which set dates as distant.
 - That a set date's explanation leaves out the usual steps.
 - What explanations and messages say, and in what order. That includes the dates that they quote, and
   which market and holiday are named as the reason for a closed or short day, in any file.

@@ -21,6 +21,11 @@ pub type Anchor = on(Pattern) | every_business_day | deadline(id: Text)
 // A line such as `for 2027-07-31 due 2027-07-30`.
 pub data SetDate { place: Place, reference: Day, day: Day }
 
+// Two dates that are further apart than this may have a mistyped year.
+pub const max_likely_days = 180
+
+pub fn SetDate.is_distant(self) -> Bool { (@day - @reference).abs() > max_likely_days }
+
 pub data DeadlineDefinition {
   place: Place,
   id: Text,
@@ -30,6 +35,7 @@ pub data DeadlineDefinition {
   moves: List<Move>,
   time: DueTime?,
   set_dates: Map<Day, SetDate>,  // By reference day.
+  for_lines: List<SetDate>,      // The same, as they were written, with any repeats.
 } where moves.size > 0 and (anchor is not :deadline(_) or moves.size == 1)
 
 pub data ParticipantDefinition { title: Text, calendars: References, deadlines: References }
@@ -205,7 +211,7 @@ fn read_deadline(edit block: Block) -> DeadlineDefinition {
   due = block.required("due", read_due)
   roll = block.optional("if closed", read_roll)
   time = block.optional("at", read_time)
-  set_dates = block.repeated("for", read_set_date)
+  for_lines = block.repeated("for", read_set_date)
   DeadlineDefinition {
     place: block.heading.place,
     id: block.id,
@@ -214,7 +220,8 @@ fn read_deadline(edit block: Block) -> DeadlineDefinition {
     anchor: due.anchor,
     moves: plan_moves(block, due, roll),
     time,
-    set_dates: by_reference(block.id, set_dates),
+    set_dates: by_reference(block.id, for_lines),
+    for_lines,
   }
 }
 

@@ -4,8 +4,8 @@ import io
 import system
 import ./agenda { Agenda, Year }
 import ./changes { Comparison }
-import ./days { year_span }
-import ./definitions { Source }
+import ./days { date_of, year_span }
+import ./definitions { Source, max_likely_days }
 import ./editions { Edition }
 import ./notices
 import ./publication
@@ -130,6 +130,16 @@ fn warn_of_unlisted_years(book: Rulebook, year: Year) {
   }
 }
 
+fn warn_of_distant_dates(book: Rulebook) {
+  for set in book.for_lines {
+    if not set.is_distant() { continue }
+    io.print_error(
+      "settlecal: warning: {set.place.show()}: the set date {date_of(set.day)} is more than "
+        + "{max_likely_days} days from its reference day {date_of(set.reference)}"
+    )
+  }
+}
+
 fn run(command: Command) {
   :publish(year, files, _)
     | :timetable(year, files)
@@ -144,6 +154,7 @@ fn run(command: Command) {
   }
 
   warn_of_unlisted_years(book, year)
+  warn_of_distant_dates(book)
 }
 
 fn report(exit_code: u8, message: Str) -> u8 {

@@ -20,6 +20,7 @@ pub data Rulebook {
   calendars: List<Frozen<Calendar>>,
   deadlines: List<Frozen<Deadline>>,
   participants: List<Participant>,
+  for_lines: List<SetDate>,
 } where calendars.size > 0
 
 pub fn Rulebook.has_participant(self, id: Str) -> Bool {
@@ -75,6 +76,7 @@ fn link(written: Definitions) -> Rulebook {
     calendars: linked_calendars.values(),
     deadlines: written.deadlines.keys().map(id => known(linked_deadlines, id)),
     participants,
+    for_lines: written.deadlines.values().flat_map(definition => definition.for_lines),
   }
 
   prove every id: Text {
