@@ -59,6 +59,11 @@ test "a year with dates set by hand is the model's, and is refused only if it ha
   check_against_model(world, world.draw_grants(seed))
 }
 
+test "a year whose deadlines have `from` and `until` is the model's too" (seed: u64) {
+  world = World.roomy(seed).with_years(~seed)
+  check_against_model(world, world.draw_grants(seed))
+}
+
 type NearNewYear = Feast where Int(it) <= Int(Feast.jan_3)
 
 fn closed_for(feasts: Set<NearNewYear>) -> Market {
@@ -77,8 +82,7 @@ test "two years, generated apart, have the dates and the shifts of one sweep acr
   check_against_model(world)
 }
 
-test "a long closure refuses just the model's years, and the others have its dates" (seed: u64) {
-  closures = Closures.drawn(seed)
+fn check_closures(closures: Closures) {
   book = rulebook.load(rules(closures.text()))
   for year in 2025..=2031 {
     expected = closures.listed(year) catch Refused(_) {
@@ -92,4 +96,12 @@ test "a long closure refuses just the model's years, and the others have its dat
 
     expect listed == expected
   }
+}
+
+test "a long closure refuses just the model's years, and the others have its dates" (seed: u64) {
+  check_closures(Closures.drawn(seed))
+}
+
+test "a recurrence that's left out refuses no year, wherever in the chain that is" (seed: u64) {
+  check_closures(Closures.with_years(seed))
 }

@@ -1325,3 +1325,43 @@ test "a daily deadline's years choose its reference days, and not where it lands
       """)
   })
 }
+
+test "a long closure's refusal advises just what would mend it, however the deadline starts"
+    with scenarios {
+  start = each(
+    "2030-01-01",
+    "2030-01-01 to 2030-01-02",
+    "jan 1",
+    "easter -110",
+    "day 1",
+    "1st tue",
+    "every tue",
+    "1st business day",
+    "every business day",
+    "deadline monthly",
+    "deadline daily",
+    "deadline dated",
+  )
+
+  // Only a count from 2030-01-01 passes over all 91 days.
+  rules = """
+    calendar br; weekend none
+    calendar x; weekend none; holiday "Shut" 2030-01-02 to 2030-04-02
+    deadline monthly "M"; calendars br; due 1st business day
+    deadline daily "D"; calendars br; due every business day
+    deadline dated "O"; calendars br; due 2030-01-01; if closed forward
+    deadline d "Settlement"; calendars br x; due 1 business day after {start}
+    """
+  with_tool(() => {
+    refusal = run_on(rules, "explain 2030").stderr
+    expect refusal.contains("90 closed days in a row for 2030-01-01")
+      and refusal.contains("by hand")
+    for (word, mend) in [
+      ("from", "from 2031"),
+      ("until", "until 2029"),
+      ("`for`", "; for 2030-01-01 due 2030-04-03"),
+    ] {
+      expect refusal.contains(word) == (run_on("{rules} {mend}", "explain 2030").exit_code == 0)
+    }
+  })
+}

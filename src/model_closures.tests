@@ -5,10 +5,24 @@ import time { Date }
 import ./model_markets { Refused, date, pick, plus }
 
 // A deadline with a calendar of its own. If it has no `sign` to move by, it counts business days.
-pub data Leg { shut: Date, reopens: Date, has_weekend: Bool, distance: Int, sign: Int? }
+pub data Leg {
+  shut: Date,
+  reopens: Date,
+  has_weekend: Bool,
+  distance: Int,
+  sign: Int?,
+  years: (Int, Int)? = none,
+}
 
-// The chain starts on one day of each month, in the years from `first_year` to `last_year`.
-pub data Closures { day: Int, months: List<Int>, first_year: Int, last_year: Int, chain: List<Leg> }
+// The chain starts on one day of each month, or with none on every business day, in the years from
+// `first_year` to `last_year`.
+pub data Closures {
+  day: Int?,
+  months: List<Int>,
+  first_year: Int,
+  last_year: Int,
+  chain: List<Leg>,
+}
 
 // Most closures are within a few days of the limit, and begin or end beside a reference day.
 pub fn Closures.drawn(seed: u64) -> Closures {
@@ -36,14 +50,28 @@ pub fn Closures.drawn(seed: u64) -> Closures {
   }
 }
 
+// Dependent deadlines have years of their own, and some chains are daily.
+pub fn Closures.with_years(seed: u64) -> Closures {
+  var rng = random.new(~seed), closures = Closures.drawn(seed)
+  if rng.below(3) == 0 { closures.day = none }
+  for edit leg in closures.chain[1..] {
+    first = 2025 + rng.below(5)
+    if rng.below(3) > 0 { leg.years = (first, first + rng.below(4)) }
+  }
+
+  closures
+}
+
 pub fn Closures.text(self) -> Text {
   months = @months.map(month => time.month_names[month - 1]).join(" ")
-  var text = "", anchor = "day {@day} of {months} from {@first_year} until {@last_year}"
+  start: Text = if @day is some(day) { "day {day} of {months}" } else { "every business day" }
+  var text = "", anchor = "{start} from {@first_year} until {@last_year}"
   for depth, leg in @chain {
     text += "calendar c{depth}; holiday \"Shut\" {leg.shut} to {plus(leg.reopens, -1)};"
     if not leg.has_weekend { text += "weekend none;" }
     unit = if leg.sign is none { "business days" } else { "days" }
     side = if leg.distance > 0 { "after" } else { "before" }
+    if leg.years is some((first, last)) { anchor += " from {first} until {last}" }
     text += "deadline d{depth} \"D\"; calendars c{depth}; due {leg.distance.abs()} {unit} {side} {anchor};"
     if leg.sign is some(sign) {
       text += "if closed {if sign > 0 { "forward" } else { "backward" }};"
@@ -73,13 +101,19 @@ fn Leg.walk(self, start: Date) -> (Date, Int) {
   }
 }
 
+fn Closures.starts_on(self, reference: Date) -> Bool {
+  day = @day else return @chain[0].is_open(reference)
+  reference.day == day and @months.has(reference.month)
+}
+
 // Each deadline in the year, as its date, its id and its reference day.
 pub fn Closures.listed(self, year: Int) -> List<Text> {
   var listed = List<Text>()
   for reference in date("{@first_year}-01-01").through(date("{@last_year}-12-31")) {
-    if reference.day != @day or not @months.has(reference.month) { continue }
+    if not @starts_on(reference) { continue }
     var day = reference, most = 0
     for depth, leg in @chain {
+      if leg.years is some((first, last)) and not (first <= reference.year <= last) { break }
       (landed, in_a_row) = leg.walk(day)
       is_out_of_order = if leg.distance > 0 { landed < day } else { day < landed }
       if depth > 0 and is_out_of_order and landed.year == year { fail Refused {} }

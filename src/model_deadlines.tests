@@ -39,10 +39,18 @@ pub table At | text: Str                 | minutes: Int | is_from_close: Bool {
   ahead      | "90 minutes before close" | 90           | true
 }
 
+pub table Years | text: Str              | first: Int | last: Int {
+  unlimited     | ""                     | 0          | 9999
+  ended         | "until 2027"           | 0          | 2027
+  begun         | "from 2028"            | 2028       | 9999
+  one_year      | "from 2027 until 2027" | 2027       | 2027
+  two_years     | "from 2027 until 2028" | 2027       | 2028
+}
+
 type Distance = Int where -12 <= it <= 12
 
 // A link with no rule counts business days.
-pub data Link { named: Named, distance: Distance, rule: Rule?, at: At? }
+pub data Link { named: Named, distance: Distance, rule: Rule?, at: At?, years: Years = :unlimited }
   where distance != 0 or rule is not none
 
 pub type Chain = List<Link> where 1 <= it.size <= 4
@@ -69,6 +77,15 @@ pub fn World.roomy(seed: u64) -> World {
   world
 }
 
+pub fn World.with_years(self, seed: u64) -> World {
+  var rng = random.new(seed), world = self
+  for edit link in world.chain {
+    if rng.below(2) == 0 { link.years = pick(edit rng, Years.all) }
+  }
+
+  world
+}
+
 // A date that's set by hand, for the deadline at this depth of the chain.
 pub data Grant { depth: Int, reference: Date, day: Date }
 
@@ -82,7 +99,7 @@ pub fn World.draw_grants(self, seed: u64) -> List<Grant> {
       usual = @sweep(grants)
           .filter(entry => entry.depth == depth and entry.reference >= date(from))
           .min_by(entry => entry.reference)
-        else panic("every start recurs each year")
+        else continue
       if grants.any(one => one.depth == depth and one.reference == usual.reference) { continue }
       joint = Joint(@markets, link.named)
       var day = plus(usual.day, pick(edit rng, [-150, -8, -2, -1, 0, 0, 1, 1, 2, 8, 30]))
@@ -103,7 +120,8 @@ pub fn World.text(self, grants: [Grant] = []) -> Text {
     unit = if link.rule is none { "business days" } else { "days" }
     side = if link.distance > 0 { "after" } else { "before" }
     distance: Text = if link.distance == 0 { "" } else { "{link.distance.abs()} {unit} {side}" }
-    text += "deadline d{depth} \"D\"; calendars {link.named.text}; due {distance} {anchor};"
+    text += "deadline d{depth} \"D\"; calendars {link.named.text};"
+    text += "due {distance} {anchor} {link.years.text};"
     if @stated_rule(depth) is some(rule) { text += "if closed {rule.text};" }
     if link.at is some(at) { text += "at {at.text};" }
     for grant in grants {
@@ -275,6 +293,7 @@ pub fn World.sweep(self, grants: [Grant] = []) -> List<Entry> {
     if not @start.is_open { obstacles.clear() }
     var set_at: Int? = none, has_date = true
     for depth, link in @chain {
+      if reference.year < link.years.first or link.years.last < reference.year { break }
       set = grants.first_where(one => one.depth == depth and one.reference == reference)?.day
       landed = set else joints[depth].land(link, day)
       skipped_holiday = set is none

@@ -45,6 +45,15 @@ pub fn Revision.of_grants(seed: u64) -> Revision {
   }
 }
 
+// The same rules, with other years for the deadlines.
+pub fn Revision.of_years(seed: u64) -> Revision {
+  issue = Revision.drawn(seed).was
+  Revision {
+    was: Issue { ..issue, world: issue.world.with_years(~seed) },
+    now: Issue { ..issue, world: issue.world.with_years(seed +% 1) },
+  }
+}
+
 pub fn Issue.text(self) -> Text {
   own = @participant else return @world.text(@grants)
   ids = own.depths.map(depth => "d{depth}").join(" ")

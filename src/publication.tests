@@ -221,3 +221,7 @@ test "the notices are the model's, and are refused only if they have to be" (see
 test "the notices of dates that are set by hand are the model's too" (seed: u64) {
   check_notices(Revision.of_grants(seed))
 }
+
+test "the notices of deadlines whose years have changed are the model's too" (seed: u64) {
+  check_notices(Revision.of_years(seed))
+}
