@@ -16,7 +16,7 @@ test "a shared business day is open in every calendar" {
 test "a New Year's Day on a Saturday can be observed in the year before" {
   new_year = Occasion {
     name: "New Year",
-    pattern: Pattern { shape: :yearly(1, 1), first_year: 2028 },
+    pattern: Pattern { shape: :yearly(1, 1), years: patterns.Years { first: 2028 } },
     observances: [Observance { weekday: :saturday, offset: -1 }],
   }
 

@@ -19,20 +19,23 @@ pub type Shape =
   | nth_weekday(Week, Weekday)
   | last_weekday(Weekday)
 
+// What `from` and `until` choose, including both. There are none if the last is before the first.
+pub data Years { first: time.Year = 0, last: time.Year = 9999 }
+
+pub fn Years.has(self, day: Day) -> Bool { @first <= date_of(day).year <= @last }
+
 pub data Pattern {
   shape: Shape,
   months: List<time.Month>? = none,  // With none, every month counts.
-  first_year: time.Year = 0,
-  last_year: time.Year = 9999,
+  years: Years = Years {},
 }
 
 pub fn Pattern.matches(self, day: Day) -> Bool {
   claim never panics
 
   if not @shape.matches(day) { return false }
-  date = date_of(day)
-  if @months is some(months) and not months.has(date.month) { return false }
-  @first_year <= date.year <= @last_year
+  if @months is some(months) and not months.has(date_of(day).month) { return false }
+  @years.has(day)
 }
 
 fn Shape.matches(self, day: Day) -> Bool {

@@ -26,7 +26,7 @@ test "29 February is only in leap years, but every month has a monthly day" {
 }
 
 test "a pattern's years include both ends" {
-  pattern = Pattern { shape: :yearly(11, 20), first_year: 2024, last_year: 2025 }
+  pattern = Pattern { shape: :yearly(11, 20), years: Years { first: 2024, last: 2025 } }
   expect [2023, 2024, 2025, 2026].map(year => found(pattern, year)) == ["", "11-20", "11-20", ""]
 }
 

@@ -2,7 +2,7 @@
 import time
 import ./calendars { Hours, Minute, Observance, Occasion }
 import ./days { Day, Span, Weekday }
-import ./patterns { Offset, Pattern, Shape, Week }
+import ./patterns { Offset, Pattern, Shape, Week, Years }
 import ./words { Line }
 
 pub fn read_pattern(edit line: Line) -> Pattern {
@@ -47,19 +47,16 @@ pub fn read_limits(edit line: Line, shape: Shape) -> Pattern {
     pattern.months = line.need_list("a month", to_month)
   }
 
-  if line.eat("from") {
-    pattern.first_year = line.need("a year of four digits", to_year)
-  }
-
-  if line.eat("until") {
-    pattern.last_year = line.need("a year of four digits", to_year)
-  }
-
-  if pattern.last_year < pattern.first_year {
-    fail line.place.mistake("the last year is before the first")
-  }
-
+  pattern.years = read_years(edit line)
   pattern
+}
+
+fn read_years(edit line: Line) -> Years {
+  var years = Years {}
+  if line.eat("from") { years.first = line.need("a year of four digits", to_year) }
+  if line.eat("until") { years.last = line.need("a year of four digits", to_year) }
+  if years.last < years.first { fail line.place.mistake("the last year is before the first") }
+  years
 }
 
 // Reads a pattern, and then perhaps `observed sat -1 sun +1`.

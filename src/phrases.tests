@@ -23,8 +23,7 @@ test "each way to name a day" {
   expect parsed("3rd wed of mar sep from 2024 until 2030").pattern == Pattern {
     shape: :nth_weekday(3, :wednesday),
     months: [3, 9],
-    first_year: 2024,
-    last_year: 2030,
+    years: Years { first: 2024, last: 2030 },
   }
 
   expect parsed("jul 4 observed sat -1 sun +1").observances
