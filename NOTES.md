@@ -24,6 +24,8 @@ None.
 12. A move across New Year reads the same in both years' notices.
 13. A recurrence whose date is set is never published with any other date.
 14. Setting a date moves only that recurrence and those that depend on it.
+15. A deadline's `from` and `until` only leave out recurrences, its own and its dependents'. They move
+    no date.
 
 ## Other rules
 - The year is from 1583 to 9998.
@@ -33,8 +35,8 @@ None.
   February.
 - `day 30` is the last day of a month that's shorter, but `feb 29` is only in leap years.
 - A count of business days never counts the day that it starts from, open or not.
-- A deadline depends on at most one other. It recurs with that one, and counts from its date after
-  any move.
+- A deadline depends on at most one other. It recurs with that one, within its own years, and counts
+  from its date after any move.
 - A deadline's `of`, `from` and `until` choose its reference days, and not where it lands.
 - If two recurrences of a deadline land on the same day, both are listed.
 - A date counts as shifted if it was moved off a closed day, its count skipped a holiday, its month

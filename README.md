@@ -102,10 +102,14 @@ A partly listed year, or a list that's mixed with recurring holidays, isn't noti
 | Line | Meaning |
 |-|-|
 | `calendars ID...` | Required. Its business days are those that are open in all of these |
-| `due START`, `due 3 days after START`, `due 2 business days before START` | Required. START is a DAY, `every business day`, `5th business day`, `last business day` or `deadline ID`. A month's business day takes `of`, `from` and `until` too |
+| `due START`, `due 3 days after START`, `due 2 business days before START` | Required. START is a DAY, `every business day`, `5th business day`, `last business day` or `deadline ID`. A month's business day takes `of`, `from` and `until` too. `every business day` and `deadline ID` take `from` and `until` |
 | `if closed forward`, `if closed backward` | Required if it can fall on a closed day, and refused otherwise. Add `within month` to have it turn around where it would leave its month |
 | `at 16:00`, `at close`, `at 30 minutes before close` | Optional. A short day in any of its calendars pulls the time into that day's hours |
 | `for 2027-07-31 due 2027-07-30` | Any number. Sets one recurrence's date by hand, as described below |
+
+A deadline's `from` and `until` choose the years of its reference days, and not where those land. One
+that depends on another has just those of the other's reference days that are within its own years,
+and passes only those on. If none is left, it's never due. A day that's left out refuses no year.
 
 A deadline that's stated as `after` another is *out of order* if it lands on an earlier day than that
 one, for the same reference day, or at an earlier time on the same day. For `before`, it's the
@@ -115,7 +119,9 @@ days have changed them, and equal or missing times are fine. Plain `due deadline
 No count of business days, and no move off a closed day, may pass over more than 90 closed days in a
 row. A move includes the day that it fell on, and a count leaves out the day that it starts from. A
 recurrence that would, at any step of its chain, refuses the year of its reference day and the year
-where it would land. So while a market is shut, stop its deadlines with `from` or `until`.
+where it would land. So while a market is shut, stop its deadlines with `from` or `until`. Where
+whole years are too coarse, set the date by hand with `for`. That's the only way for a deadline whose
+own `due` line gives dates, which takes neither word.
 
 A participant has a `calendars` line, and may have a `deadlines` line.
 

@@ -365,9 +365,14 @@ fn long_closure(deadline: Deadline, closure: LongClosure) -> Impossible {
   step = closure.step
   var place = "in {step.markets.show()}"
   if step.deadline_id != deadline.id { place += ", as it follows deadline {step.deadline_id}" }
+  advice = if deadline.is_given_by_date() {
+    "set that recurrence's date by hand with `for`"
+  } else {
+    "leave that recurrence out with `from` or `until`, or set its date by hand with `for`"
+  }
+
   Impossible {
     message: "deadline {deadline.id} would pass over more than {max_closed_days} closed days "
-      + "in a row for {days.date_of(closure.reference)}, {place}: "
-      + "leave that recurrence out with `from` or `until`",
+      + "in a row for {days.date_of(closure.reference)}, {place}: {advice}",
   }
 }

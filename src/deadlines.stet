@@ -5,23 +5,35 @@
 // reference days are.
 import ./calendars { Markets, Minute, are_trading }
 import ./days { Boundary, Day, Span }
-import ./patterns { Pattern }
+import ./patterns { Pattern, Years }
 import ./steps { Step, destination, first_to_reach, follow, goes_too_far, limit_of }
 
-pub type Recurrence = on(Pattern) | business_days(Markets)
+pub type Recurrence = on(Pattern) | business_days(Markets, Years)
 
 pub fn Recurrence.has(self, day: Day) -> Bool {
   claim never panics
 
   match self {
     :on(pattern) => pattern.matches(day)
-    :business_days(markets) => markets.is_open(day)
+    :business_days(markets, years) => years.has(day) and markets.is_open(day)
+  }
+}
+
+pub fn Recurrence.limited_to(self, years: Years) -> Recurrence {
+  claim every day: Day {
+    result.has(day) == (@has(day) and years.first <= days.date_of(day).year <= years.last)
+  }
+
+  match self {
+    :on(pattern) => :on(Pattern { ..pattern, years: pattern.years.overlap(years) })
+    :business_days(markets, own) => :business_days(markets, own.overlap(years))
   }
 }
 
 pub type DueTime = at(Minute) | before_close(Minute)
 
-// One that depends on another shares its recurrence, and begins with its steps.
+// One that depends on another shares its recurrence, within its own years, and begins with its
+// steps.
 pub data Deadline {
   id: Text,
   title: Text,
@@ -49,6 +61,11 @@ pub fn Deadline.steps_for(self, reference: Day) -> read List<Frozen<Step>> {
 }
 
 pub fn Deadline.markets(self) -> read Markets { @steps[@steps.size - 1].markets }
+
+// Whether its own `due` line gives dates, so that it can't take `from` or `until`.
+pub fn Deadline.is_given_by_date(self) -> Bool {
+  @depends_on is none and @recurrence is :on(pattern) and pattern.shape is :dates(_)
+}
 
 // It's none if no time is stated, or if the markets share no hours that day.
 pub fn Deadline.time_on(self, day: Day) -> Minute? { (try @time).on(@markets(), day) }

@@ -3,7 +3,7 @@ import ./business { Count, Direction, Roll }
 import ./calendars { Calendar, Minute, ShortDay }
 import ./days { Day, Weekday, date_of }
 import ./deadlines { DueTime }
-import ./patterns { Offset, Pattern }
+import ./patterns { Offset, Pattern, Years }
 import ./phrases
 import ./steps { Move }
 import ./words { Line, Place }
@@ -16,7 +16,7 @@ pub data References { place: Place, ids: List<Text> = [] }
 pub data CalendarDefinition { calendar: Calendar, holidays_from: References }
 
 // What a deadline is counted from.
-pub type Anchor = on(Pattern) | every_business_day | deadline(id: Text)
+pub type Anchor = on(Pattern) | every_business_day(Years) | deadline(id: Text, Years)
 
 // A line such as `for 2027-07-31 due 2027-07-30`.
 pub data SetDate { place: Place, reference: Day, day: Day }
@@ -36,7 +36,7 @@ pub data DeadlineDefinition {
   time: DueTime?,
   set_dates: Map<Day, SetDate>,  // By reference day.
   for_lines: List<SetDate>,      // The same, as they were written, with any repeats.
-} where moves.size > 0 and (anchor is not :deadline(_) or moves.size == 1)
+} where moves.size > 0 and (anchor is not :deadline(_, _) or moves.size == 1)
 
 pub data ParticipantDefinition { title: Text, calendars: References, deadlines: References }
 
@@ -289,11 +289,16 @@ fn plan_moves(block: Block, due: Due, roll: Roll?) -> List<Move> {
 
 fn read_due(edit line: Line) -> Due {
   distance = read_distance(edit line)
-  if line.eat("deadline") { return Due { distance, anchor: :deadline(line.id()) } }
+  if line.eat("deadline") {
+    id = line.id()
+    return Due { distance, anchor: :deadline(id, phrases.read_years(edit line)) }
+  }
+
   if line.eat("every business day") {
     // This leaves an open day where it is. It's there because a deadline has at least one step.
     stay: Move = :calendar_days(0, Roll { direction: :forward })
-    return Due { distance, anchor: :every_business_day, anchor_move: stay }
+    years = phrases.read_years(edit line)
+    return Due { distance, anchor: :every_business_day(years), anchor_move: stay }
   }
 
   if line.eat("last business day") {

@@ -29,9 +29,21 @@ test "a due line becomes moves" {
   expect deadline("due 3rd business day").moves == [:nth_business_day(3)]
   expect deadline("due 1 day before last business day; if closed forward within month").moves
     == [:last_business_day, :calendar_days(-1, stay)]
-  expect deadline("due 1 business day after deadline e").anchor == :deadline("e")
+  expect deadline("due 1 business day after deadline e").anchor == :deadline("e", Years {})
   expect deadline("due every business day; at 30 minutes before close").time == :before_close(30)
   expect deadline("at 16:05; due every business day").time == :at(965)
+}
+
+test "a dependent or daily deadline takes years but not months, and dates take neither" {
+  (due, message) = each(
+    ("deadline until from 2027 until 2027", "accepted"),
+    ("deadline e from 2028 until 2027", "rules:3: the last year is before the first"),
+    ("every business day from 2028 until 2027", "rules:3: the last year is before the first"),
+    ("deadline e of jan", "rules:3: expected the end of the line, but found `of`"),
+    ("every business day of jan", "rules:3: expected the end of the line, but found `of`"),
+    ("2027-03-05 until 2027", "rules:3: expected the end of the line, but found `until`"),
+  )
+  expect refusal("deadline d \"D\"; calendars br; due 1 business day after {due}") == message
 }
 
 test "a rule for closed days is stated exactly when it could apply" {

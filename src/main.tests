@@ -332,7 +332,7 @@ test "a date that's out of order in another year is explained, and marked" with 
 fn refused_for_closure(id: Str, reference: Str, place: Str) -> CommandResult {
   refused(
     1,
-    "deadline {id} would pass over more than 90 closed days in a row for {reference}, {place}: leave that recurrence out with `from` or `until`",
+    "deadline {id} would pass over more than 90 closed days in a row for {reference}, {place}: leave that recurrence out with `from` or `until`, or set its date by hand with `for`",
   )
 }
 
@@ -1336,7 +1336,7 @@ test "a long closure's refusal advises just what would mend it, however the dead
     "day 1",
     "1st tue",
     "every tue",
-    "1st business day",
+    "1st business day of jan",
     "every business day",
     "deadline monthly",
     "deadline daily",

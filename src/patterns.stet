@@ -24,6 +24,10 @@ pub data Years { first: time.Year = 0, last: time.Year = 9999 }
 
 pub fn Years.has(self, day: Day) -> Bool { @first <= date_of(day).year <= @last }
 
+pub fn Years.overlap(self, other: Years) -> Years {
+  Years { first: max(@first, other.first), last: min(@last, other.last) }
+}
+
 pub data Pattern {
   shape: Shape,
   months: List<time.Month>? = none,  // With none, every month counts.

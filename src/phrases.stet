@@ -51,7 +51,7 @@ pub fn read_limits(edit line: Line, shape: Shape) -> Pattern {
   pattern
 }
 
-fn read_years(edit line: Line) -> Years {
+pub fn read_years(edit line: Line) -> Years {
   var years = Years {}
   if line.eat("from") { years.first = line.need("a year of four digits", to_year) }
   if line.eat("until") { years.last = line.need("a year of four digits", to_year) }

@@ -252,7 +252,7 @@ fn link_deadlines(
 fn needs_of_deadline(definition: DeadlineDefinition) -> References {
   References {
     place: definition.place,
-    ids: if definition.anchor is :deadline(id) { [id] } else { [] },
+    ids: if definition.anchor is :deadline(id, _) { [id] } else { [] },
   }
 }
 
@@ -275,11 +275,11 @@ fn link_deadline(
   var chain = List<Frozen<Step>>(), depends_on: Frozen<Deadline>? = none
   recurrence: Recurrence = match definition.anchor {
     :on(pattern) => :on(pattern)
-    :every_business_day => :business_days(markets)
-    :deadline(id) => {
+    :every_business_day(years) => :business_days(markets, years)
+    :deadline(id, years) => {
       depends_on = known(earlier, id)
       chain = known(earlier, id).steps
-      known(earlier, id).recurrence
+      known(earlier, id).recurrence.limited_to(years)
     }
   }
 

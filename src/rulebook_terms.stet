@@ -50,7 +50,7 @@ spec fn linked_as<D, T: Owned>(id: Text, written: Map<Text, D>, linked: [Frozen<
 }
 
 // It ends with its own moves, in the calendars that it names. If it depends on another deadline, it
-// recurs with that one and begins with all of its steps.
+// recurs with that one, within its own years, and begins with all of its steps.
 spec fn is_as_written(
   deadline: Deadline,
   definition: DeadlineDefinition,
@@ -68,14 +68,14 @@ spec fn is_as_written(
         == Step { deadline_id: definition.id, markets: deadline.markets(), move }
     })
     and (every reference: Day { has_steps_as_written(deadline, definition, reference) })
-    and (deadline.depends_on is not none) == (definition.anchor is :deadline(_))
+    and (deadline.depends_on is not none) == (definition.anchor is :deadline(_, _))
     and match definition.anchor {
       :on(pattern) => inherited == 0 and deadline.recurrence == :on(pattern)
-      :every_business_day =>
-        inherited == 0 and deadline.recurrence == :business_days(deadline.markets())
-      :deadline(id) => deadline_called(id) is some(other)
+      :every_business_day(years) =>
+        inherited == 0 and deadline.recurrence == :business_days(deadline.markets(), years)
+      :deadline(id, years) => deadline_called(id) is some(other)
         and identical(deadline.depends_on, some(other))
-        and deadline.recurrence == other.recurrence
+        and deadline.recurrence == other.recurrence.limited_to(years)
         and deadline.steps[..inherited] == other.steps
         and inherited == deadline.steps.size - 1
     }
@@ -116,7 +116,7 @@ pub proof fn set_date_moves_only_dependents(
 ) {
   require is_as_written(deadline, definition, calendar_called, deadline_called)
   require not definition.set_dates.has(reference)
-  claim if definition.anchor is :deadline(id) {
+  claim if definition.anchor is :deadline(id, _) {
     own = Step {
       deadline_id: definition.id,
       markets: deadline.markets(),
@@ -193,7 +193,9 @@ spec fn are_named(
 
 spec fn are_circular_deadlines(ids: [Text], written: Map<Text, DeadlineDefinition>) -> Bool {
   ids.size > 0 and every id in ids {
-    written.get(id) is some(definition) and definition.anchor is :deadline(other) and ids.has(other)
+    written.get(id) is some(definition)
+      and definition.anchor is :deadline(other, _)
+      and ids.has(other)
   }
 }
 
