@@ -1,7 +1,9 @@
 #!/usr/bin/env python3
 """Days that are listed for other years change nothing that's published, and cost little time."""
+import datetime
 import os
 import pathlib
+import random
 import re
 import resource
 import subprocess
@@ -44,3 +46,31 @@ def check(name, listing, write):
 CENTURY = range(2001, 2100)
 monthly = [(year, f'holiday "H" {year}-{month:02}-15') for year in CENTURY for month in range(1, 13)]
 check("60 banks", monthly, for_banks)
+
+
+def with_nothing_shared(listing):
+    """No two deadlines are alike, so it's no help to remember their dates or explanations."""
+    lines = ["calendar br", 'holiday "Carnaval" easter -47', *listing]
+    lines += ["calendar str", "holidays from br", "hours 06:30-18:30"]
+    for n in range(1, 31):
+        lines += [f'deadline d{n} "D+{n}"', "calendars str br", "at 16:00"]
+        lines += [f"due {n} business days after every business day"]
+        lines += [f'participant p{n} "Bank"', "calendars br", f"deadlines d{n}"]
+    return "\n".join(lines)
+
+
+# Each way to list a day, on random dates in no order.
+rng = random.Random(1)
+for form in (
+    'holiday "H{at}" {first}',
+    'holiday "H{at}" {first} to {last}',
+    'holiday "H{at}" {first} observed sat -1 sun +1',
+    'holiday "H{at}" {first:%b %d} from {first:%Y} until {first:%Y}',
+    'short "S{at}" 06:30-13:00 {first}',
+):
+    drawn = []
+    for at in range(12_000):
+        first = datetime.date(1600, 1, 1) + datetime.timedelta(rng.randrange(365_000))
+        last = first + datetime.timedelta(rng.randrange(9))
+        drawn.append((first.year, form.format(at=at, first=first, last=last)))
+    check(form, drawn, with_nothing_shared)
