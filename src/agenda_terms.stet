@@ -12,7 +12,7 @@ spec fn has_each_market(page: AgendaDay, all: [Frozen<Calendar>]) -> Bool {
 }
 
 pub spec fn is_market_day(market: MarketDay, calendar: Calendar, day: Day) -> Bool {
-  is_short = any short in calendar.short_days { short.occasion.is_kept_on(day) }
+  is_short = any short in calendar.short_days.items { short.occasion.is_kept_on(day) }
   market.calendar_id == calendar.id and match market.status {
     :weekend => calendar.is_weekend(day)
     :holiday => not calendar.is_open(day) and not calendar.is_weekend(day)

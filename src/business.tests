@@ -1,5 +1,5 @@
 import ./calendars { Calendar }
-import ./helpers { closed_on, day, markets_of, occasion }
+import ./helpers { closed_on, day, indexed, markets_of, occasion }
 
 fn two_markets() -> Markets {
   markets_of([closed_on("br", ["2027-01-01", "2027-05-27"]), closed_on("us", ["2027-05-31"])])
@@ -29,8 +29,9 @@ test "a day that has to stay within its month turns around at the edge" {
 }
 
 test "a month that's wholly closed has no day to stay within" {
-  markets =
-    markets_of([Calendar { id: "x", holidays: [occasion(day("2027-02-01"), day("2028-01-31"))] }])
+  markets = markets_of([
+    Calendar { id: "x", holidays: indexed([occasion(day("2027-02-01"), day("2028-01-31"))]) },
+  ])
   roll = Roll { direction: each(Direction.all), within_month: true }
   expect roll.apply(markets, day("2027-02-10")) is none
 }

@@ -1,5 +1,6 @@
 // When a market is open. Each answer depends only on the day that's asked about, and never on the
 // year that's being generated.
+import ./day_index { Bounded, DayIndex }
 import ./days { Day, Span, Weekday, weekday_of }
 import ./patterns { Offset, Pattern }
 
@@ -61,6 +62,17 @@ spec fn is_observed(occasion: Occasion, actual: Day, day: Day) -> Bool {
   }
 }
 
+pub Occasion is Bounded {
+  fn bounds(self) -> Span {
+    own = @pattern.bounds()
+    reach = @observances.map(observance => observance.offset.abs()).max() else 0
+    Span {
+      first: max(own.first - reach, days.first_day),
+      last: min(own.last + reach, days.last_day),
+    }
+  }
+}
+
 fn Occasion.name_on(self, day: Day) -> Text? {
   if not @is_kept_on(day) { return none }
   if @pattern.matches(day) { @name } else { "{@name} (observed)" }
@@ -68,12 +80,16 @@ fn Occasion.name_on(self, day: Day) -> Text? {
 
 pub data ShortDay { occasion: Occasion, hours: Hours }
 
+pub ShortDay is Bounded {
+  fn bounds(self) -> Span { @occasion.bounds() }
+}
+
 pub data Calendar {
   id: Text,
   weekend: List<Weekday> = [:saturday, :sunday],
   hours: Hours = all_day,
-  holidays: List<Occasion> = [],
-  short_days: List<ShortDay> = [],
+  holidays: DayIndex<Occasion> = DayIndex([]),
+  short_days: DayIndex<ShortDay> = DayIndex([]),
 }
 
 pub fn Calendar.is_weekend(self, day: Day) -> Bool { @weekend.has(weekday_of(day)) }
@@ -82,15 +98,15 @@ pub fn Calendar.is_open(self, day: Day) -> Bool {
   claim never panics
   claim result
     == (not @weekend.has(weekday_of(day))
-      and every holiday in @holidays { not holiday.is_kept_on(day) })
+      and every holiday in @holidays.items { not holiday.is_kept_on(day) })
 
-  not @is_weekend(day) and not @holidays.any(holiday => holiday.is_kept_on(day))
+  not @is_weekend(day) and not @holidays.near(day).any(holiday => holiday.is_kept_on(day))
 }
 
 // Its holidays are a list of dates, and none falls in the span. One that's only observed there is
 // no sign that the list covers the span.
 pub fn Calendar.is_unlisted_in(self, span: Span) -> Bool {
-  not @holidays.is_empty() and @holidays.all(holiday => {
+  not @holidays.items.is_empty() and @holidays.items.all(holiday => {
     holiday.pattern.shape is :dates(listed)
       and (listed.last < span.first or span.last < listed.first)
   })
@@ -98,18 +114,18 @@ pub fn Calendar.is_unlisted_in(self, span: Span) -> Bool {
 
 // Every reason why the day is closed.
 pub fn Calendar.closures(self, day: Day) -> List<Text> {
-  var reasons = @holidays.filter_map(holiday => holiday.name_on(day))
+  var reasons = @holidays.near(day).filter_map(holiday => holiday.name_on(day))
   if @is_weekend(day) { reasons.push("weekend") }
   reasons
 }
 
 pub fn Calendar.short_day_names(self, day: Day) -> List<Text> {
-  @short_days.filter_map(short => short.occasion.name_on(day))
+  @short_days.near(day).filter_map(short => short.occasion.name_on(day))
 }
 
 // Whether the market's hours on this day include this minute.
 pub spec fn is_trading(calendar: Calendar, day: Day, time: Minute) -> Bool {
-  covers(calendar.hours, time) and every short in calendar.short_days {
+  covers(calendar.hours, time) and every short in calendar.short_days.items {
     if short.occasion.is_kept_on(day) { covers(short.hours, time) }
   }
 }
@@ -119,7 +135,7 @@ pub spec fn is_trading(calendar: Calendar, day: Day, time: Minute) -> Bool {
 pub fn Calendar.hours_on(self, day: Day) -> Hours? {
   claim never panics
   claim if result is some(left) {
-    is_within(left, @hours) and every short in @short_days {
+    is_within(left, @hours) and every short in @short_days.items {
       if short.occasion.is_kept_on(day) { is_within(left, short.hours) }
     }
   }
@@ -129,7 +145,7 @@ pub fn Calendar.hours_on(self, day: Day) -> Hours? {
   }
 
   var hours = @hours
-  for short in @short_days {
+  for short in @short_days.near(day) {
     if short.occasion.is_kept_on(day) { hours = try hours.overlap(short.hours) }
   }
 

@@ -1,4 +1,4 @@
-import ./helpers { closed_on, day, markets_of, occasion }
+import ./helpers { closed_on, day, indexed, markets_of, occasion }
 
 fn hours(opens: Int, closes: Int) -> Hours { Hours { opens: opens * 60, closes: closes * 60 } }
 
@@ -20,7 +20,7 @@ test "a New Year's Day on a Saturday can be observed in the year before" {
     observances: [Observance { weekday: :saturday, offset: -1 }],
   }
 
-  us = Calendar { id: "us", holidays: [new_year] }
+  us = Calendar { id: "us", holidays: indexed([new_year]) }
   expect not us.is_open(day("2027-12-31")) and us.is_open(day("2029-12-31"))
   expect us.closures(day("2027-12-31")) == ["New Year (observed)"]
   expect us.closures(day("2028-01-01")) == ["New Year", "weekend"]
@@ -45,7 +45,7 @@ test "short days and other calendars only ever narrow the hours" {
   br = Calendar {
     id: "br",
     hours: hours(7, 18),
-    short_days: [short_day("2027-12-24", hours(0, 13))],
+    short_days: indexed([short_day("2027-12-24", hours(0, 13))]),
   }
 
   us = Calendar { id: "us", hours: hours(9, 20) }

@@ -228,8 +228,8 @@ spec fn has_changed_days(pairs: [DayPair], id: Text, earlier: Edition, newer: Ed
 
 spec fn differ_on(was: Calendar, now: Calendar, day: Day) -> Bool {
   if not (was.is_open(day) and now.is_open(day)) { return was.is_open(day) != now.is_open(day) }
-  was_short = any short in was.short_days { short.occasion.is_kept_on(day) }
-  is_short = any short in now.short_days { short.occasion.is_kept_on(day) }
+  was_short = any short in was.short_days.items { short.occasion.is_kept_on(day) }
+  is_short = any short in now.short_days.items { short.occasion.is_kept_on(day) }
   was_short != is_short or is_short and was.hours_on(day) != now.hours_on(day)
 }
 

@@ -1,7 +1,7 @@
 import ./business { Roll }
 import ./calendars { Calendar, Hours, ShortDay }
 import ./days { year_span }
-import ./helpers { closed_on, day, markets_of, occasion, rules }
+import ./helpers { closed_on, day, indexed, markets_of, occasion, rules }
 import ./model_gaps { Gaps }
 import ./model_markets { Refused }
 import ./patterns { Shape }
@@ -51,7 +51,8 @@ test "a recurrence with no date is refused, and not dropped" {
 // Its first step has no date in the month of the strike, and its second goes `offset` days further.
 fn around_strike(month: Str, offset: Int) -> Deadline {
   strike = days.month_span(day("{month}-01"))
-  markets = markets_of([Calendar { id: "br", holidays: [occasion(strike.first, strike.last)] }])
+  markets =
+    markets_of([Calendar { id: "br", holidays: indexed([occasion(strike.first, strike.last)]) }])
   moves: List<Move> = [:nth_business_day(8), :calendar_days(offset, Roll { direction: :forward })]
   Deadline {
     ..deadline(:monthly(1), :last_business_day),
@@ -114,7 +115,7 @@ test "a short day pulls a time into its hours" {
   eve = day("2027-12-24")
   short = ShortDay { occasion: occasion(eve, eve), hours: Hours { opens: 600, closes: 780 } }
   markets = markets_of([
-    Calendar { id: "br", hours: Hours { opens: 400, closes: 1100 }, short_days: [short] },
+    Calendar { id: "br", hours: Hours { opens: 400, closes: 1100 }, short_days: indexed([short]) },
   ])
   times: List<DueTime> = [:at(500), :at(700), :at(1000), :before_close(30), :before_close(300)]
   expect times.filter_map(time => time.on(markets, eve)) == [600, 700, 780, 750, 600]

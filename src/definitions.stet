@@ -1,6 +1,7 @@
 // Reads rules files into definitions, which still refer to each other by id.
 import ./business { Count, Direction, Roll }
 import ./calendars { Calendar, Minute, ShortDay }
+import ./day_index { DayIndex }
 import ./days { Day, Weekday, date_of }
 import ./deadlines { DueTime }
 import ./patterns { Offset, Pattern, Years }
@@ -166,8 +167,8 @@ fn read_calendar(edit block: Block) -> CalendarDefinition {
   var calendar = Calendar { id: block.id }
   if block.optional("weekend", read_weekend) is some(weekend) { calendar.weekend = weekend }
   if block.optional("hours", phrases.read_hours) is some(hours) { calendar.hours = hours }
-  calendar.holidays = block.repeated("holiday", read_holiday)
-  calendar.short_days = block.repeated("short", read_short_day)
+  calendar.holidays = DayIndex(block.repeated("holiday", read_holiday))
+  calendar.short_days = DayIndex(block.repeated("short", read_short_day))
   holidays_from = block.optional_references("holidays from")
   CalendarDefinition { calendar, holidays_from }
 }
@@ -180,15 +181,15 @@ fn read_weekend(edit line: Line) -> List<Weekday> {
   }
 }
 
-fn read_holiday(edit line: Line) -> calendars.Occasion {
+fn read_holiday(edit line: Line) -> Frozen<calendars.Occasion> {
   name = line.title()
-  phrases.read_occasion(edit line, name)
+  Frozen.of(phrases.read_occasion(edit line, name))
 }
 
-fn read_short_day(edit line: Line) -> ShortDay {
+fn read_short_day(edit line: Line) -> Frozen<ShortDay> {
   name = line.title()
   hours = phrases.read_hours(edit line)
-  ShortDay { occasion: phrases.read_occasion(edit line, name), hours }
+  Frozen.of(ShortDay { occasion: phrases.read_occasion(edit line, name), hours })
 }
 
 fn read_participant(edit block: Block) -> ParticipantDefinition {

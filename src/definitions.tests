@@ -19,7 +19,7 @@ test "a calendar is read from a file that was saved on Windows" {
   calendar = (all.calendars.get("ae") else panic("it's defined")).calendar
   expect calendar.weekend == [:friday, :saturday]
   expect calendar.hours == Hours { opens: 480, closes: 1020 }
-  expect calendar.short_days.map(short => short.hours.closes) == [720]
+  expect calendar.short_days.items.map(short => short.hours.closes) == [720]
 }
 
 test "a due line becomes moves" {

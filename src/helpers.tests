@@ -1,5 +1,6 @@
 import time
 import ./calendars { Calendar, Markets, Occasion }
+import ./day_index { Bounded, DayIndex }
 import ./days { Day, Span }
 import ./definitions { Source }
 import ./patterns { Pattern }
@@ -12,9 +13,13 @@ pub fn occasion(first: Day, last: Day) -> Occasion {
   Occasion { name: "Feast", pattern: Pattern { shape: :dates(Span { first, last }) } }
 }
 
+pub fn indexed<T: Bounded + Owned + Copy>(items: [T]) -> DayIndex<T> {
+  DayIndex(items.map(item => Frozen.of(item)))
+}
+
 // A calendar that's closed at weekends and on these dates.
 pub fn closed_on(id: Str, dates: [Str]) -> Calendar {
-  Calendar { id, holidays: dates.map(date => occasion(day(date), day(date))) }
+  Calendar { id, holidays: indexed(dates.map(date => occasion(day(date), day(date)))) }
 }
 
 pub fn markets_of(members: [Calendar]) -> Markets {

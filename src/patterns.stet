@@ -1,7 +1,7 @@
 // Days that recur, such as 21 April or 47 days before Easter. Holidays, short days and deadlines
 // all start from one.
 import time
-import ./days { Day, Span, Weekday, date_of, weekday_of }
+import ./days { Day, Span, Weekday, date_of, weekday_of, year_span }
 
 // A distance that two days can be apart.
 pub type Offset = Int where days.first_day - days.last_day <= it <= days.last_day - days.first_day
@@ -24,6 +24,10 @@ pub data Years { first: time.Year = 0, last: time.Year = 9999 }
 
 pub fn Years.has(self, day: Day) -> Bool { @first <= date_of(day).year <= @last }
 
+fn Years.bounds(self) -> Span {
+  Span { first: year_span(@first).first, last: year_span(@last).last }
+}
+
 pub fn Years.overlap(self, other: Years) -> Years {
   Years { first: max(@first, other.first), last: min(@last, other.last) }
 }
@@ -40,6 +44,14 @@ pub fn Pattern.matches(self, day: Day) -> Bool {
   if not @shape.matches(day) { return false }
   if @months is some(months) and not months.has(date_of(day).month) { return false }
   @years.has(day)
+}
+
+pub fn Pattern.bounds(self) -> Span {
+  claim every day: Day {
+    if @matches(day) { result.has(day) }
+  }
+
+  if @shape is :dates(span) { span } else { @years.bounds() }
 }
 
 fn Shape.matches(self, day: Day) -> Bool {

@@ -2,6 +2,7 @@
 import graph
 import ./agenda
 import ./calendars { Calendar, Markets, Occasion }
+import ./day_index { DayIndex }
 import ./days { Day, Weekday, date_of }
 import ./deadlines { Deadline, Recurrence, is_occurrence }
 import ./definitions {
@@ -176,14 +177,15 @@ fn link_calendars(written: Map<Text, CalendarDefinition>) -> Linked<Calendar> {
   _ = dependency_order("calendar", written, definition => definition.holidays_from)
   var linked = Linked<Calendar>()
   for id, definition in written {
-    linked[id] = Frozen.of(Calendar { ..definition.calendar, holidays: all_holidays(id, written) })
+    holidays = DayIndex(all_holidays(id, written))
+    linked[id] = Frozen.of(Calendar { ..definition.calendar, holidays })
   }
 
   linked
 }
 
 // A calendar that's reached by two routes gives its holidays once.
-fn all_holidays(id: Text, written: Map<Text, CalendarDefinition>) -> List<Occasion> {
+fn all_holidays(id: Text, written: Map<Text, CalendarDefinition>) -> List<Frozen<Occasion>> {
   claim has_holidays_of_sources(result, id, written)
 
   sources = graph.reachable([copy id], source => known(written, source).holidays_from.ids)
@@ -194,9 +196,9 @@ fn all_holidays(id: Text, written: Map<Text, CalendarDefinition>) -> List<Occasi
   }
 
   ids = sources.keys()
-  holidays = ids.flat_map(source => known(written, source).calendar.holidays)
+  holidays = ids.flat_map(source => known(written, source).calendar.holidays.items)
   prove every source in ids {
-    every holiday in known(written, source).calendar.holidays { holidays.has(holiday) }
+    every holiday in known(written, source).calendar.holidays.items { holidays.has(holiday) }
   }
 
   holidays

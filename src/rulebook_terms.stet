@@ -10,17 +10,17 @@ spec fn is_with_sources(
 ) -> Bool {
   written.get(id) is some(own)
     and calendar == Calendar { ..own.calendar, holidays: calendar.holidays }
-    and has_holidays_of_sources(calendar.holidays, id, written)
+    and has_holidays_of_sources(calendar.holidays.items, id, written)
 }
 
 spec fn has_holidays_of_sources(
-  holidays: [Occasion],
+  holidays: [Frozen<Occasion>],
   id: Text,
   written: Map<Text, CalendarDefinition>,
 ) -> Bool {
   every route: List<Text> {
     if is_route(route, id, written) and written.get(route[route.size - 1]) is some(source) {
-      every holiday in source.calendar.holidays { holidays.has(holiday) }
+      every holiday in source.calendar.holidays.items { holidays.has(holiday) }
     }
   }
 }
