@@ -5,6 +5,9 @@ import ./days { Boundary, Day, first_day, last_day, month_of, month_span }
 
 pub type Count = Int where it >= 1
 
+// A search that has passed this many closed days tries to leap over the rest of the closure.
+const days_before_leap = 7
+
 // The first open day from `first` to `last`.
 pub fn first_open(markets: Markets, first: Day, last: Day) -> Day? {
   claim never panics
@@ -13,8 +16,14 @@ pub fn first_open(markets: Markets, first: Day, last: Day) -> Day? {
     if first <= day <= last and markets.is_open(day) { result is some(found) and found <= day }
   }
 
-  for day in first..last + 1 {
+  var day: Int = first
+  while day <= last {
     if markets.is_open(day) { return day }
+    if day - first >= days_before_leap and markets.closure_around(day) is some(closure) {
+      day = closure.last
+    }
+
+    day += 1
   }
 
   none
@@ -28,8 +37,14 @@ pub fn last_open(markets: Markets, first: Day, last: Day) -> Day? {
     if first <= day <= last and markets.is_open(day) { result is some(found) and day <= found }
   }
 
-  for day in reverse first..last + 1 {
+  var day: Int = last
+  while day >= first {
     if markets.is_open(day) { return day }
+    if last - day >= days_before_leap and markets.closure_around(day) is some(closure) {
+      day = closure.first
+    }
+
+    day -= 1
   }
 
   none
@@ -81,15 +96,14 @@ pub fn count_forward(markets: Markets, start: Day, count: Count) -> Day? {
     open_before(markets, last_day + 1) - open_before(markets, start + 1) < count
   }
 
-  var counted = 0
-  for day in start + 1..last_day + 1 {
-    invariant counted == open_before(markets, day) - open_before(markets, start + 1)
+  var day = start
+  for counted in 0..count {
+    invariant counted == open_before(markets, day + 1) - open_before(markets, start + 1)
 
-    if markets.is_open(day) { counted += 1 }
-    if counted == count { return day }
+    day = try first_open(markets, try Day.of(day + 1), last_day)
   }
 
-  none
+  day
 }
 
 // The day that's `count` business days before `start`, which itself is never counted.
@@ -103,15 +117,14 @@ pub fn count_backward(markets: Markets, start: Day, count: Count) -> Day? {
     open_before(markets, start) < count
   }
 
-  var counted = 0
-  for day in reverse first_day..start {
-    invariant counted < count
+  var day = start
+  for counted in 0..count {
+    invariant counted == open_before(markets, start) - open_before(markets, day)
 
-    if markets.is_open(day) { counted += 1 }
-    if counted == count { return day }
+    day = try last_open(markets, first_day, try Day.of(day - 1))
   }
 
-  none
+  day
 }
 
 pub type Direction = forward | backward

@@ -103,6 +103,20 @@ pub fn Calendar.is_open(self, day: Day) -> Bool {
   not @is_weekend(day) and not @holidays.near(day).any(holiday => holiday.is_kept_on(day))
 }
 
+// A span in which this day of the week is always closed, if one rule closes it week after week.
+fn Calendar.closed_weekly(self, day: Day) -> Span? {
+  claim every other: Day {
+    if result is some(run) and run.has(other) and weekday_of(other) == weekday_of(day) {
+      not @is_open(other)
+    }
+  }
+
+  if @is_weekend(day) { return days.all_days }
+  longest(@holidays.near(day).filter_map(holiday => holiday.pattern.weekly_run(day)))
+}
+
+fn longest(spans: [Span]) -> Span? { spans.max_by(span => span.last - span.first) }
+
 // Its holidays are a list of dates, and none falls in the span. One that's only observed there is
 // no sign that the list covers the span.
 pub fn Calendar.is_unlisted_in(self, span: Span) -> Bool {
@@ -160,6 +174,27 @@ pub fn Markets.is_open(self, day: Day) -> Bool {
   claim result == every calendar in @calendars { calendar.is_open(day) }
 
   @calendars.all(calendar => calendar.is_open(day))
+}
+
+// Closed days around this one, found from the rules for its week and not a day at a time. It may
+// find only part of the closure, or none of it.
+pub fn Markets.closure_around(self, day: Day) -> Span? {
+  claim never panics
+  claim if result is some(closure) {
+    closure.has(day) and every other: Day {
+      if closure.has(other) { not @is_open(other) }
+    }
+  }
+
+  var closure = days.all_days
+  for ahead in 0..7 {
+    sample = try Day.of(day + ahead)
+    closure = closure.overlap(
+      try longest(@calendars.filter_map(calendar => calendar.closed_weekly(sample)))
+    )
+  }
+
+  if closure.has(day) { closure } else { none }
 }
 
 pub fn Markets.is_weekend(self, day: Day) -> Bool {

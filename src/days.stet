@@ -22,7 +22,14 @@ pub table Weekday | title: Str {
 // Consecutive days, including both ends.
 pub data Span { first: Day, last: Day }
 
+pub const all_days = Span { first: first_day, last: last_day }
+
 pub fn Span.has(self, day: Day) -> Bool { @first <= day <= @last }
+
+// If they share no day, its last is before its first.
+pub fn Span.overlap(self, other: Span) -> Span {
+  Span { first: max(@first, other.first), last: min(@last, other.last) }
+}
 
 pub fn date_of(day: Day) -> Date { Date.from_day_number(day) }
 

@@ -3,6 +3,7 @@
 // Each recurrence of a deadline has a *reference day*, such as the end of January 2027, and its
 // date depends on nothing else. A year has the recurrences whose dates land in it, wherever their
 // reference days are.
+import ./business { first_open }
 import ./calendars { Markets, Minute, are_trading }
 import ./days { Boundary, Day, Span }
 import ./patterns { Pattern, Years }
@@ -16,6 +17,29 @@ pub fn Recurrence.has(self, day: Day) -> Bool {
   match self {
     :on(pattern) => pattern.matches(day)
     :business_days(markets, years) => years.has(day) and markets.is_open(day)
+  }
+}
+
+// It spends no time outside its own years, or inside a long closure.
+fn Recurrence.first_in(self, span: Span) -> Day? {
+  claim if result is some(found) { span.has(found) and @has(found) }
+  claim every day: Day {
+    if span.has(day) and @has(day) { result is some(found) and found <= day }
+  }
+
+  match self {
+    :on(pattern) => {
+      left = span.overlap(pattern.bounds())
+      for day in left.first..left.last + 1 {
+        if pattern.matches(day) { return day }
+      }
+
+      none
+    }
+    :business_days(markets, years) => {
+      left = span.overlap(years.bounds())
+      first_open(markets, left.first, left.last)
+    }
   }
 }
 
@@ -159,24 +183,31 @@ pub fn Deadline.occurrences(self, span: Span) -> List<Occurrence> {
 
   origins = origins_of(@steps, span)
   searched = @days_to_search(span, origins)
-  var listed = List<Occurrence>()
-  for reference in searched.first..searched.end {
+  var listed = List<Occurrence>(), next = searched.first
+  while next < searched.end {
     invariant every found in listed {
       is_occurrence(self, found.reference, found.day)
         and span.has(found.day)
-        and found.reference < reference
+        and found.reference < next
     }
 
     invariant every wanted: Occurrence {
       if is_occurrence(self, wanted.reference, wanted.day)
           and span.has(wanted.day)
-          and wanted.reference < reference {
+          and wanted.reference < next {
         listed.has(wanted)
       }
     }
 
+    reference: Day = next
+    next += 1
     if not (span.has(reference) or @could_reach(span, origins, reference)) { continue }
-    if not @recurrence.has(reference) { continue }
+    if not @recurrence.has(reference) {
+      next =
+        @recurrence.first_in(Span { first: reference, last: searched.end - 1 }) else searched.end
+      continue
+    }
+
     day = @date_for(reference)
     if span.has(day) { listed.push(Occurrence { reference, day }) }
   }

@@ -24,7 +24,7 @@ pub data Years { first: time.Year = 0, last: time.Year = 9999 }
 
 pub fn Years.has(self, day: Day) -> Bool { @first <= date_of(day).year <= @last }
 
-fn Years.bounds(self) -> Span {
+pub fn Years.bounds(self) -> Span {
   Span { first: year_span(@first).first, last: year_span(@last).last }
 }
 
@@ -51,7 +51,22 @@ pub fn Pattern.bounds(self) -> Span {
     if @matches(day) { result.has(day) }
   }
 
-  if @shape is :dates(span) { span } else { @years.bounds() }
+  if @shape is :dates(span) { span.overlap(@years.bounds()) } else { @years.bounds() }
+}
+
+// If it matches this day and goes on doing so every week, the span in which it does.
+pub fn Pattern.weekly_run(self, day: Day) -> Span? {
+  claim every other: Day {
+    if result is some(run) and run.has(other) and weekday_of(other) == weekday_of(day) {
+      @matches(other)
+    }
+  }
+
+  if @shape is :dates(_) | :weekly(_) and @months is none and @matches(day) {
+    @bounds()
+  } else {
+    none
+  }
 }
 
 fn Shape.matches(self, day: Day) -> Bool {
