@@ -85,6 +85,18 @@ pub spec fn open_before(markets: Markets, day: Int) -> Int {
   open_before(markets, day - 1) + if was_open { 1 } else { 0 }
 }
 
+pub proof fn closed_days_add_nothing(markets: Markets, first: Boundary, end: Boundary) {
+  require first <= end
+  require every day: Day {
+    if first <= day < end { not markets.is_open(day) }
+  }
+
+  claim open_before(markets, first) == open_before(markets, end)
+  decreases end - first
+
+  if first < end { closed_days_add_nothing(markets, first, end - 1) }
+}
+
 // The day that's `count` business days after `start`, which itself is never counted.
 pub fn count_forward(markets: Markets, start: Day, count: Count) -> Day? {
   claim never panics
@@ -100,7 +112,9 @@ pub fn count_forward(markets: Markets, start: Day, count: Count) -> Day? {
   for counted in 0..count {
     invariant counted == open_before(markets, day + 1) - open_before(markets, start + 1)
 
-    day = try first_open(markets, try Day.of(day + 1), last_day)
+    next = first_open(markets, try Day.of(day + 1), last_day)
+    proof closed_days_add_nothing(markets, day + 1, next else (last_day + 1))
+    day = try next
   }
 
   day
@@ -121,7 +135,13 @@ pub fn count_backward(markets: Markets, start: Day, count: Count) -> Day? {
   for counted in 0..count {
     invariant counted == open_before(markets, start) - open_before(markets, day)
 
-    day = try last_open(markets, first_day, try Day.of(day - 1))
+    next = last_open(markets, first_day, try Day.of(day - 1))
+    proof closed_days_add_nothing(
+      markets,
+      if next is some(open) { open + 1 } else { first_day },
+      day,
+    )
+    day = try next
   }
 
   day

@@ -64,6 +64,10 @@ spec fn is_observed(occasion: Occasion, actual: Day, day: Day) -> Bool {
 
 pub Occasion is Bounded {
   fn bounds(self) -> Span {
+    claim every day: Day {
+      if @is_kept_on(day) { result.has(day) }
+    }
+
     own = @pattern.bounds()
     reach = @observances.map(observance => observance.offset.abs()).max() else 0
     Span {
@@ -134,6 +138,8 @@ pub fn Calendar.closures(self, day: Day) -> List<Text> {
 }
 
 pub fn Calendar.short_day_names(self, day: Day) -> List<Text> {
+  claim result.is_empty() == every short in @short_days.items { not short.occasion.is_kept_on(day) }
+
   @short_days.near(day).filter_map(short => short.occasion.name_on(day))
 }
 

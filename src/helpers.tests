@@ -13,7 +13,7 @@ pub fn occasion(first: Day, last: Day) -> Occasion {
   Occasion { name: "Feast", pattern: Pattern { shape: :dates(Span { first, last }) } }
 }
 
-pub fn indexed<T: Bounded + Owned + Copy>(items: [T]) -> DayIndex<T> {
+pub fn indexed<T: Bounded + Equal + Owned + Copy>(items: [T]) -> DayIndex<T> {
   DayIndex(items.map(item => Frozen.of(item)))
 }
 

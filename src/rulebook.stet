@@ -318,7 +318,9 @@ fn inherited_set_steps(
   }
 
   other = depends_on else return Map()
-  Map.of(other.set_steps.keys(), reference => (reference, other.set_steps[reference] + [own]))
+  var inherited = other.set_steps
+  for _, edit chain in inherited { chain.push(own) }
+  inherited
 }
 
 fn with_set_dates(usual: Deadline, dates: Map<Day, SetDate>) -> Deadline {

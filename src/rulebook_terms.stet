@@ -135,6 +135,30 @@ pub proof fn set_date_moves_only_dependents(
   }
 }
 
+// A dependent deadline has just those of the other's reference days that are within its own years,
+// and a daily one just the business days that are. So it passes on no others.
+pub proof fn years_choose_reference_days(
+  deadline: Deadline,
+  definition: DeadlineDefinition,
+  calendar_called: fn(Text) -> Frozen<Calendar>?,
+  deadline_called: fn(Text) -> Frozen<Deadline>?,
+  reference: Day,
+) {
+  require is_as_written(deadline, definition, calendar_called, deadline_called)
+  claim if definition.anchor is :deadline(id, years) {
+    deadline_called(id) is some(other)
+      and deadline.recurrence.has(reference)
+        == (other.recurrence.has(reference)
+          and years.first <= date_of(reference).year <= years.last)
+  }
+
+  claim if definition.anchor is :every_business_day(years) {
+    deadline.recurrence.has(reference)
+      == (deadline.markets().is_open(reference)
+        and years.first <= date_of(reference).year <= years.last)
+  }
+}
+
 spec fn date_of_recurrence(deadline: Deadline, reference: Day) -> Day? {
   destination(deadline.steps_for(reference), reference)
 }

@@ -205,7 +205,7 @@ fn nth_open(markets: Markets, span: days.Span, count: Count) -> Day? {
   }
 
   first = try first_open(markets, span.first, span.last)
-  proof closed_days_add_nothing(markets, span.first, first)
+  proof business.closed_days_add_nothing(markets, span.first, first)
   if count == 1 { return first }
   found = try count_forward(markets, first, count - 1)
   if span.has(found) { found } else { none }

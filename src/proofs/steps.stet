@@ -8,18 +8,6 @@ pub proof fn stays_stuck(steps: [Frozen<Step>], start: Day, taken: Int) {
   if taken < steps.size { stays_stuck(steps[..steps.size - 1], start, taken) }
 }
 
-proof fn closed_days_add_nothing(markets: Markets, first: Day, end: Day) {
-  require first <= end
-  require every day: Day {
-    if first <= day < end { not markets.is_open(day) }
-  }
-
-  claim business.open_before(markets, first) == business.open_before(markets, end)
-  decreases end - first
-
-  if first < end { closed_days_add_nothing(markets, first, end - 1) }
-}
-
 // A count depends on no days but those that it passes.
 pub proof fn count_ignores_other_days(step: Step, other: Markets, start: Day, landed: Day) {
   require step.apply(start) == landed and step.move is not :calendar_days(_, _)
