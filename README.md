@@ -193,7 +193,10 @@ day, from which every other file is written.
 - Circular deadlines and circular calendars are refused, however long the circle. This relies on
   what the graph library claims of its sort.
 - A deadline keeps its own calendars, time, count and rule for closed days. One that depends on
-  another recurs with that one, and begins with all of its steps.
+  another begins with all of that one's steps.
+- A dependent deadline has just those of the other's reference days that are within its own years,
+  and a daily one just the business days that are. Those years move no date, and a recurrence that
+  they leave out is never due and refuses no year.
 - A calendar has the holidays of all those that it takes them from, however indirectly, and keeps
   its own weekend, hours and short days.
 - A date that's set by hand is never swapped for another. The recurrence gets it, unless that day is
@@ -253,8 +256,8 @@ That limits the rules about months and order, here and below.
   year for a date that can't be published.
 
 These are only tested:
-- Reading the rules, which includes `for` lines, refusing a repeated id or rules with no calendar,
-  and turning `5th business day` or `last business day` into a step.
+- Reading the rules, which includes `for` lines, `from` and `until`, refusing a repeated id or rules
+  with no calendar, and turning `5th business day` or `last business day` into a step.
 - Which weekday a date is, and which days a DAY such as `3rd wed` matches. Easter is compared with a
   second method for every year.
 - That rules with no circle or other mistake are accepted. That's tried for every way to link four
@@ -271,17 +274,20 @@ These are only tested:
   calendars, deadlines and participants reach the comparison unchanged.
 - The wording and order of a notice, and which notice is printed or written where.
 - That a participant with no events gets no .ics.
-- That a market that's shut for thousands of years gets a prompt answer, in rules that have no other
-  holidays. With ordinary holidays too, a year can take minutes, as REVIEWS.md shows.
+- That an option that's given twice is refused, and that a long closure's advice can be followed.
+- That a market that's shut for thousands of years, by dates or by weekly holidays, gets a prompt
+  answer. One that's shut another way, as by a holiday for each day of the month, is crossed a day at
+  a time, which can take seconds for each deadline.
+- That holidays and short days that are listed for other years add little time.
 - That a folder is published whole or not at all, even after a power cut.
 - That the command finishes without a panic. Most of the proofs say nothing of a run that doesn't.
 
 For most of these, generated rules are compared with a slow model that shares no code with the
 program. They have fixed, Easter and observed holidays, `holidays from`, hours, short days, times,
 short months, chains, dates set by hand and participants, and every published file is read back.
-Other models say which years a missing date or a long closure refuses, which warnings are due, and
-what each notice says.
+Other models say which years a missing date or a long closure refuses, which warnings are due, what
+`from` and `until` leave out, and what each notice says.
 
 test/large.py checks 1,000 deadlines, in chains of 20, over 30 markets with 200 holidays each.
-Publishing those takes about 8 seconds, and so does a notice of their changes, with 3,000 dates set
+Publishing those takes about 2 seconds, and so does a notice of their changes, with 3,000 dates set
 by hand.
