@@ -260,7 +260,17 @@ pub fn first_to_reach(steps: [Frozen<Step>], target: Boundary, side: Side) -> Li
   }
 
   var firsts: List<Boundary> = [target]
-  for step in reverse steps {
+  for at, step in reverse steps {
+    invariant firsts.size == steps.size - at + 1 and every left, first in firsts {
+      every start: Day {
+        (first <= start) == (target <= limit_of(steps[steps.size - left..], start, side))
+      }
+    }
+
+    prove every start: Day {
+      limit_of(steps[at..], start, side) == limit_of(steps[at + 1..], step.limit(start, side), side)
+    }
+
     firsts.push(step.first_to_reach(firsts[firsts.size - 1], side))
   }
 
