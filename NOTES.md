@@ -83,7 +83,6 @@ These are the rules that neither SPEC.md nor README.md gives.
   edition in which the participant has it.
 
 **Files**
-- A participant's calendar leaves out ordinary days, weekends, and holidays that fall at a weekend.
 - The folder for `--out` has to be inside one that exists, and can't be `.` or a link.
 - In a folder given to `--was`, files are read in order of name, and a subfolder is ignored even if
   its name ends in `.rules`. A link that's broken or leads out of the folder is unreadable.

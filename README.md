@@ -16,6 +16,10 @@ days across several markets. Build it with `stet build`, which writes tmp/main.
 | changes.txt | With `--was`, the whole notice of changes |
 | changes/ID.txt | With `--was`, the notice of each participant, of either edition, for whom something changed |
 
+A participant's calendar gives no weekends or usual hours. It leaves out ordinary days, and holidays
+that fall at a weekend. An .ics file never cancels an event, so someone who imports a new edition over
+an old one has to delete what was withdrawn.
+
 The folder has to be new or empty, so publishing never replaces anything. The exit code is 1 if the
 rules are refused, 2 for a wrong argument or an unreadable file, and 3 if the output can't be written.
 An option that's given twice is a wrong argument, even with the same value.
@@ -96,7 +100,8 @@ none falls, on standard error:
 
     settlecal: warning: calendar cn lists no holiday in 2029
 
-A partly listed year, or a list that's mixed with recurring holidays, isn't noticed.
+One holiday in a year is enough to turn off that year's warning, even one that only runs over New Year
+into it. One recurring holiday turns it off for every year.
 
 ### A deadline's lines
 | Line | Meaning |
@@ -115,13 +120,15 @@ A deadline that's stated as `after` another is *out of order* if it lands on an 
 one, for the same reference day, or at an earlier time on the same day. For `before`, it's the
 reverse. That refuses the year in which the dependent deadline lands. Times are compared after short
 days have changed them, and equal or missing times are fine. Plain `due deadline ID` states no order.
+Order is kept only with the deadline that's directly depended on, and not with those further up.
 
 No count of business days, and no move off a closed day, may pass over more than 90 closed days in a
 row. A move includes the day that it fell on, and a count leaves out the day that it starts from. A
 recurrence that would, at any step of its chain, refuses the year of its reference day and the year
 where it would land. So while a market is shut, stop its deadlines with `from` or `until`. Where
 whole years are too coarse, set the date by hand with `for`. That's the only way for a deadline whose
-own `due` line gives dates, which takes neither word.
+own `due` line gives dates, which takes neither word. A count into a market that's shut to 9999 is
+refused as having no date, and the remedy is the same: `until` or `for`.
 
 A participant has a `calendars` line, and may have a `deadlines` line.
 
@@ -136,11 +143,14 @@ shifted even if it's the usual date, and the steps to the usual date are left ou
       report: the date is set by hand to Fri 2027-07-30.
 
 The rules are refused, whichever year is asked for, if the first date isn't a reference day of that
-deadline, or if the deadline has more than one date for it.
+deadline, or if the deadline has more than one date for it. A daily deadline has no recurrence on a day
+that becomes a holiday, so it can't be given a date for that day.
 
 A set date is never moved. If it's closed in any of the deadline's calendars, or takes a `within
 month` deadline out of its month, the recurrence has no date. That refuses the year of its reference
-day, and those where it and its dependents would have landed. It can be out of order like any other.
+day, and those where it and its dependents would have landed. It can be out of order like any other,
+even with a date that passes a long closure and so is never published. But if what it would have
+counted from has no date, it's held to no order and no month.
 
 A mistyped year would take a deadline out of its timetable. So whichever year is asked for, a command
 that succeeds warns of each `for` line whose two dates are more than 180 days apart, and keeps the date:
@@ -151,7 +161,8 @@ A slip that leaves them within 180 days, as a wrong month may, isn't noticed.
 
 ## Notices of changes
 `--was` names the earlier edition: a rules file, or a folder, meaning the files directly in it that
-end in `.rules`.
+end in `.rules`. Hidden files count, though the shell's `*.rules` leaves them out. `--was` takes one
+path, so a shell pattern after it puts every file but the first in the new edition.
 
     Changes, 2027 (Brasília time)
 
@@ -206,8 +217,8 @@ day, from which every other file is written.
   date that the deadline it depends on has for that day. So setting a date moves only that recurrence
   and those that depend on it.
 
-A set date is held to a month, and to an order, only if what it would have counted from has a date.
-That limits the rules about months and order, here and below.
+The rules about months and order, here and below, have the exception for set dates that's given under
+"Setting a date by hand".
 
 **A day and a date**
 - A holiday or a short day is kept on the days that it matches and where those are observed, and on
@@ -236,8 +247,7 @@ That limits the rules about months and order, here and below.
   hand, the marks and the steps begin there. What each line says is only tested.
 - A participant's share has just its own holidays, short days and deadlines, on every day, and just
   its own deadlines among those that land in another year.
-- No deadline that lands in the year is out of order with the one that it directly depends on. It
-  isn't compared with those further up its chain.
+- No deadline that lands in the year is out of order with the one that it directly depends on.
 - A year is refused just when:
   - an open market has no hours left on one of its days,
   - a deadline lands in it out of order, or with no hours for its time,
