@@ -1,12 +1,7 @@
 import ./calendars { Hours }
-import ./helpers { rules }
+import ./helpers { refusal, rules }
 
 fn parsed(text: Str) -> Definitions { parse(rules(text)) }
-
-fn refusal(text: Str) -> Text {
-  _ = parsed(text) catch mistake { return mistake.show() }
-  "accepted"
-}
 
 fn deadline(lines: Str) -> DeadlineDefinition {
   parsed("deadline d \"D\"; calendars br us; {lines}").deadlines.get("d") else panic("it's defined")
@@ -43,34 +38,39 @@ test "a dependent or daily deadline takes years but not months, and dates take n
     ("every business day of jan", "rules:3: expected the end of the line, but found `of`"),
     ("2027-03-05 until 2027", "rules:3: expected the end of the line, but found `until`"),
   )
-  expect refusal("deadline d \"D\"; calendars br; due 1 business day after {due}") == message
+  expect refusal(parse, "deadline d \"D\"; calendars br; due 1 business day after {due}") == message
 }
 
 test "a rule for closed days is stated exactly when it could apply" {
-  expect refusal(`deadline d "D"; calendars br; due day 5`)
+  expect refusal(parse, `deadline d "D"; calendars br; due day 5`)
     == "rules:1: deadline d can fall on a closed day, so it needs an `if closed` line"
   expect refusal(
-    `deadline d "D"; calendars br; due 2 business days after day 28; if closed forward within month`
+    parse,
+    `deadline d "D"; calendars br; due 2 business days after day 28; if closed forward within month`,
   ) == "rules:1: deadline d counts business days, so its `if closed` line would never apply"
 }
 
 test "nothing in a file is ignored" {
-  expect refusal("hours 08:00-09:00").starts_with("rules:1: expected one of `calendar`, `deadline`")
-  expect refusal("calendar br; due day 5").starts_with("rules:2: expected one of `weekend`, ")
-  expect refusal("calendar br us") == "rules:1: expected the end of the line, but found `us`"
-  expect refusal("calendar br; weekend sat dom")
+  expect refusal(parse, "hours 08:00-09:00")
+    .starts_with("rules:1: expected one of `calendar`, `deadline`")
+  expect refusal(parse, "calendar br; due day 5")
+    .starts_with("rules:2: expected one of `weekend`, ")
+  expect refusal(parse, "calendar br us") == "rules:1: expected the end of the line, but found `us`"
+  expect refusal(parse, "calendar br; weekend sat dom")
     == "rules:2: expected the end of the line, but found `dom`"
-  expect refusal("calendar br; weekend sat; weekend sun")
+  expect refusal(parse, "calendar br; weekend sat; weekend sun")
     == "rules:3: calendar br has more than one `weekend` line"
-  expect refusal("calendar br; calendar br") == "rules:2: calendar br is already defined at rules:1"
-  expect refusal(`deadline d "D"; calendars br br`) == "rules:2: br is named twice"
+  expect refusal(parse, "calendar br; calendar br")
+    == "rules:2: calendar br is already defined at rules:1"
+  expect refusal(parse, `deadline d "D"; calendars br br`) == "rules:2: br is named twice"
 }
 
 test "a deadline is complete, and its count is possible" {
-  expect refusal(`deadline d "D"; due day 5`) == "rules:1: deadline d needs a `calendars` line"
-  expect refusal(`deadline d "D"; calendars br; due 0 business days after day 5`)
+  expect refusal(parse, `deadline d "D"; due day 5`)
+    == "rules:1: deadline d needs a `calendars` line"
+  expect refusal(parse, `deadline d "D"; calendars br; due 0 business days after day 5`)
     == "rules:3: a count of days starts at 1"
-  expect refusal(`deadline d "D"; calendars br; due 9999999 days after day 5`)
+  expect refusal(parse, `deadline d "D"; calendars br; due 9999999 days after day 5`)
     == "rules:3: no two dates are 9999999 days apart"
 }
 
@@ -90,5 +90,5 @@ test "a `for` line has two single dates, and a reference day gets just one" {
     ),
     ("for 2027-07-31 due 2027-07-30; for 2027-07-31 due 2027-07-30", "accepted"),
   )
-  expect refusal(start + lines) == message
+  expect refusal(parse, start + lines) == message
 }

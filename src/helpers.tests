@@ -1,9 +1,11 @@
+// What the tests of several modules build their inputs with.
 import time
 import ./calendars { Calendar, Markets, Occasion }
 import ./day_index { Bounded, DayIndex }
 import ./days { Day, Span }
 import ./definitions { Source }
 import ./patterns { Pattern }
+import ./words { Mistake }
 
 pub fn day(text: Str) -> Day {
   (time.Date.parse(text) else panic("not a date")).day_number()
@@ -29,4 +31,10 @@ pub fn markets_of(members: [Calendar]) -> Markets {
 // One file of rules, in which a semicolon stands for a new line.
 pub fn rules(text: Str) -> List<Source> {
   [Source { name: "rules", text: text.replace(";", "\n") }]
+}
+
+// Why the reader refuses these rules, or else "accepted".
+pub fn refusal<T: Owned>(reader: fn([Source]) -> T fails Mistake, text: Str) -> Text {
+  _ = reader(rules(text)) catch mistake { return mistake.show() }
+  "accepted"
 }

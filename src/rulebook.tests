@@ -1,10 +1,5 @@
 import ./days { year_span }
-import ./helpers { day, rules }
-
-fn refusal(text: Str) -> Text {
-  _ = load(rules(text)) catch mistake { return mistake.show() }
-  "accepted"
-}
+import ./helpers { day, refusal, rules }
 
 fn after(id: Str, other: Str) -> Text {
   "deadline {id} \"T\"; calendars br; due 1 business day after deadline {other};"
@@ -50,7 +45,8 @@ test "of all the ways to link four deadlines, exactly the circular ones are refu
       if reached != root { is_circular = true }
     }
 
-    expect refusal(text).contains(if is_circular { "circular definition" } else { "accepted" })
+    expect refusal(load, text)
+      .contains(if is_circular { "circular definition" } else { "accepted" })
   }
 }
 
@@ -70,14 +66,15 @@ test "of all the ways to link three calendars, exactly the circular ones are ref
     }
 
     is_circular = reaches[0] or reaches[4] or reaches[8]
-    expect refusal(text).contains(if is_circular { "circular definition" } else { "accepted" })
+    expect refusal(load, text)
+      .contains(if is_circular { "circular definition" } else { "accepted" })
   }
 }
 
 test "a circle is spelled out" {
-  expect refusal("calendar br;" + after("a", "b") + after("b", "c") + after("c", "a"))
+  expect refusal(load, "calendar br;" + after("a", "b") + after("b", "c") + after("c", "a"))
     == "rules:2: circular definition of deadline a -> b -> c -> a"
-  expect refusal("calendar a; holidays from b; calendar b; holidays from a")
+  expect refusal(load, "calendar a; holidays from b; calendar b; holidays from a")
     == "rules:2: circular definition of calendar a -> b -> a"
 }
 
@@ -92,25 +89,27 @@ test "holidays are taken from other calendars, and from theirs, once each" {
 }
 
 test "an unknown id is refused" {
-  expect refusal(`participant p "P"; calendars b`) == "rules:2: there's no calendar called b"
-  expect refusal(`calendar b; participant p "P"; calendars b; deadlines b`)
+  expect refusal(load, `participant p "P"; calendars b`) == "rules:2: there's no calendar called b"
+  expect refusal(load, `calendar b; participant p "P"; calendars b; deadlines b`)
     == "rules:4: there's no deadline called b"
-  expect refusal("calendar br;" + after("a", "b")) == "rules:2: there's no deadline called b"
-  expect refusal(`deadline a "A"; calendars br; due last business day`)
+  expect refusal(load, "calendar br;" + after("a", "b")) == "rules:2: there's no deadline called b"
+  expect refusal(load, `deadline a "A"; calendars br; due last business day`)
     == "rules:2: there's no calendar called br"
-  expect refusal("calendar a; holidays from b") == "rules:2: there's no calendar called b"
+  expect refusal(load, "calendar a; holidays from b") == "rules:2: there's no calendar called b"
 }
 
 test "a deadline that could never be met is refused" {
   daily = `deadline d "D"; calendars a b; due every business day;`
-  expect refusal(daily + "calendar a; calendar b; weekend mon tue wed thu fri")
+  expect refusal(load, daily + "calendar a; calendar b; weekend mon tue wed thu fri")
     == "rules:2: every day of the week is a weekend in a+b"
-  expect refusal(daily + "at 30 minutes before close; calendar a; calendar b")
+  expect refusal(load, daily + "at 30 minutes before close; calendar a; calendar b")
     == "rules:1: deadline d needs a calendar with a closing time"
-  expect refusal(daily + "at 19:00; calendar a; calendar b; hours 09:00-18:00")
+  expect refusal(load, daily + "at 19:00; calendar a; calendar b; hours 09:00-18:00")
     == "rules:1: deadline d is due outside the usual hours of a+b"
-  expect refusal(daily + "at 13:00; calendar a; hours 09:00-13:00; calendar b; hours 13:00-18:00")
-    == "rules:1: deadline d is due outside the usual hours of a+b"
+  expect refusal(
+    load,
+    daily + "at 13:00; calendar a; hours 09:00-13:00; calendar b; hours 13:00-18:00",
+  ) == "rules:1: deadline d is due outside the usual hours of a+b"
 }
 
 test "a date can be set only for a reference day, which is that of the chain's first deadline" {
@@ -123,7 +122,7 @@ test "a date can be set only for a reference day, which is that of the chain's f
   )
   first = "calendar br; holiday \"Luto\" 2027-07-29; deadline a \"A\"; calendars br; due {due};"
   (text, id) = each((first, "a"), (first + after("b", "a"), "b"))
-  expect refusal("{text} for {reference} due 2027-07-30") == "accepted"
-  expect refusal("{text} for {other} due 2027-07-30")
+  expect refusal(load, "{text} for {reference} due 2027-07-30") == "accepted"
+  expect refusal(load, "{text} for {other} due 2027-07-30")
     == "rules:{text.count(";") + 1}: {other} isn't a reference day of deadline {id}"
 }
