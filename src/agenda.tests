@@ -3,7 +3,8 @@ import csv
 import ./helpers { rules }
 import ./model_closures { Closures }
 import ./model_deadlines { Chain, Grant, Link, Start, World }
-import ./model_markets { Feast, Kept, Market, Markets, Refused, markets_text }
+import ./model_helpers { Refused }
+import ./model_markets { Feast, Kept, Market, Markets, markets_text }
 import ./sheet
 import ./words
 

@@ -1,7 +1,7 @@
 import random
 import ./calendars { Calendar }
 import ./helpers { closed_on, day, indexed, markets_of, occasion, rules }
-import ./model_markets { pick }
+import ./model_helpers { pick }
 import ./rulebook
 
 fn two_markets() -> Markets {

@@ -3,7 +3,7 @@ import ./calendars { Calendar, Hours, ShortDay }
 import ./days { year_span }
 import ./helpers { closed_on, day, indexed, markets_of, occasion, rules }
 import ./model_gaps { Gaps }
-import ./model_markets { Refused }
+import ./model_helpers { Refused }
 import ./patterns { Shape }
 import ./rulebook
 import ./steps { Move, SetDay }

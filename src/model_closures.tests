@@ -2,7 +2,7 @@
 // program. It walks every recurrence a day at a time, and tallies the closed days in a row.
 import random
 import time { Date }
-import ./model_markets { Refused, date, pick, plus }
+import ./model_helpers { Refused, date, pick, plus }
 
 // A deadline with a calendar of its own. If it has no `sign` to move by, it counts business days.
 pub data Leg {

@@ -2,10 +2,8 @@
 // in one sweep that knows nothing of years.
 import random
 import time { Date }
-import ./model_markets {
-  Almanac, Market, Markets, Place, Refused, Window, clock, date, markets_text, pick, plus,
-  whole_month,
-}
+import ./model_helpers { Refused, clock, date, pick, plus, whole_month }
+import ./model_markets { Almanac, Market, Markets, Place, Window, markets_text }
 
 pub table Named | text: Str | has_br: Bool | has_gulf: Bool {
   br            | "br"      | true         | false

@@ -2,7 +2,7 @@
 // program. Where a date is missing, it tries every day of the month in its place.
 import random
 import time { Date }
-import ./model_markets { Refused, date, pick, plus, whole_month }
+import ./model_helpers { Refused, date, pick, plus, whole_month }
 
 pub type First = business_day(Int) | last_business_day | day_15
 

@@ -1,6 +1,6 @@
 // A model of which calendars have run out of holidays, which shares no code with the program.
 import random
-import ./model_markets { pick }
+import ./model_helpers { pick }
 
 // Only one that's given by date has `years`, which are those that it falls in.
 pub data Holiday { text: Text, years: List<Int> = [] }

@@ -2,6 +2,7 @@
 // whether a rule matches it, but this lists each rule's days.
 import random { Rng }
 import time { Date }
+import ./model_helpers { Refused, clock, date, pick, plus, whole_month }
 
 // The first six are within days of each other around New Year, so that they collide with deadlines.
 pub table Feast | text: Str {
@@ -55,8 +56,6 @@ pub data Market {
   takes_holidays: Bool = false,  // from the next calendar
 } where holidays.size <= 6 and short_days.size <= 3
 
-pub fn pick<T: Copy + Owned>(edit rng: Rng, choices: [T]) -> T { choices[rng.below(choices.size)] }
-
 fn any_kept(edit rng: Rng) -> Kept {
   Kept { feast: pick(edit rng, Feast.all), observed: pick(edit rng, Observed.all) }
 }
@@ -102,14 +101,6 @@ pub fn markets_text(markets: Markets) -> Text {
 }
 
 fn Kept.text(self) -> Text { "{@feast.text} {@observed.text}" }
-
-pub fn date(text: Str) -> Date { Date.parse(text) else panic("not a date") }
-pub fn plus(start: Date, count: Int) -> Date { start.plus_days(count) else panic("it's near 2027") }
-pub fn whole_month(day: Date) -> List<Date> { day.with_day(1).through(day.with_day(31)) }
-
-const weekday_names: List<Text> = ["Mon", "Tue", "Wed", "Thu", "Fri", "Sat", "Sun"]
-
-pub fn show(day: Date) -> Text { "{weekday_names[day.weekday() - 1]} {day}" }
 
 const easters: List<Text> = ["2026-04-05", "2027-03-28", "2028-04-16", "2029-04-01", "2030-04-21"]
 
@@ -173,8 +164,6 @@ pub fn Window.narrowed(self, opens: Int, closes: Int) -> Window {
   Window { opens: max(@opens, opens), closes: min(@closes, closes) }
 }
 
-pub fn clock(minute: Int) -> Text { "{(minute / 60).zero_pad(2)}:{(minute % 60).zero_pad(2)}" }
-
 // One calendar, with its unusual days written out.
 pub data Almanac {
   place: Place,
@@ -213,8 +202,6 @@ pub fn Almanac.new(markets: Markets, place: Place) -> Almanac {
 pub fn Almanac.is_weekend(self, day: Date) -> Bool { @place.weekend.has(day.weekday()) }
 pub fn Almanac.is_open(self, day: Date) -> Bool { not @is_weekend(day) and not @holidays.has(day) }
 pub fn Almanac.hours(self, day: Date) -> Window { @short_hours.get(day) else @usual }
-
-pub data Refused {}
 
 // The day's row in timetable.csv, with a bar between its cells.
 pub fn Almanac.row(self, day: Date) -> Text {

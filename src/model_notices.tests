@@ -3,7 +3,8 @@
 import random
 import time { Date }
 import ./model_deadlines { Entry, Grant, Link, Named, World }
-import ./model_markets { Almanac, Place, Refused, Window, clock, date, pick, show }
+import ./model_helpers { Refused, clock, date, pick, show }
+import ./model_markets { Almanac, Place, Window }
 
 // What the participant has: these calendars, and the deadlines at these depths of the chain.
 pub data Holdings { named: Named, depths: List<Int> }

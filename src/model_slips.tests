@@ -1,7 +1,7 @@
 // A model of which `for` lines are warned of, which shares no code with the program.
 import random
 import time { Date }
-import ./model_markets { date, pick, plus }
+import ./model_helpers { date, pick, plus }
 
 pub data Slip { reference: Date, distance: Int }
 

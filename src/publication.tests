@@ -3,7 +3,7 @@ import csv
 import ./editions { Edition }
 import ./helpers { rules }
 import ./model_deadlines { Entry, Grant, Named, World }
-import ./model_markets { Refused, clock, date, plus, show }
+import ./model_helpers { Refused, clock, date, plus, show }
 import ./model_notices { Revision }
 import ./rulebook
 
