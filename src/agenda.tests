@@ -2,7 +2,7 @@
 import csv
 import ./helpers { rules }
 import ./model_closures { Closures }
-import ./model_deadlines { Chain, Grant, Link, Start, World }
+import ./model_deadlines { Chain, DateSetByHand, Link, Start, World }
 import ./model_helpers { Refused }
 import ./model_markets { Feast, Kept, Market, Markets, markets_text }
 import ./sheet
@@ -26,15 +26,15 @@ test "each market's days and hours are the model's, and a year is refused only i
   }
 }
 
-fn check_against_model(world: World, grants: [Grant] = []) {
+fn check_against_model(world: World, set_dates: [DateSetByHand] = []) {
   if not world.is_well_formed() {
     expect rulebook.load(rules(world.text())) fails words.Mistake { .. }
     return
   }
 
-  book = rulebook.load(rules(world.text(grants)))
+  book = rulebook.load(rules(world.text(set_dates)))
   for year in [2027, 2028] {
-    expected = world.rows(year, grants) catch Refused(_) {
+    expected = world.rows(year, set_dates) catch Refused(_) {
       expect Agenda(book, year) fails Impossible { .. }
       continue
     }
@@ -57,12 +57,12 @@ test "a year with dates set by hand is the model's, and is refused only if it ha
   seed: u64,
 ) {
   world = World.roomy(seed)
-  check_against_model(world, world.draw_grants(seed))
+  check_against_model(world, world.draw_set_dates(seed))
 }
 
 test "a year whose deadlines have `from` and `until` is the model's too" (seed: u64) {
   world = World.roomy(seed).with_years(~seed)
-  check_against_model(world, world.draw_grants(seed))
+  check_against_model(world, world.draw_set_dates(seed))
 }
 
 type NearNewYear = Feast where Int(it) <= Int(Feast.jan_3)

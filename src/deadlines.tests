@@ -2,8 +2,8 @@ import ./business { Roll }
 import ./calendars { Calendar, Hours, ShortDay }
 import ./days { year_span }
 import ./helpers { closed_on, day, indexed, markets_of, occasion, rules }
-import ./model_gaps { Gaps }
 import ./model_helpers { Refused }
+import ./model_missing_dates { MissingDates }
 import ./patterns { Shape }
 import ./rulebook
 import ./steps { Move, SetDay }
@@ -76,9 +76,9 @@ test "a recurrence with no date refuses its own year, and one that it might have
 test "a missing date refuses just its own year, and those that it could have landed in" (
   seed: u64,
 ) {
-  gaps = Gaps.drawn(seed)
-  last = rulebook.load(rules(gaps.text())).deadlines[0]
-  expected = gaps.dates() catch Refused(_) {
+  model = MissingDates.drawn(seed)
+  last = rulebook.load(rules(model.text())).deadlines[0]
+  expected = model.dates() catch Refused(_) {
     expect last.occurrences(year_span(2027)) fails NoDate { .. }
     return
   }

@@ -4,8 +4,8 @@ import server/scenarios {
   CommandResult, check_all_or_nothing, check_concurrent, read_file, run_command, start_command,
   write_file,
 }
-import ./model_listings { Listings }
-import ./model_slips { Slips }
+import ./model_distant_dates { DistantDates }
+import ./model_holiday_lists { HolidayLists }
 
 const markets = """
   calendar br
@@ -413,12 +413,12 @@ test "a list of holidays that has run out is warned of" with scenarios {
 }
 
 test "every command warns of just the lists that have run out" (seed: u64) with scenarios {
-  listings = Listings.drawn(seed)
-  year = listings.year
+  lists = HolidayLists.drawn(seed)
+  year = lists.year
   with_tool(() => {
     for command in ["timetable {year}", "explain {year}", "publish {year} -o out"] {
-      run = run_on(listings.text(), command)
-      expect run.exit_code == 0 and run.stderr == listings.warnings()
+      run = run_on(lists.text(), command)
+      expect run.exit_code == 0 and run.stderr == lists.warnings()
     }
   })
 }
@@ -976,7 +976,7 @@ fn fx_with(calendar_lines: Str, report_lines: Str) -> Text {
     """
 }
 
-const granted = "for 2027-07-31 due 2027-07-30"
+const july_set_late = "for 2027-07-31 due 2027-07-30"
 
 // The day of mourning is the calendar's only holiday.
 fn printed_with_warnings(text: Str) -> CommandResult {
@@ -987,7 +987,7 @@ fn printed_with_warnings(text: Str) -> CommandResult {
 
 test "a set date is explained without the usual steps, and others count from it" with scenarios {
   with_tool(() => {
-    expect run_on(fx_with(mourning, granted), "explain 2027") == printed_with_warnings("""
+    expect run_on(fx_with(mourning, july_set_late), "explain 2027") == printed_with_warnings("""
       Shifted dates, 2027 (Brasília time)
 
       Fri 2027-07-30 16:00  FX report [report]: date set by hand
@@ -1054,7 +1054,7 @@ test "a set date is shifted even if it's the usual one, and a short month isn't 
 
 test "a notice compares a set date like any other" with scenarios {
   with_tool(() => {
-    expect run_between(fx_with("", ""), fx_with(mourning, granted), "changes 2027")
+    expect run_between(fx_with("", ""), fx_with(mourning, july_set_late), "changes 2027")
       == printed_with_warnings("""
         Changes, 2027 (Brasília time)
 
@@ -1088,13 +1088,13 @@ test "a mistaken `for` line refuses the rules, whichever year is asked for" with
   with_tool(() => {
     expect run_on(fx_with("", "for 2027-07-29 due 2027-07-30"), "explain {year}")
       == refused(1, "rules:8: 2027-07-29 isn't a reference day of deadline report")
-    expect run_on(fx_with("", "{granted}; for 2027-07-31 due 2027-07-27"), "explain {year}")
+    expect run_on(fx_with("", "{july_set_late}; for 2027-07-31 due 2027-07-27"), "explain {year}")
       == refused(1, "rules:9: deadline report has more than one date for 2027-07-31")
   })
 }
 
 test "a set date that's closed refuses the year, and is never moved" with scenarios {
-  closed = fx_with(`holiday "Luto" 2027-07-30`, granted)
+  closed = fx_with(`holiday "Luto" 2027-07-30`, july_set_late)
   with_tool(() => {
     expect run_on(closed, "timetable 2027") == refused(
       1,
@@ -1144,8 +1144,8 @@ test "a set date keeps its order with the deadline that it depends on" with scen
     ("", "2 business days after", "2027-07-30", 0),
     ("", "2 business days before", "2027-07-29", 0),
     ("", "2 business days before", "2027-07-30", 1),
-    (granted, "2 business days after", "2027-07-30", 1),
-    (granted, "2 business days before", "2027-07-30", 0),
+    (july_set_late, "2 business days after", "2027-07-30", 1),
+    (july_set_late, "2 business days before", "2027-07-30", 0),
     ("", "4 days after", "2027-07-28", 1),
     ("", "", "2027-07-28", 0),
   )
@@ -1256,15 +1256,15 @@ test "a set date with a mistyped year is warned of, and still kept" with scenari
 }
 
 test "every command warns of just the new edition's distant set dates" (seed: u64) with scenarios {
-  slips = Slips.drawn(seed)
-  (rules, warnings) = slips.written()
+  model = DistantDates.drawn(seed)
+  (rules, warnings) = model.written()
   with_tool(() => {
     for command in ["timetable", "explain", "publish -o out", "changes --was rules"] {
-      run = run_on(rules, "{command} {slips.year}")
+      run = run_on(rules, "{command} {model.year}")
       expect run.exit_code == 0 and run.stderr == warnings
     }
 
-    expect run_between(rules, markets, "publish {slips.year} -o mended") == CommandResult {}
+    expect run_between(rules, markets, "publish {model.year} -o mended") == CommandResult {}
   })
 }
 

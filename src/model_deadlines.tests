@@ -85,33 +85,33 @@ pub fn World.with_years(self, seed: u64) -> World {
 }
 
 // A date that's set by hand, for the deadline at this depth of the chain.
-pub data Grant { depth: Int, reference: Date, day: Date }
+pub data DateSetByHand { depth: Int, reference: Date, day: Date }
 
 // They share a few reference days around New Year, so that one builds on another. Most are open
 // days near the usual date, so that most years can still be met.
-pub fn World.draw_grants(self, seed: u64) -> List<Grant> {
-  var rng = random.new(~seed), grants = List<Grant>()
+pub fn World.draw_set_dates(self, seed: u64) -> List<DateSetByHand> {
+  var rng = random.new(~seed), set_dates = List<DateSetByHand>()
   for from in ["2027-02-25", "2027-12-20", "2028-01-01"] {
     for depth, link in @chain {
       if rng.below(4) > 0 { continue }
-      usual = @sweep(grants)
+      usual = @sweep(set_dates)
           .filter(entry => entry.depth == depth and entry.reference >= date(from))
           .min_by(entry => entry.reference)
         else continue
-      if grants.any(one => one.depth == depth and one.reference == usual.reference) { continue }
+      if set_dates.any(one => one.depth == depth and one.reference == usual.reference) { continue }
       joint = Joint(@markets, link.named)
       var day = plus(usual.day, pick(edit rng, [-150, -8, -2, -1, 0, 0, 1, 1, 2, 8, 30]))
       if not joint.is_open(day) and rng.below(5) > 0 { day = joint.next(day, 1) }
       if day.year == 2026 and day.month < 7 { continue }  // The model's holidays begin that year.
-      grants.push(Grant { depth, reference: usual.reference, day })
+      set_dates.push(DateSetByHand { depth, reference: usual.reference, day })
     }
   }
 
-  grants
+  set_dates
 }
 
 // Each deadline is written before the one that it depends on.
-pub fn World.text(self, grants: [Grant] = []) -> Text {
+pub fn World.text(self, set_dates: [DateSetByHand] = []) -> Text {
   var text = markets_text(@markets)
   for depth, link in reverse @chain {
     anchor: Text = if depth == 0 { @start.text } else { "deadline d{depth - 1}" }
@@ -122,8 +122,8 @@ pub fn World.text(self, grants: [Grant] = []) -> Text {
     text += "due {distance} {anchor} {link.years.text};"
     if @stated_rule(depth) is some(rule) { text += "if closed {rule.text};" }
     if link.at is some(at) { text += "at {at.text};" }
-    for grant in grants {
-      if grant.depth == depth { text += "for {grant.reference} due {grant.day};" }
+    for set in set_dates {
+      if set.depth == depth { text += "for {set.reference} due {set.day};" }
     }
   }
 
@@ -271,8 +271,8 @@ pub fn Entry.can_be_published(self) -> Bool {
 }
 
 // What lands in the year or has its reference day there.
-pub fn World.entries(self, year: Int, grants: [Grant] = []) -> List<Entry> {
-  all = @sweep(grants)
+pub fn World.entries(self, year: Int, set_dates: [DateSetByHand] = []) -> List<Entry> {
+  all = @sweep(set_dates)
   if all.any(entry => entry.reference.year == year and not entry.has_date) { fail Refused {} }
   if all.any(entry => entry.day.year == year and not entry.can_be_published()) { fail Refused {} }
   all.filter(entry => entry.day.year == year or entry.reference.year == year)
@@ -280,7 +280,7 @@ pub fn World.entries(self, year: Int, grants: [Grant] = []) -> List<Entry> {
 
 // Every recurrence near 2027 and 2028, in the timetable's order. A link is shifted if it would have
 // landed elsewhere with no holidays and no rule for closed days.
-pub fn World.sweep(self, grants: [Grant] = []) -> List<Entry> {
+pub fn World.sweep(self, set_dates: [DateSetByHand] = []) -> List<Entry> {
   joints = @chain.map(link => Joint(@markets, link.named))
   plain = joints.map(joint => joint.without_holidays())
   var entries = List<Entry>()
@@ -292,7 +292,7 @@ pub fn World.sweep(self, grants: [Grant] = []) -> List<Entry> {
     var set_at: Int? = none, has_date = true
     for depth, link in @chain {
       if reference.year < link.years.first or link.years.last < reference.year { break }
-      set = grants.first_where(one => one.depth == depth and one.reference == reference)?.day
+      set = set_dates.first_where(one => one.depth == depth and one.reference == reference)?.day
       landed = set else joints[depth].land(link, day)
       skipped_holiday = set is none
         and (link.rule is none and landed != plain[depth].land(link, day)
@@ -362,8 +362,8 @@ pub fn Entry.row(self) -> Text {
 }
 
 // All the rows of the year's timetable.csv.
-pub fn World.rows(self, year: Int, grants: [Grant] = []) -> List<Text> {
-  landed = @entries(year, grants).filter(entry => entry.day.year == year)
+pub fn World.rows(self, year: Int, set_dates: [DateSetByHand] = []) -> List<Text> {
+  landed = @entries(year, set_dates).filter(entry => entry.day.year == year)
   rows = model_markets.rows(@markets, year) + landed.map(entry => entry.row())
   rows.sorted_by(row => copy row[..10])
 }

@@ -2,15 +2,16 @@
 // full, knowing nothing of years, and then compares them a line at a time.
 import random
 import time { Date }
-import ./model_deadlines { Entry, Grant, Link, Named, World }
+import ./model_deadlines { DateSetByHand, Entry, Link, Named, World }
 import ./model_helpers { Refused, clock, date, pick, show }
 import ./model_markets { Almanac, Place, Window }
 
 // What the participant has: these calendars, and the deadlines at these depths of the chain.
 pub data Holdings { named: Named, depths: List<Int> }
 
-pub data Issue { world: World, participant: Holdings?, grants: List<Grant> = [] }
-pub data Revision { was: Issue, now: Issue }
+// One edition of the rules, with at most one participant.
+pub data ModelEdition { world: World, participant: Holdings?, set_dates: List<DateSetByHand> = [] }
+pub data Revision { was: ModelEdition, now: ModelEdition }
 
 // The editions have much in common, and few enough short days that most years can be met.
 pub fn Revision.drawn(seed: u64) -> Revision {
@@ -27,50 +28,50 @@ pub fn Revision.drawn(seed: u64) -> Revision {
     pick(edit rng, [link, link, Link { ..link, at: none }, now.chain[depth]])
   })
 
-  var issues = [was, now].map(world => {
+  var editions = [was, now].map(world => {
     depths = List.filled_by(world.chain.size, depth => depth).filter(_ => rng.below(3) > 0)
     holdings = Holdings { named: pick(edit rng, Named.all), depths }
-    Issue { world, participant: if rng.below(5) > 0 { holdings } else { none } }
+    ModelEdition { world, participant: if rng.below(5) > 0 { holdings } else { none } }
   })
 
-  rng.shuffle(edit issues)
-  Revision { was: issues[0], now: issues[1] }
+  rng.shuffle(edit editions)
+  Revision { was: editions[0], now: editions[1] }
 }
 
 // The same rules, with other dates set by hand.
-pub fn Revision.of_grants(seed: u64) -> Revision {
-  issue = Revision.drawn(seed).was
+pub fn Revision.of_set_dates(seed: u64) -> Revision {
+  edition = Revision.drawn(seed).was
   Revision {
-    was: Issue { ..issue, grants: issue.world.draw_grants(seed) },
-    now: Issue { ..issue, grants: issue.world.draw_grants(seed +% 1) },
+    was: ModelEdition { ..edition, set_dates: edition.world.draw_set_dates(seed) },
+    now: ModelEdition { ..edition, set_dates: edition.world.draw_set_dates(seed +% 1) },
   }
 }
 
 // The same rules, with other years for the deadlines.
 pub fn Revision.of_years(seed: u64) -> Revision {
-  issue = Revision.drawn(seed).was
+  edition = Revision.drawn(seed).was
   Revision {
-    was: Issue { ..issue, world: issue.world.with_years(~seed) },
-    now: Issue { ..issue, world: issue.world.with_years(seed +% 1) },
+    was: ModelEdition { ..edition, world: edition.world.with_years(~seed) },
+    now: ModelEdition { ..edition, world: edition.world.with_years(seed +% 1) },
   }
 }
 
-pub fn Issue.text(self) -> Text {
-  own = @participant else return @world.text(@grants)
+pub fn ModelEdition.text(self) -> Text {
+  own = @participant else return @world.text(@set_dates)
   ids = own.depths.map(depth => "d{depth}").join(" ")
   deadlines: Text = if ids.is_empty() { "" } else { "deadlines {ids}" }
-  "{@world.text(@grants)} participant p \"P\"; calendars {own.named.text}; {deadlines}"
+  "{@world.text(@set_dates)} participant p \"P\"; calendars {own.named.text}; {deadlines}"
 }
 
 pub type Reader = staff | participant
 
-fn Issue.almanac(self, place: Place, reader: Reader) -> Almanac? {
+fn ModelEdition.almanac(self, place: Place, reader: Reader) -> Almanac? {
   has_it = reader is :staff or @participant is some(own) and own.named.text.contains(place.name)
   if has_it { Almanac(@world.markets, place) } else { none }
 }
 
-fn Issue.dates(self, reader: Reader) -> Map<Text, Entry> {
-  entries = @world.sweep(@grants).filter(entry => {
+fn ModelEdition.dates(self, reader: Reader) -> Map<Text, Entry> {
+  entries = @world.sweep(@set_dates).filter(entry => {
     reader is :staff or @participant is some(own) and own.depths.has(entry.depth)
   })
 
@@ -157,7 +158,7 @@ fn Revision.due_lines(self, year: Int, reader: Reader) -> List<Line> {
 
 // It fails if every notice for the year is refused.
 pub fn Revision.check(self, year: Int) {
-  for issue in [@was, @now] { _ = issue.world.rows(year, issue.grants) }
+  for edition in [@was, @now] { _ = edition.world.rows(year, edition.set_dates) }
   _ = @due_lines(year, :staff)
 }
 

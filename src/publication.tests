@@ -2,7 +2,7 @@
 import csv
 import ./editions { Edition }
 import ./helpers { rules }
-import ./model_deadlines { Entry, Grant, Named, World }
+import ./model_deadlines { DateSetByHand, Entry, Named, World }
 import ./model_helpers { Refused, clock, date, plus, show }
 import ./model_notices { Revision }
 import ./rulebook
@@ -124,11 +124,11 @@ fn check_events(written: Str, rows: [Text]) {
 }
 
 // The participant has these calendars, and two of the four deadlines.
-fn check_files(world: World, grants: [Grant], named: Named, year: agenda.Year) {
-  rows = world.rows(year, grants) catch Refused(_) { return }
-  entries = world.entries(year, grants)
+fn check_files(world: World, set_dates: [DateSetByHand], named: Named, year: agenda.Year) {
+  rows = world.rows(year, set_dates) catch Refused(_) { return }
+  entries = world.entries(year, set_dates)
   book = rulebook.load(
-    rules(world.text(grants) + "participant p \"P\"; calendars {named.text}; deadlines d3 d0")
+    rules(world.text(set_dates) + "participant p \"P\"; calendars {named.text}; deadlines d3 d0")
   )
   files = documents(Agenda(book, year), book.participants, Moment.epoch())
   expect files.map(file => file.name).join(" ")
@@ -157,8 +157,8 @@ test "every published file says what the model does" (seed: u64, named: Named, i
 
 test "every published file has the model's dates that are set by hand" (seed: u64, named: Named) {
   world = World.roomy(seed)
-  grants = world.draw_grants(seed)
-  for year in [2027, 2028] { check_files(world, grants, named, year) }
+  set_dates = world.draw_set_dates(seed)
+  for year in [2027, 2028] { check_files(world, set_dates, named, year) }
 }
 
 test "a participant has an iCalendar file just when there's an event to put in it" {
@@ -219,7 +219,7 @@ test "the notices are the model's, and are refused only if they have to be" (see
 }
 
 test "the notices of dates that are set by hand are the model's too" (seed: u64) {
-  check_notices(Revision.of_grants(seed))
+  check_notices(Revision.of_set_dates(seed))
 }
 
 test "the notices of deadlines whose years have changed are the model's too" (seed: u64) {

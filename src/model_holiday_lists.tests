@@ -15,36 +15,37 @@ const holidays: List<Holiday> = [
   Holiday { text: "jan 1 until 2020" },
 ]
 
-pub data Listing { own: List<Holiday>, takes_from_previous: Bool }
-pub data Listings { calendars: List<Listing>, year: Int }
+// One calendar's holidays.
+pub data HolidayList { own: List<Holiday>, takes_from_previous: Bool }
+pub data HolidayLists { calendars: List<HolidayList>, year: Int }
 
-pub fn Listings.drawn(seed: u64) -> Listings {
+pub fn HolidayLists.drawn(seed: u64) -> HolidayLists {
   var rng = random.new(seed)
-  calendars = List.filled_by(4, at => Listing {
+  calendars = List.filled_by(4, at => HolidayList {
     own: List.filled_by(rng.below(3), _ => pick(edit rng, holidays)),
     takes_from_previous: at > 0 and rng.below(2) == 0,
   })
 
-  Listings { calendars, year: 2025 + rng.below(8) }
+  HolidayLists { calendars, year: 2025 + rng.below(8) }
 }
 
 // Each has a short day, which mustn't be taken for a holiday.
-pub fn Listings.text(self) -> Text {
+pub fn HolidayLists.text(self) -> Text {
   var text = ""
-  for at, listing in @calendars {
+  for at, list in @calendars {
     text += "calendar c{at}; short \"S\" 09:00-12:00 {holidays[2 * at].text};"
-    if listing.takes_from_previous { text += "holidays from c{at - 1};" }
-    for holiday in listing.own { text += "holiday \"H\" {holiday.text};" }
+    if list.takes_from_previous { text += "holidays from c{at - 1};" }
+    for holiday in list.own { text += "holiday \"H\" {holiday.text};" }
   }
 
   text
 }
 
-pub fn Listings.warnings(self) -> Text {
+pub fn HolidayLists.warnings(self) -> Text {
   var text = "", kept = List<Holiday>()
-  for at, listing in @calendars {
-    if not listing.takes_from_previous { kept.clear() }
-    kept.extend(listing.own)
+  for at, list in @calendars {
+    if not list.takes_from_previous { kept.clear() }
+    kept.extend(list.own)
     if kept.is_empty() or kept.any(holiday => holiday.years.is_empty()) { continue }
     for year in [@year - 1, @year, @year + 1] {
       if kept.any(holiday => holiday.years.has(year)) { continue }

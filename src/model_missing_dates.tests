@@ -7,14 +7,14 @@ import ./model_helpers { Refused, date, pick, plus, whole_month }
 pub type First = business_day(Int) | last_business_day | day_15
 
 // The deadline `d` is some days from `first`, and a strike shuts its market for a whole month.
-pub data Gaps { first: First, months: List<Int>, strike: Date, offset: Int, sign: Int }
+pub data MissingDates { first: First, months: List<Int>, strike: Date, offset: Int, sign: Int }
 
 // The months are few and near New Year, and the offsets reach just into the next month or year.
-pub fn Gaps.drawn(seed: u64) -> Gaps {
+pub fn MissingDates.drawn(seed: u64) -> MissingDates {
   var rng = random.new(seed)
   counts = [1, 20, 21, 22, 23, 24].map(count => First.business_day(count))
   month = pick(edit rng, [1, 2, 6, 11, 12])
-  Gaps {
+  MissingDates {
     first: pick(edit rng, counts + [:last_business_day, :day_15]),
     months: if rng.below(4) == 0 { List.filled_by(12, at => at + 1) } else { [month] },
     strike: Date.of(2026 + rng.below(3), month, 1) else panic("every month has a first day"),
@@ -23,7 +23,7 @@ pub fn Gaps.drawn(seed: u64) -> Gaps {
   }
 }
 
-pub fn Gaps.text(self) -> Text {
+pub fn MissingDates.text(self) -> Text {
   months = @months.map(month => time.month_names[month - 1]).join(" ")
   due = match @first {
     :business_day(count) => "{count}th business day of {months}"
@@ -40,9 +40,11 @@ pub fn Gaps.text(self) -> Text {
     """
 }
 
-fn Gaps.is_open(self, day: Date) -> Bool { day.weekday() <= 5 and day.with_day(1) != @strike }
+fn MissingDates.is_open(self, day: Date) -> Bool {
+  day.weekday() <= 5 and day.with_day(1) != @strike
+}
 
-fn Gaps.first_date(self, month: Date) -> Date? {
+fn MissingDates.first_date(self, month: Date) -> Date? {
   open = whole_month(month).filter(day => @is_open(day))
   match @first {
     :business_day(count) => open.get(count - 1)
@@ -51,14 +53,14 @@ fn Gaps.first_date(self, month: Date) -> Date? {
   }
 }
 
-fn Gaps.land(self, start: Date) -> Date {
+fn MissingDates.land(self, start: Date) -> Date {
   var day = plus(start, @offset)
   while not @is_open(day) { day = plus(day, @sign) }
   day
 }
 
 // The dates of `d` in 2027.
-pub fn Gaps.dates(self) -> List<Date> {
+pub fn MissingDates.dates(self) -> List<Date> {
   var dates = List<Date>()
   for month in date("2025-01-01").through(date("2029-12-01")) {
     if month.day != 1 or not @months.has(month.month) { continue }

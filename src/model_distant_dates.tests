@@ -3,34 +3,35 @@ import random
 import time { Date }
 import ./model_helpers { date, pick, plus }
 
-pub data Slip { reference: Date, distance: Int }
+// A `for` line, whose set date is `distance` days from its reference day.
+pub data SetLine { reference: Date, distance: Int }
 
 // The lines of each deadline in a chain.
-pub data Slips { chain: List<List<Slip>>, year: Int }
+pub data DistantDates { chain: List<List<SetLine>>, year: Int }
 
 // Many are within a day of the limit, and some lines are repeated.
-pub fn Slips.drawn(seed: u64) -> Slips {
+pub fn DistantDates.drawn(seed: u64) -> DistantDates {
   var rng = random.new(seed)
   chain = List.filled_by(3, _ => ["2028-02-29", "2027-07-31", "2031-12-31"].flat_map(reference => {
     distance = pick(edit rng, [-1, 1]) * pick(edit rng, [0, 31, 180, 181, 365, 7305])
-    List.filled(rng.below(3), Slip { reference: date(reference), distance })
+    List.filled(rng.below(3), SetLine { reference: date(reference), distance })
   }))
 
-  Slips { chain, year: 2024 + rng.below(8) }
+  DistantDates { chain, year: 2024 + rng.below(8) }
 }
 
 // The rules, and the warnings that they're due. Each deadline depends on the next.
-pub fn Slips.written(self) -> (Text, Text) {
+pub fn DistantDates.written(self) -> (Text, Text) {
   var lines: List<Text> = ["calendar c", "weekend none"], warnings = ""
-  for at, slips in @chain {
+  for at, set_lines in @chain {
     start: Text = if at + 1 < @chain.size { "deadline d{at + 1}" } else { "month end" }
     lines.append(["deadline d{at} \"D\"", "calendars c", "due {start}", "if closed forward"])
-    for slip in slips {
-      day = plus(slip.reference, slip.distance)
-      lines.push("for {slip.reference} due {day}")
-      if -180 <= slip.distance <= 180 { continue }
+    for set in set_lines {
+      day = plus(set.reference, set.distance)
+      lines.push("for {set.reference} due {day}")
+      if -180 <= set.distance <= 180 { continue }
       warnings += "settlecal: warning: rules:{lines.size}: the set date {day} is more than "
-        + "180 days from its reference day {slip.reference}\n"
+        + "180 days from its reference day {set.reference}\n"
     }
   }
 
