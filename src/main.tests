@@ -1,13 +1,12 @@
-// These tests run the real main on a simulated machine.
+// Runs the real main on a simulated machine. The tests here are of the command line itself. The
+// others are in end_to_end/, which has a file for each subject, and they share these helpers.
 import csv
 import server/scenarios {
   CommandResult, check_all_or_nothing, check_concurrent, read_file, run_command, start_command,
   write_file,
 }
-import ./model_distant_dates { DistantDates }
-import ./model_holiday_lists { HolidayLists }
 
-const markets = """
+pub const markets = """
   calendar br
     hours 06:30-18:30
     holiday "Ano Novo" jan 1
@@ -31,23 +30,31 @@ const fees = """
     deadlines fee
   """
 
-fn with_tool(scene: fn()) {
+pub fn with_tool(scene: fn()) {
   scenarios.run(main, autostart: false, files: [("markets", markets), ("fees", fees)], scene)
 }
 
 // Runs a command on just these rules, in which a semicolon stands for a new line.
-fn run_on(rules: Str, command: Str) -> CommandResult {
+pub fn run_on(rules: Str, command: Str) -> CommandResult {
   write_file("rules", rules.replace(";", "\n"))
   run_command("{command} rules")
 }
 
-fn published(path: Str) -> Text { read_file(path) else panic("{path} wasn't published") }
+// Runs a command on the rules `newer`, with `earlier` as the earlier edition.
+pub fn run_between(earlier: Str, newer: Str, command: Str) -> CommandResult {
+  write_file("earlier", earlier.replace(";", "\n"))
+  run_on(newer, "{command} --was earlier")
+}
 
-fn read_rows(path: Str) -> List<Text> {
+pub fn published(path: Str) -> Text { read_file(path) else panic("{path} wasn't published") }
+
+pub fn read_rows(path: Str) -> List<Text> {
   csv.rows(published(path), ',').map(cells => cells.join("|"))
 }
 
-fn refused(exit_code: u8, message: Str) -> CommandResult {
+pub fn printed(text: Str) -> CommandResult { CommandResult { stdout: "{text}\n" } }
+
+pub fn refused(exit_code: u8, message: Str) -> CommandResult {
   CommandResult { exit_code, stderr: "settlecal: {message}\n" }
 }
 
@@ -329,100 +336,6 @@ test "a date that's out of order in another year is explained, and marked" with 
   })
 }
 
-fn refused_for_closure(id: Str, reference: Str, place: Str) -> CommandResult {
-  refused(
-    1,
-    "deadline {id} would pass over more than 90 closed days in a row for {reference}, {place}: leave that recurrence out with `from` or `until`, or set its date by hand with `for`",
-  )
-}
-
-test "a long closure refuses the years of its recurrences, and the year where they'd pile up"
-    with scenarios {
-  shut = """
-    calendar b; holiday "Shut" 2030-01-01 to 2035-12-31
-    deadline d "Report"; calendars b; due 2 business days before month end
-    """
-  with_tool(() => {
-    expect run_on(shut, "explain 2029") == refused_for_closure("d", "2030-04-30", "in b")
-    expect run_on(shut, "explain 2033") == refused_for_closure("d", "2033-01-31", "in b")
-    for year in [2028, 2036] {
-      expect run_on(shut, "timetable {year}").stdout.count("[d]") == 12
-    }
-
-    expect run_on("{shut} until 2029", "timetable 2029").stdout.count("[d]") == 12
-
-    // A year that's only passed over isn't refused.
-    expect run_on("{shut} from 2034", "explain 2033").exit_code == 0
-  })
-}
-
-test "a move includes the day that it fell on, and a count leaves out its start" with scenarios {
-  (due, exit_code) = each(
-    ("2027-03-01; if closed forward", 1),
-    ("2027-03-02; if closed forward", 0),
-    ("2027-05-30; if closed backward", 1),
-    ("2027-05-29; if closed backward", 0),
-    ("1 business day after 2027-02-28", 1),
-    ("1 business day after 2027-03-01", 0),
-    ("1 business day before 2027-05-31", 1),
-    ("1 business day before 2027-05-30", 0),
-    ("100 days after 2027-02-28; if closed forward", 0),
-  )
-  shut_91_days = `calendar b; weekend none; holiday "Shut" 2027-03-01 to 2027-05-30`
-  with_tool(() => {
-    run = run_on("{shut_91_days}; deadline d \"Report\"; calendars b; due {due}", "explain 2027")
-    expect Int(run.exit_code) == exit_code
-    expect run.stderr.contains("more than 90 closed days") == (exit_code == 1)
-  })
-}
-
-test "a long closure at an earlier step is refused, unless the recurrence has no date"
-    with scenarios {
-  chain = """
-    calendar b; holiday "Shut" 2027-03-01 to 2027-08-31
-    calendar c; holiday "Strike" 2028-09-01 to 2028-09-30
-    deadline f "Fee"; calendars c; due 370 days after deadline a; if closed forward
-    deadline a "Report"; calendars b; due 1 business day after 2027-03-01
-    """
-  with_tool(() => {
-    expect run_on(chain, "explain 2028")
-      == refused_for_closure("f", "2027-03-01", "in b, as it follows deadline a")
-    expect run_on(chain.replace("forward", "forward within month"), "explain 2028")
-      == refused(1, "deadline f has no date for 2027-03-01: 2028-09 has too few business days in c")
-  })
-}
-
-test "a list of holidays that has run out is warned of" with scenarios {
-  partner = """
-    calendar cn; holiday "New Year" 2028-01-01; holiday "National Day" 2028-10-02
-    deadline d "Report"; calendars cn; due 1 business day before jan 2
-    """
-  with_tool(() => {
-    expect run_on(partner, "explain 2029") == CommandResult {
-      stdout: "Shifted dates, 2029 (Brasília time)\n\nNo date was shifted.\n",
-      stderr: """
-        settlecal: warning: calendar cn lists no holiday in 2029
-        settlecal: warning: calendar cn lists no holiday in 2030
-
-        """,
-    }
-
-    // A command that fails says only why.
-    expect run_on(partner, "publish 2029 -o markets").stderr.lines().size == 1
-  })
-}
-
-test "every command warns of just the lists that have run out" (seed: u64) with scenarios {
-  lists = HolidayLists.drawn(seed)
-  year = lists.year
-  with_tool(() => {
-    for command in ["timetable {year}", "explain {year}", "publish {year} -o out"] {
-      run = run_on(lists.text(), command)
-      expect run.exit_code == 0 and run.stderr == lists.warnings()
-    }
-  })
-}
-
 test "each kind of failure has its exit code" with scenarios {
   with_tool(() => {
     expect run_command("timetable 2027 fees") == refused(1, "fees:6: there's no calendar called br")
@@ -580,14 +493,6 @@ test "damaged rules are published or refused, without a panic" (position: u16, c
     == 3 + 3 * book.participants.size
 }
 
-// Runs a command on the rules `newer`, with `earlier` as the earlier edition.
-fn run_between(earlier: Str, newer: Str, command: Str) -> CommandResult {
-  write_file("earlier", earlier.replace(";", "\n"))
-  run_on(newer, "{command} --was earlier")
-}
-
-fn printed(text: Str) -> CommandResult { CommandResult { stdout: "{text}\n" } }
-
 test "a notice has the calendars that changed, by id, and then their days, by date and id"
     with scenarios {
   earlier = """
@@ -677,14 +582,6 @@ test "an option that's given twice is refused, however it's spelled" with scenar
     expect run.exit_code == 2 and run.stdout == ""
     expect run.stderr.contains("{name} was given twice")
     for folder in ["out", "other"] { expect read_file("{folder}/timetable.txt") is none }
-  })
-}
-
-test "a notice warns of unlisted holidays for the new edition only" with scenarios {
-  earlier = `calendar cn; holiday "Feast" 2026-05-01; holiday "Feast" 2027-05-01`
-  with_tool(() => {
-    expect run_between(earlier, earlier.replace("2026", "2028"), "changes 2027").stderr
-      == "settlecal: warning: calendar cn lists no holiday in 2026\n"
   })
 }
 
@@ -1117,25 +1014,6 @@ test "a date that's set across New Year is listed in one year, and explained in 
   })
 }
 
-test "a set date mends a recurrence that has no date or passes a long closure" with scenarios {
-  (holiday, due) = each(
-    ("", "21st business day of feb until 2027"),
-    (`holiday "Shut" 2027-02-01 to 2027-05-31`, "1 business day after 2027-02-01"),
-  )
-  faulty = """
-    calendar b; {holiday}
-    deadline f "Fee"; calendars b; due 1 business day after deadline a
-    deadline a "Report"; calendars b; due {due};
-    """
-  mended = faulty + "for 2027-02-01 due 2027-06-03"
-  with_tool(() => {
-    expect run_on(faulty, "explain 2027").exit_code == 1
-    expect run_on(mended, "explain 2027").stdout.contains("\nFri 2027-06-04  Fee [f]: follows")
-    expect run_between(mended, mended.replace("06-03", "06-02"), "changes 2027").stdout
-      .ends_with("Fee [f] for 2027-02-01: Fri 2027-06-04 -> Thu 2027-06-03\n")
-  })
-}
-
 test "a set date keeps its order with the deadline that it depends on" with scenarios {
   // The report is usually due on Thursday 2027-07-29 at 16:00.
   (report_line, due, set, exit_code) = each(
@@ -1227,141 +1105,5 @@ test "a month's business day isn't marked to stay there, so it can be set in ano
     `calendar b; deadline d "D"; calendars b; due last business day; for 2027-07-31 due 2027-08-02`
   with_tool(() => {
     expect run_on(rules, "explain 2027").stdout.contains("Mon 2027-08-02  D [d]: date set by hand")
-  })
-}
-
-test "a set date with a mistyped year is warned of, and still kept" with scenarios {
-  slip = """
-    calendar br; deadline report "FX report"; calendars br; due 2 business days before month end
-    for 2027-07-31 due 2026-07-30
-    """
-  with_tool(() => {
-    expect run_on(slip, "explain 2027") == CommandResult {
-      stdout: """
-        Shifted dates, 2027 (Brasília time)
-
-        Landing in another year:
-
-        Thu 2026-07-30  FX report [report]: date set by hand
-          The reference day is Sat 2027-07-31.
-          report: the date is set by hand to Thu 2026-07-30.
-
-        """,
-      stderr: "settlecal: warning: rules:5: the set date 2026-07-30 is more than 180 days from its reference day 2027-07-31\n",
-    }
-
-    // A command that fails says only why.
-    expect run_on(slip, "publish 2027 -o markets").stderr.lines().size == 1
-  })
-}
-
-test "every command warns of just the new edition's distant set dates" (seed: u64) with scenarios {
-  model = DistantDates.drawn(seed)
-  (rules, warnings) = model.written()
-  with_tool(() => {
-    for command in ["timetable", "explain", "publish -o out", "changes --was rules"] {
-      run = run_on(rules, "{command} {model.year}")
-      expect run.exit_code == 0 and run.stderr == warnings
-    }
-
-    expect run_between(rules, markets, "publish {model.year} -o mended") == CommandResult {}
-  })
-}
-
-const shut_market = `calendar x; holiday "Shut" 2030-01-01 to 2035-12-31`
-
-// The settlement's partner market shuts for six years. The report's and the fee's stays open.
-fn shut_partner(years: Str) -> Text {
-  """
-    calendar br; {shut_market}
-    deadline a "Report"; calendars br; due 5th business day of jul
-    deadline b "Settlement"; calendars br x; due 2 business days after deadline a {years}
-    deadline c "Fee"; calendars br; due 1 business day after deadline b
-    """
-}
-
-test "a dependent deadline can be stopped, which withdraws just it and its own dependents"
-    with scenarios {
-  earlier = shut_partner("").replace("br x", "br").replace(shut_market, "")
-  with_tool(() => {
-    expect run_on(shut_partner(""), "explain 2030")
-      == refused_for_closure("b", "2030-07-01", "in br+x")
-    expect run_between(earlier, shut_partner("until 2029"), "changes 2030").stdout == """
-      Changes, 2030 (Brasília time)
-
-      Markets:
-        x: calendar added
-
-      Withdrawn:
-        Settlement [b] for 2030-07-01: Tue 2030-07-09
-        Fee [c] for 2030-07-01: Wed 2030-07-10
-
-      """
-  })
-}
-
-test "a date can't be set for a day that's left out, even further up the chain" with scenarios {
-  with_tool(() => {
-    expect run_on(shut_partner("until 2029") + "; for 2030-07-01 due 2030-07-10", "explain 2029")
-      == refused(1, "rules:13: 2030-07-01 isn't a reference day of deadline c")
-  })
-}
-
-test "a daily deadline's years choose its reference days, and not where it lands" with scenarios {
-  daily = """
-    calendar br; holiday "Bank holiday" jan 3; holiday "Midyear" jun 15
-    deadline d "Next-day return"; calendars br
-    due 1 business day after every business day from 2020 until 2027
-    """
-  with_tool(() => {
-    expect run_on(daily, "explain 2028") == printed("""
-      Shifted dates, 2028 (Brasília time)
-
-      Tue 2028-01-04  Next-day return [d]: holiday not counted
-        The reference day is Fri 2027-12-31.
-        d: Fri 2027-12-31 is open in br.
-        d: 1 business day of br after Fri 2027-12-31 is Tue 2028-01-04.
-          Mon 2028-01-03 is closed in br (Bank holiday).
-      """)
-  })
-}
-
-test "a long closure's refusal advises just what would mend it, however the deadline starts"
-    with scenarios {
-  start = each(
-    "2030-01-01",
-    "2030-01-01 to 2030-01-02",
-    "jan 1",
-    "easter -110",
-    "day 1",
-    "1st tue",
-    "every tue",
-    "1st business day of jan",
-    "every business day",
-    "deadline monthly",
-    "deadline daily",
-    "deadline dated",
-  )
-
-  // Only a count from 2030-01-01 passes over all 91 days.
-  rules = """
-    calendar br; weekend none
-    calendar x; weekend none; holiday "Shut" 2030-01-02 to 2030-04-02
-    deadline monthly "M"; calendars br; due 1st business day
-    deadline daily "D"; calendars br; due every business day
-    deadline dated "O"; calendars br; due 2030-01-01; if closed forward
-    deadline d "Settlement"; calendars br x; due 1 business day after {start}
-    """
-  with_tool(() => {
-    refusal = run_on(rules, "explain 2030").stderr
-    expect refusal.contains("90 closed days in a row for 2030-01-01")
-      and refusal.contains("by hand")
-    for (word, mend) in [
-      ("from", "from 2031"),
-      ("until", "until 2029"),
-      ("`for`", "; for 2030-01-01 due 2030-04-03"),
-    ] {
-      expect refusal.contains(word) == (run_on("{rules} {mend}", "explain 2030").exit_code == 0)
-    }
   })
 }
