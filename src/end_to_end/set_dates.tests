@@ -1,6 +1,7 @@
 // Dates that are set by hand with `for`.
 import server/scenarios { CommandResult }
-import ../main { mourning, printed, refused, run_between, run_on, with_tool }
+import ../main { printed, refused, run_between, run_on, with_tool }
+import ./notices { mourning }
 
 // The report and its settlement, with more lines for the calendar and for the report.
 pub fn fx_with(calendar_lines: Str, report_lines: Str) -> Text {
