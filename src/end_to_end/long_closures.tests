@@ -123,3 +123,33 @@ test "a set date mends a recurrence that has no date or passes a long closure" w
       .ends_with("Fee [f] for 2027-02-01: Fri 2027-06-04 -> Thu 2027-06-03\n")
   })
 }
+
+test "a set date is held in order with a date that passes a long closure" with scenarios {
+  rules = """
+    calendar br; calendar x; holiday "Shut" 2027-03-01 to 2029-01-31
+    deadline a "Report"; calendars x; due 1 business day after 2027-03-01
+    deadline b "Fee"; calendars br; due 1 business day after deadline a; for 2027-03-01 due 2028-01-05
+    """
+  with_tool(() => {
+    expect run_on(rules, "explain 2028") == refused(
+      1,
+      "deadline b is out of order for 2027-03-01: it's due Wed 2028-01-05, but has to be after deadline a, which is due Thu 2029-02-01",
+    )
+  })
+}
+
+test "a count into a market that's shut to 9999 has no date, which `until` and `for` mend"
+    with scenarios {
+  rules = """
+    calendar x; holiday "Shut for good" 2028-01-01 to 9999-12-31
+    deadline d "Settlement"; calendars x; due 2 business days after every business day
+    """
+  mend = each("until 2026", "; for 2027-12-30 due 2027-12-31; for 2027-12-31 due 2027-12-31")
+  with_tool(() => {
+    expect run_on(rules, "explain 2027") == refused(
+      1,
+      "deadline d has no date for 2027-12-30: there's no such day in the years 0 to 9999",
+    )
+    expect run_on("{rules} {mend}", "explain 2027").exit_code == 0
+  })
+}

@@ -1,6 +1,6 @@
 // Notices of changes between two editions.
 import server/scenarios { CommandResult, read_file, run_command, write_file }
-import ../main { markets, printed, published, refused, run_between, with_tool }
+import ../main { markets, printed, published, refused, run_between, run_on, with_tool }
 
 const december_markets = `calendar us; calendar br; hours 06:30-18:30; holiday "Ano Novo" jan 1;`
 pub const mourning = `holiday "Luto" 2027-07-29;`
@@ -253,5 +253,21 @@ test "a folder's edition is the files directly in it that end in .rules" with sc
     )
     write_file("old/c.rules", [0xff])
     expect run_command("changes 2027 markets --was old").exit_code == 2
+  })
+}
+
+test "a folder's hidden files are part of its edition" with scenarios {
+  with_tool(() => {
+    write_file("old/markets.rules", "calendar br")
+    write_file(
+      "old/.draft.rules",
+      "deadline d \"Draft\"\ncalendars br\ndue jun 15\nif closed forward",
+    )
+    expect run_on("calendar br", "changes 2027 --was old") == printed("""
+      Changes, 2027 (Brasília time)
+
+      Withdrawn:
+        Draft [d] for 2027-06-15: Tue 2027-06-15
+      """)
   })
 }

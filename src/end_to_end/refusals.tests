@@ -70,3 +70,15 @@ test "a recurrence with no date doesn't refuse a year that it couldn't have land
     expect run.stdout.count("D [d]") == listed
   })
 }
+
+test "circular deadlines are refused" with scenarios {
+  rules = """
+    calendar br
+    deadline a "A"; calendars br; due 1 business day after deadline b
+    deadline b "B"; calendars br; due 1 business day before deadline a
+    """
+  with_tool(() => {
+    expect run_on(rules, "timetable 2027")
+      == refused(1, "rules:2: circular definition of deadline a -> b -> a")
+  })
+}
