@@ -1,13 +1,12 @@
 #!/usr/bin/env python3
 """Days that are listed for other years change nothing that's published, and cost little time."""
 import datetime
-import os
 import pathlib
 import random
 import re
-import resource
-import subprocess
 import tempfile
+
+from timing import run_timed
 
 
 def for_banks(listing):
@@ -21,13 +20,10 @@ def for_banks(listing):
 
 
 def publish(text):
-    """The files without their time stamps, and the processor's seconds, which load affects least."""
+    """The files without their time stamps, and the seconds that they took."""
     with tempfile.TemporaryDirectory(dir=".") as folder:
         pathlib.Path(folder, "rules").write_text(text)
-        start = resource.getrusage(resource.RUSAGE_CHILDREN).ru_utime
-        command = [os.environ["PROGRAM"], "publish", "2027", "rules", "--out", "out"]
-        subprocess.run(command, cwd=folder, check=True)
-        seconds = resource.getrusage(resource.RUSAGE_CHILDREN).ru_utime - start
+        seconds = run_timed(["publish", "2027", "rules", "--out", "out"], folder=folder).seconds
         files = {
             path.relative_to(folder): re.sub(rb"DTSTAMP:\w+", b"", path.read_bytes())
             for path in pathlib.Path(folder).rglob("*.*")
