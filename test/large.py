@@ -25,11 +25,27 @@ def count(date, distance, calendars):
     return date
 
 
+def follow(links, reference, set_dates):
+    """Each deadline of a chain, with its date for this reference day."""
+    date = reference
+    for name, distance, calendars in links:
+        date = set_dates.get((name, reference)) or count(date, distance, calendars)
+        yield name, date
+
+
+def all_dates(set_dates):
+    return {
+        (name, reference): date
+        for links in chains
+        for reference in month_ends
+        for name, date in follow(links, reference, set_dates)
+    }
+
+
 month_ends = [datetime.date(y, m, 1) - ONE_DAY for y in range(2025, 2030) for m in range(1, 13)]
-expected = []
 chains = []
 for chain in range(50):
-    anchor, dates = "month end", month_ends
+    anchor = "month end"
     names = [f"d{chain}-{depth}" for depth in range(20)]
     chains.append([])
     for name in names:
@@ -39,10 +55,11 @@ for chain in range(50):
         side = "after" if distance > 0 else "before"
         lines += [f'deadline {name} "Due"', "calendars " + " ".join(calendars)]
         lines += [f"due {abs(distance)} business days {side} {anchor}"]
-        anchor, dates = f"deadline {name}", [count(date, distance, calendars) for date in dates]
-        expected += [(str(date), name) for date in dates if date.year == 2027]
+        anchor = f"deadline {name}"
     lines += [f'participant p{chain} "Bank"', "calendars c0", "deadlines " + " ".join(names)]
 
+before = all_dates({})
+expected = [(str(date), name) for (name, _), date in before.items() if date.year == 2027]
 with open("rules", "w") as file:
     file.write("\n".join(lines))
 subprocess.run([os.environ["PROGRAM"], "publish", "2027", "rules", "--out", "out"], check=True)
@@ -57,36 +74,23 @@ assert sorted(deadlines_in("out/timetable.csv")) == sorted(expected)
 shares = [row for chain in range(50) for row in deadlines_in(f"out/participants/p{chain}.csv")]
 assert sorted(shares) == sorted(expected)
 
-
-def all_dates():
-    dates = {}
-    for links in chains:
-        for reference in month_ends:
-            date = reference
-            for name, distance, calendars in links:
-                date = granted.get((name, reference)) or count(date, distance, calendars)
-                dates[name, reference] = date
-    return dates
-
-
 # A strike over New Year moves dates within the year, into it and out of it.
-granted = {}
-before = all_dates()
 closed["c1"] |= {datetime.date(2027, 12, 20) + ONE_DAY * n for n in range(22)}
 
 # In every month, one deadline of each chain is also set by hand, at or beyond its usual date.
+set_dates = {}
 for links in chains:
     for reference in month_ends:
-        date = reference
-        for name, distance, calendars in links[: rng.randrange(1, 21)]:
-            date = count(date, distance, calendars)
-        granted[name, reference] = count(date, distance * rng.randrange(4), calendars)
+        depth = rng.randrange(1, 21)
+        name, distance, calendars = links[depth - 1]
+        date = dict(follow(links[:depth], reference, {}))[name]
+        set_dates[name, reference] = count(date, distance * rng.randrange(4), calendars)
         at = lines.index(f'deadline {name} "Due"') + 1
-        lines.insert(at, f"for {reference} due {granted[name, reference]}")
+        lines.insert(at, f"for {reference} due {set_dates[name, reference]}")
 
 moves = [
     f"  Due [{name}] for {reference}: {was:%a %F} -> {now:%a %F}"
-    for (name, reference), now in all_dates().items()
+    for (name, reference), now in all_dates(set_dates).items()
     if (was := before[name, reference]) != now and 2027 in (was.year, now.year)
 ]
 
