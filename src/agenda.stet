@@ -1,14 +1,14 @@
 // A year, worked out day by day. All of an edition's files are written from this one value, so no
 // two of them can disagree.
-import ./business { Direction, max_closed_days }
-import ./calendars { Calendar, Hours, Minute, are_trading, is_trading, show_time }
-import ./days { Day, Span, show, year_span }
-import ./deadlines {
-  Deadline, LongClosure, NoDate, Occurrence, drops_none, is_departure, is_occurrence, is_stranded,
-}
+import ./business { Direction }
+import ./calendars { Calendar, Hours, Minute, are_trading, is_trading }
+import ./days { Day, Span, year_span }
+import ./deadlines { Deadline, Occurrence, drops_none, is_departure, is_occurrence, is_stranded }
+import ./refusals { OrderFault }
 import ./rulebook { Participant, Rulebook }
 import ./shifts { Shift, are_its_shifts }
 import ./steps { Move, destination, follow }
+import ./when { When }
 
 part agenda_terms
 
@@ -33,9 +33,6 @@ pub data AgendaDay { day: Day, markets: List<MarketDay>, due: List<Due> = [] }
 // What's `elsewhere` has its reference day in this year, but lands in another. It's here only to be
 // explained, and the year where it lands decides whether it can be met.
 pub data Agenda { year: Year, days: List<AgendaDay>, elsewhere: List<Due> }
-
-// The rules are well formed, but can't be met in this year.
-pub data Impossible { message: Text }
 
 pub fn Agenda.new(book: Rulebook, year: Year) -> Agenda {
   // It's refused only if it can't be met, and no deadline is dropped in order to meet it.
@@ -173,12 +170,7 @@ fn enter(edit pages: List<AgendaDay>, deadline: Frozen<Deadline>, span: Span) {
     }
   }
 
-  occurrences = deadline.occurrences(span) catch failure {
-    fail match failure {
-      NoDate(missing) => no_date(deadline.value, missing.reference)
-      LongClosure(closure) => long_closure(deadline.value, closure)
-    }
-  }
+  occurrences = deadline.occurrences(span) catch why { fail refusals.stranded(deadline.value, why) }
 
   for at, occurrence in occurrences {
     invariant every i, page in pages { adds_only(page, (old pages)[i], deadline) }
@@ -226,10 +218,7 @@ pub fn market_day(calendar: Calendar, day: Day) -> MarketDay {
 
   short_days = calendar.short_day_names(day)
   reason = short_days.join(", ")
-  hours = calendar.hours_on(day) else fail Impossible {
-    message: "calendar {calendar_id} has no hours left on {show(day)} ({reason})",
-  }
-
+  hours = calendar.hours_on(day) else fail refusals.no_hours_left(calendar_id, day, reason)
   MarketDay {
     calendar_id,
     status: if short_days.is_empty() { :open(hours) } else { :short(hours) },
@@ -256,12 +245,12 @@ fn check_schedulable(deadline: Deadline, occurrence: Occurrence) {
   claim fails == cant_be_scheduled(deadline, occurrence)
 
   if deadline.time is not none and deadline.time_on(occurrence.day) is none {
-    fail Impossible {
-      message: "deadline {deadline.id} falls on {show(occurrence.day)}, when {deadline.markets().show()} share no hours",
-    }
+    fail refusals.no_shared_hours(deadline, occurrence.day)
   }
 
-  if order_fault(deadline, occurrence) is some(fault) { fail fault }
+  if order_fault(deadline, occurrence) is some(fault) {
+    fail refusals.out_of_order(deadline, occurrence.reference, fault)
+  }
 }
 
 // When one recurrence is due, whichever year that's in. It's none if the deadline doesn't recur on
@@ -271,13 +260,7 @@ pub fn when_due(deadline: Deadline, reference: Day) -> When? {
   claim if succeeds { result == published_date(deadline, reference) }
 
   if not deadline.recurrence.has(reference) { return none }
-  day = deadline.date_for(reference) catch failure {
-    fail match failure {
-      NoDate(_) => no_date(deadline, reference)
-      LongClosure(closure) => long_closure(deadline, closure)
-    }
-  }
-
+  day = deadline.date_for(reference) catch why { fail refusals.stranded(deadline, why) }
   check_schedulable(deadline, Occurrence { reference, day })
   When { day, time: deadline.time_on(day) }
 }
@@ -292,22 +275,7 @@ fn Due.new(deadline: Frozen<Deadline>, occurrence: Occurrence) -> Due {
   Due { deadline, occurrence, time, shifts: shifts.shifts_of(deadline.value, occurrence) }
 }
 
-pub data When { day: Day, time: Minute? }
-
-// Its place in a timetable, where a missing time comes after any other.
-pub fn When.place(self) -> (Int, Int) { (@day, @time else (24 * 60)) }
-
-// For the order of dependent deadlines, a missing time is neither before nor after another.
-fn When.is_before(self, other: When) -> Bool {
-  if @day != other.day { return @day < other.day }
-  @time is some(own) and other.time is some(others) and own < others
-}
-
-pub fn When.show(self) -> Text {
-  if @time is some(time) { "{show(@day)} {show_time(time)}" } else { show(@day) }
-}
-
-fn order_fault(deadline: Deadline, occurrence: Occurrence) -> Impossible? {
+fn order_fault(deadline: Deadline, occurrence: Occurrence) -> OrderFault? {
   proved require is_occurrence(deadline, occurrence.reference, occurrence.day)
   claim (result is not none) == is_out_of_order(deadline, occurrence)
 
@@ -317,7 +285,7 @@ fn order_fault(deadline: Deadline, occurrence: Occurrence) -> Impossible? {
 
   // A count of business days always ends on its stated side.
   if taken is :business_days(_, _) { return none }
-  is_after = (try stated_direction(deadline.steps[deadline.steps.size - 1].move)) is :forward
+  stated = try stated_direction(deadline.steps[deadline.steps.size - 1].move)
 
   // Only a deadline that's set by hand can have a date when the other has none.
   others_steps = if taken is :set_by_hand(_) {
@@ -329,14 +297,8 @@ fn order_fault(deadline: Deadline, occurrence: Occurrence) -> Impossible? {
   other_day = try follow(others_steps, occurrence.reference)
   own = When { day: occurrence.day, time: deadline.time_on(occurrence.day) }
   others = When { day: other_day, time: other.time_on(other_day) }
-  is_reversed = if is_after { own.is_before(others) } else { others.is_before(own) }
-  if not is_reversed { return none }
-  side = if is_after { "after" } else { "before" }
-  Impossible {
-    message: "deadline {deadline.id} is out of order for {days.date_of(occurrence.reference)}: "
-      + "it's due {own.show()}, but has to be {side} deadline {other.id}, "
-      + "which is due {others.show()}",
-  }
+  is_reversed = if stated is :forward { own.is_before(others) } else { others.is_before(own) }
+  if is_reversed { OrderFault { stated, own, other_id: other.id, others } } else { none }
 }
 
 // Plain `due deadline a` has none.
@@ -346,33 +308,5 @@ fn stated_direction(move: Move) -> Direction? {
     :calendar_days(offset, _) if offset < 0 => :backward
     :business_days(direction, _) => direction
     else => none
-  }
-}
-
-// Blames the step that had nowhere to land, which may belong to a deadline that this one follows.
-fn no_date(deadline: Deadline, reference: Day) -> Impossible {
-  var day = reference
-  for step in deadline.steps_for(reference) {
-    day = step.apply(day) else return Impossible {
-      message: "deadline {step.deadline_id} has no date for {days.date_of(reference)}: {step.why_stuck(day)}",
-    }
-  }
-
-  panic("a deadline with no date has a step that can't be taken")
-}
-
-fn long_closure(deadline: Deadline, closure: LongClosure) -> Impossible {
-  step = closure.step
-  var place = "in {step.markets.show()}"
-  if step.deadline_id != deadline.id { place += ", as it follows deadline {step.deadline_id}" }
-  advice = if deadline.is_given_by_date() {
-    "set that recurrence's date by hand with `for`"
-  } else {
-    "leave that recurrence out with `from` or `until`, or set its date by hand with `for`"
-  }
-
-  Impossible {
-    message: "deadline {deadline.id} would pass over more than {max_closed_days} closed days "
-      + "in a row for {days.date_of(closure.reference)}, {place}: {advice}",
   }
 }

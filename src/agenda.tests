@@ -5,6 +5,7 @@ import ./model_closures { Closures }
 import ./model_deadlines { Chain, DateSetByHand, Link, Start, World }
 import ./model_helpers { Refused }
 import ./model_markets { Feast, Kept, Market, Markets, markets_text }
+import ./refusals { Impossible }
 import ./sheet
 import ./words
 

@@ -1,8 +1,9 @@
 // What changed in a year between two editions of the rules.
-import ./agenda { MarketDay, Status, When, Year, is_market_day, lands_in, market_day }
+import ./agenda { MarketDay, Status, Year, is_market_day, lands_in, market_day }
 import ./calendars { Calendar, Hours }
 import ./days { Day, Span, year_span }
 import ./editions { Edition, RecurrenceKey, date_by, is_refused_by }
+import ./when { When }
 
 part changes_terms
 

@@ -96,11 +96,10 @@ pub fn Deadline.time_on(self, day: Day) -> Minute? { (try @time).on(@markets(), 
 
 pub data Occurrence { reference: Day, day: Day }
 
-// The deadline recurs on this reference day, but one of its steps has nowhere to land.
-pub data NoDate { reference: Day }
-
-// The recurrence has a date, but this step passes over too many closed days on the way to it.
-pub data LongClosure { reference: Day, step: Frozen<Step> }
+// The deadline recurs on this reference day, but can't be given a date for it.
+pub type Stranded =
+  | no_date(reference: Day)                     // One of its steps has nowhere to land.
+  | long_closure(reference: Day, Frozen<Step>)  // This step passes over too many closed days.
 
 pub spec fn is_occurrence(deadline: Deadline, reference: Day, day: Day) -> Bool {
   deadline.recurrence.has(reference)
@@ -163,11 +162,11 @@ pub fn Deadline.occurrences(self, span: Span) -> List<Occurrence> {
   proved require span.first <= span.last
 
   // It refuses only for a recurrence that's stranded, with the right reason, and never drops one.
-  claim if fails NoDate { reference } {
+  claim if fails Stranded.no_date(reference) {
     is_stranded(self, span, reference) and has_no_date(self, reference)
   }
 
-  claim if fails LongClosure { reference, .. } {
+  claim if fails Stranded.long_closure(reference, _) {
     is_stranded(self, span, reference) and not has_no_date(self, reference)
   }
 
@@ -263,11 +262,9 @@ pub fn Deadline.departures(self, span: Span) -> List<Occurrence> {
 
 // A missing date outranks a long closure, even one at an earlier step.
 pub fn Deadline.date_for(self, reference: Day) -> Day {
-  claim if fails NoDate { reference: blamed } {
-    blamed == reference and has_no_date(self, reference)
-  }
+  claim if fails Stranded.no_date(blamed) { blamed == reference and has_no_date(self, reference) }
 
-  claim if fails LongClosure { reference: blamed, .. } {
+  claim if fails Stranded.long_closure(blamed, _) {
     blamed == reference and meets_long_closure(self, reference) and not has_no_date(self, reference)
   }
 
@@ -284,14 +281,14 @@ pub fn Deadline.date_for(self, reference: Day) -> Day {
 
     landed = step.apply(day) else {
       proof steps.stays_stuck(chain, reference, at + 1)
-      fail NoDate { reference }
+      fail Stranded.no_date(reference)
     }
 
     if too_far is none and step.passes_long_closure(day, landed) { too_far = step }
     day = landed
   }
 
-  if too_far is some(step) { fail LongClosure { reference, step } }
+  if too_far is some(step) { fail Stranded.long_closure(reference, step) }
   day
 }
 

@@ -45,7 +45,7 @@ test "a date is found however many years it is from its reference day" {
 
 test "a recurrence with no date is refused, and not dropped" {
   late = deadline(:monthly(1), :nth_business_day(21))
-  expect late.occurrences(year_span(2027)) fails NoDate { .. }
+  expect late.occurrences(year_span(2027)) fails :no_date(_)
 }
 
 // Its first step has no date in the month of the strike, and its second goes `offset` days further.
@@ -70,7 +70,7 @@ test "a recurrence with no date doesn't refuse a year that another rules it out 
 
 test "a recurrence with no date refuses its own year, and one that it might have landed in" {
   (month, offset) = each(("2026-11", 70), ("2028-02", -65), ("2027-12", 400), ("2027-01", -400))
-  expect around_strike(month, offset).occurrences(year_span(2027)) fails NoDate { .. }
+  expect around_strike(month, offset).occurrences(year_span(2027)) fails :no_date(_)
 }
 
 test "a missing date refuses just its own year, and those that it could have landed in" (
@@ -79,7 +79,7 @@ test "a missing date refuses just its own year, and those that it could have lan
   model = MissingDates.drawn(seed)
   last = rulebook.load(rules(model.text())).deadlines[0]
   expected = model.dates() catch Refused(_) {
-    expect last.occurrences(year_span(2027)) fails NoDate { .. }
+    expect last.occurrences(year_span(2027)) fails :no_date(_)
     return
   }
 
@@ -104,9 +104,7 @@ test "a set date is in the year where it lands, however far that is from its ref
 
 test "a set date that's closed refuses its own year and its reference day's, and no other" {
   closed = with_set_date("2026-12-31", "2029-01-01")
-  for year in [2026, 2029] {
-    expect closed.occurrences(year_span(year)) fails NoDate { .. }
-  }
+  for year in [2026, 2029] { expect closed.occurrences(year_span(year)) fails :no_date(_) }
 
   expect closed.occurrences(year_span(2027)) == [due("2027-12-31", "2027-12-31")]
 }

@@ -1,12 +1,12 @@
 // One edition of the rules, for a year that it can meet, arranged so that it can be compared with
 // another by id.
-import ./agenda {
-  Agenda, When, Year, cant_be_published, is_listed, lands_in, published_date, when_due,
-}
+import ./agenda { Agenda, Year, cant_be_published, is_listed, lands_in, published_date, when_due }
 import ./calendars { Calendar, Hours }
 import ./days { Day, year_span }
 import ./deadlines { Deadline }
+import ./refusals
 import ./rulebook { Participant, Rulebook }
+import ./when { When }
 
 // What matches a recurrence with itself in another edition.
 pub data RecurrenceKey { id: Text, reference: Day }
@@ -81,5 +81,5 @@ pub fn Edition.when_published(self, key: RecurrenceKey) -> When? {
   claim result == date_by(@deadlines, key)
 
   if (try @deadlines.get(key.id)).is_cut_off(key.reference) { return none }
-  @when_due(key) catch agenda.Impossible(_) { none }
+  @when_due(key) catch refusals.Impossible(_) { none }
 }

@@ -9,6 +9,7 @@ import ./definitions { Source, max_likely_days }
 import ./editions { Edition }
 import ./notices
 import ./publication
+import ./refusals
 import ./reports
 import ./rulebook { Rulebook }
 import ./words
@@ -166,7 +167,7 @@ fn main() -> u8 {
   run(command) catch failure {
     return match failure {
       words.Mistake(mistake) => report(rules_refused, mistake.show())
-      agenda.Impossible(impossible) => report(rules_refused, impossible.message)
+      refusals.Impossible(impossible) => report(rules_refused, impossible.message)
       EarlierRefused(refusal) => report(rules_refused, "earlier edition: {refusal.reason}")
       io.Error(reason) => report(unreadable_input, "{reason}")
       WrongArgument(wrong) => report(wrong_argument, wrong.message)

@@ -5,6 +5,7 @@ import ./helpers { rules }
 import ./model_deadlines { DateSetByHand, Entry, Named, World }
 import ./model_helpers { Refused, clock, date, plus, show }
 import ./model_notices { Revision }
+import ./refusals
 import ./rulebook
 
 fn cells(row: Str) -> List<Text> { row.split('|').map(cell => copy cell) }
@@ -198,7 +199,7 @@ fn notices_of(revision: Revision, year: agenda.Year) -> List<Document> {
 fn check_notices(revision: Revision) {
   for year in [2027, 2028] {
     revision.check(year) catch Refused(_) {
-      expect notices_of(revision, year) fails agenda.Impossible { .. }
+      expect notices_of(revision, year) fails refusals.Impossible { .. }
       continue
     }
 
