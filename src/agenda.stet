@@ -1,13 +1,14 @@
 // A year, worked out day by day. All of an edition's files are written from this one value, so no
 // two of them can disagree.
-import ./business { Direction }
-import ./calendars { Calendar, Hours, Minute, are_trading, is_trading }
+import ./calendars { Calendar, Hours, Minute, is_trading }
 import ./days { Day, Span, year_span }
 import ./deadlines { Deadline, Occurrence, drops_none, is_departure, is_occurrence, is_stranded }
-import ./refusals { OrderFault }
+import ./recurrences {
+  cant_be_scheduled, check_schedulable, has_no_time, is_out_of_order, order_fault, published_date,
+}
+import ./refusals
 import ./rulebook { Participant, Rulebook }
 import ./shifts { Shift, are_its_shifts }
-import ./steps { Move, destination, follow }
 import ./when { When }
 
 part agenda_terms
@@ -80,7 +81,7 @@ pub fn Agenda.new(book: Rulebook, year: Year) -> Agenda {
     are_departures(result.elsewhere, book.deadlines, year_span(year))
   }
 
-  // It agrees with `when_due`, which is asked about one recurrence at a time.
+  // It agrees with `recurrences.when_due`, which is asked about one recurrence at a time.
   claim if succeeds {
     every id: Text {
       every reference: Day {
@@ -240,31 +241,6 @@ fn schedule(deadline: Frozen<Deadline>, occurrence: Occurrence) -> Due {
   Due(deadline, occurrence)
 }
 
-fn check_schedulable(deadline: Deadline, occurrence: Occurrence) {
-  proved require is_occurrence(deadline, occurrence.reference, occurrence.day)
-  claim fails == cant_be_scheduled(deadline, occurrence)
-
-  if deadline.time is not none and deadline.time_on(occurrence.day) is none {
-    fail refusals.no_shared_hours(deadline, occurrence.day)
-  }
-
-  if order_fault(deadline, occurrence) is some(fault) {
-    fail refusals.out_of_order(deadline, occurrence.reference, fault)
-  }
-}
-
-// When one recurrence is due, whichever year that's in. It's none if the deadline doesn't recur on
-// this reference day, and refused if its date can't be published.
-pub fn when_due(deadline: Deadline, reference: Day) -> When? {
-  claim fails == cant_be_published(deadline, reference)
-  claim if succeeds { result == published_date(deadline, reference) }
-
-  if not deadline.recurrence.has(reference) { return none }
-  day = deadline.date_for(reference) catch why { fail refusals.stranded(deadline, why) }
-  check_schedulable(deadline, Occurrence { reference, day })
-  When { day, time: deadline.time_on(day) }
-}
-
 fn Due.new(deadline: Frozen<Deadline>, occurrence: Occurrence) -> Due {
   claim identical(result.deadline, deadline)
     and result.occurrence == occurrence
@@ -273,40 +249,4 @@ fn Due.new(deadline: Frozen<Deadline>, occurrence: Occurrence) -> Due {
 
   time = deadline.time_on(occurrence.day)
   Due { deadline, occurrence, time, shifts: shifts.shifts_of(deadline.value, occurrence) }
-}
-
-fn order_fault(deadline: Deadline, occurrence: Occurrence) -> OrderFault? {
-  proved require is_occurrence(deadline, occurrence.reference, occurrence.day)
-  claim (result is not none) == is_out_of_order(deadline, occurrence)
-
-  other = deadline.depends_on else return none
-  chain = deadline.steps_for(occurrence.reference)
-  taken = chain[chain.size - 1].move
-
-  // A count of business days always ends on its stated side.
-  if taken is :business_days(_, _) { return none }
-  stated = try stated_direction(deadline.steps[deadline.steps.size - 1].move)
-
-  // Only a deadline that's set by hand can have a date when the other has none.
-  others_steps = if taken is :set_by_hand(_) {
-    other.steps_for(occurrence.reference)[..]
-  } else {
-    chain[..chain.size - 1]
-  }
-
-  other_day = try follow(others_steps, occurrence.reference)
-  own = When { day: occurrence.day, time: deadline.time_on(occurrence.day) }
-  others = When { day: other_day, time: other.time_on(other_day) }
-  is_reversed = if stated is :forward { own.is_before(others) } else { others.is_before(own) }
-  if is_reversed { OrderFault { stated, own, other_id: other.id, others } } else { none }
-}
-
-// Plain `due deadline a` has none.
-fn stated_direction(move: Move) -> Direction? {
-  match move {
-    :calendar_days(offset, _) if offset > 0 => :forward
-    :calendar_days(offset, _) if offset < 0 => :backward
-    :business_days(direction, _) => direction
-    else => none
-  }
 }

@@ -1,9 +1,10 @@
 // One edition of the rules, for a year that it can meet, arranged so that it can be compared with
 // another by id.
-import ./agenda { Agenda, Year, cant_be_published, is_listed, lands_in, published_date, when_due }
+import ./agenda { Agenda, Year, is_listed, lands_in }
 import ./calendars { Calendar, Hours }
 import ./days { Day, year_span }
 import ./deadlines { Deadline }
+import ./recurrences { cant_be_published, published_date, when_due }
 import ./refusals
 import ./rulebook { Participant, Rulebook }
 import ./when { When }

@@ -1,6 +1,5 @@
 // Links definitions together, and refuses those that are circular or name something unknown.
 import graph
-import ./agenda
 import ./calendars { Calendar, Markets, Occasion }
 import ./day_index { DayIndex }
 import ./days { Day, Weekday, date_of }
@@ -9,6 +8,7 @@ import ./definitions {
   CalendarDefinition, DeadlineDefinition, Definitions, ParticipantDefinition, References, SetDate,
   Source,
 }
+import ./recurrences
 import ./steps { Move, SetDay, Step, destination, month_to_stay_in }
 import ./words
 

@@ -100,7 +100,7 @@ pub proof fn set_date_is_kept(
         and if month_marked(deadline, reference) is some(month) { month.has(day) })
   }
 
-  claim if agenda.published_date(deadline, reference) is some(due) { due.day == set.day }
+  claim if recurrences.published_date(deadline, reference) is some(due) { due.day == set.day }
   claim not deadlines.meets_long_closure(deadline, reference)
 }
 
