@@ -28,6 +28,18 @@ pub data Due {
   is_out_of_order: Bool = false,  // Only one that lands in another year can be.
 }
 
+fn Due.new(deadline: Frozen<Deadline>, occurrence: Occurrence) -> Due {
+  claim identical(result.deadline, deadline)
+    and result.occurrence == occurrence
+    and is_timed_and_marked(result)
+    and not result.is_out_of_order
+
+  time = deadline.time_on(occurrence.day)
+  Due { deadline, occurrence, time, shifts: shifts.shifts_of(deadline.value, occurrence) }
+}
+
+pub fn Due.when(self) -> When { When { day: @occurrence.day, time: @time } }
+
 // What's due is in order of time, and ends with whatever has no time.
 pub data AgendaDay { day: Day, markets: List<MarketDay>, due: List<Due> = [] }
 
@@ -103,7 +115,7 @@ pub fn Agenda.new(book: Rulebook, year: Year) -> Agenda {
     enter(edit pages, deadline, span)
   }
 
-  for edit page in pages { page.due.sort_by(due => due.place_in_day()) }
+  for edit page in pages { page.due.sort_by(due => due.when().place()) }
   prove every id: Text {
     every reference: Day {
       is_listed(pages, id, reference) == is_published_in(book.deadlines, id, reference, year)
@@ -114,8 +126,6 @@ pub fn Agenda.new(book: Rulebook, year: Year) -> Agenda {
 
   Agenda { year, days: pages, elsewhere: landing_elsewhere(book.deadlines, span) }
 }
-
-fn Due.place_in_day(self) -> Int { @time else (24 * 60) }
 
 fn landing_elsewhere(all: [Frozen<Deadline>], span: Span) -> List<Due> {
   proved require every deadline in all { drops_none(deadline.value, span) }
@@ -128,7 +138,7 @@ fn landing_elsewhere(all: [Frozen<Deadline>], span: Span) -> List<Due> {
     listed.append(deadline.departures(span).map(occurrence => departure(deadline, occurrence)))
   }
 
-  listed.sorted_by(due => (due.occurrence.day, due.place_in_day()))
+  listed.sorted_by(due => due.when().place())
 }
 
 fn departure(deadline: Frozen<Deadline>, occurrence: Occurrence) -> Due {
@@ -239,14 +249,4 @@ fn schedule(deadline: Frozen<Deadline>, occurrence: Occurrence) -> Due {
 
   check_schedulable(deadline.value, occurrence)
   Due(deadline, occurrence)
-}
-
-fn Due.new(deadline: Frozen<Deadline>, occurrence: Occurrence) -> Due {
-  claim identical(result.deadline, deadline)
-    and result.occurrence == occurrence
-    and is_timed_and_marked(result)
-    and not result.is_out_of_order
-
-  time = deadline.time_on(occurrence.day)
-  Due { deadline, occurrence, time, shifts: shifts.shifts_of(deadline.value, occurrence) }
 }

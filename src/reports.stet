@@ -49,10 +49,9 @@ fn explanation_entries(year: Agenda) -> List<Text> {
 }
 
 fn explanation(due: Due) -> Text {
-  time = if due.time is some(minute) { " {show_time(minute)}" } else { "" }
   warning = if due.is_out_of_order { " (out of order)" } else { "" }
   lines = shifts.explain(due.deadline.value, due.occurrence)
-  "\n{show(due.occurrence.day)}{time}  {name(due)}: {shift_labels(due)}{warning}\n{indented(lines)}"
+  "\n{due.when().show()}  {name(due)}: {shift_labels(due)}{warning}\n{indented(lines)}"
 }
 
 pub fn heading(title: Str, year: Year) -> Text { "{title}, {year} (Brasília time)\n" }
