@@ -34,14 +34,18 @@ def weekly(first, last):
     return ";".join(f'holiday "Shut" every {day} from {first:04} until {last:04}' for day in days)
 
 
+def check_alike(name, run, usual):
+    assert run.stdout == usual.stdout, f"{name}: the output differs"
+    seconds = f"{run.seconds:.1f} s, against {usual.seconds:.1f} s"
+    assert run.seconds < 2 * usual.seconds + 0.5, f"{name}: {seconds}"
+
+
 def check(command, brief, lasting):
     """A lasting closure gets the same answer as one of decades, and about as soon."""
     write("brief", brief)
     write("lasting", lasting)
     usual, run = (run_timed([*command.split(), MARKETS, file]) for file in ("brief", "lasting"))
-    name = f"{command} with {lasting[:70]} ... {lasting[-90:]}"
-    assert run.stdout == usual.stdout, f"{name}: the output differs"
-    assert run.seconds < 2 * usual.seconds + 0.5, f"{name}: {run.seconds:.1f} s, against {usual.seconds:.1f} s"
+    check_alike(f"{command} with {lasting[:70]} ... {lasting[-90:]}", run, usual)
 
 
 def check_prompt(command, exit_code, expected=""):
@@ -116,3 +120,19 @@ december = "calendars x; due 20 business days after 2029-12-01 to 2029-12-31"
 write("closing", rules(weekly(2030, 9000), december, 50))
 write("reopened", rules("", december, 50))
 check_prompt("changes 2030 reopened --was closing", 0, "R [d49] for 2029-12-31: Mon 2030-01-28")
+
+
+def notice_since_monthly_closure(last_year):
+    """No leap crosses this closure, so the notice is prompt only if it stops at the 91st closed day."""
+    closure = ";".join(f'holiday "Shut" day {day} from 2030 until {last_year}' for day in range(1, 32))
+    write("closing", rules(closure, december, 1))
+    write("reopened", rules("", december, 1))
+    return run_timed("changes 2030 reopened --was closing".split())
+
+
+usual, run = notice_since_monthly_closure(2031), notice_since_monthly_closure(9000)
+check_alike("a notice since a closure by monthly holidays", run, usual)
+assert run.stdout.count("Shut) -> open\n") == 261  # Every weekday of 2030.
+new = run.stdout.partition("\nNew:\n")[2].splitlines()
+assert len(new) == 28 and new[0] == "  R [d0] for 2029-12-04: Tue 2030-01-01", new
+assert new[-1] == "  R [d0] for 2029-12-31: Mon 2030-01-28", new
