@@ -50,31 +50,6 @@ pub fn last_open(markets: Markets, first: Day, last: Day) -> Day? {
   none
 }
 
-// No count or move may pass over more closed days in a row than this.
-pub const max_closed_days = 90
-
-pub spec fn begins_long_closure(markets: Markets, first: Day) -> Bool {
-  every day: Day {
-    if first <= day <= first + 90 { not markets.is_open(day) }
-  }
-}
-
-// Whether too many days in a row are closed, from `first` to `last`.
-pub fn has_long_closure(markets: Markets, first: Day, last: Day) -> Bool {
-  claim never panics
-  claim result == any day: Day {
-    first <= day <= last - 90 and begins_long_closure(markets, day)
-  }
-
-  var from: Boundary = first
-  while from + max_closed_days <= last {
-    open = last_open(markets, from, from + max_closed_days) else return true
-    from = open + 1
-  }
-
-  false
-}
-
 // How many open days there have ever been before this day. So the difference between two of these
 // is the number of open days from the earlier day up to the later.
 pub spec fn open_before(markets: Markets, day: Int) -> Int {
@@ -148,52 +123,6 @@ pub fn count_backward(markets: Markets, start: Day, count: Count) -> Day? {
 }
 
 pub type Direction = forward | backward
-
-// Whether a search from `first` meets a long closure before it has found `count` open days. It
-// looks no further into the closure than it has to.
-pub fn is_cut_off(markets: Markets, first: Int, direction: Direction, count: Count) -> Bool {
-  claim if result {
-    any day: Day {
-      begins_long_closure(markets, day) and match direction {
-        :forward =>
-          first <= day and open_before(markets, day + 91) - open_before(markets, first) < count
-        :backward =>
-          day + 90 <= first and open_before(markets, first + 1) - open_before(markets, day) < count
-      }
-    }
-  }
-
-  var next = first, found = 0, closed = 0
-  while found < count {
-    invariant 0 <= closed <= 90 and (next == first or first_day <= first <= last_day)
-    invariant match direction {
-      :forward => first + closed <= next
-        and found == open_before(markets, next) - open_before(markets, first)
-        and every day: Day {
-          if next - closed <= day < next { not markets.is_open(day) }
-        }
-      :backward => next <= first - closed
-        and found == open_before(markets, first + 1) - open_before(markets, next + 1)
-        and every day: Day {
-          if next < day <= next + closed { not markets.is_open(day) }
-        }
-    }
-
-    day = Day.of(next) else return false
-    if markets.is_open(day) {
-      found += 1
-      closed = 0
-    } else {
-      closed += 1
-    }
-
-    if closed > max_closed_days { return true }
-
-    next += if direction is :forward { 1 } else { -1 }
-  }
-
-  false
-}
 
 // What a deadline does when it falls on a closed day.
 pub data Roll { direction: Direction, within_month: Bool = false }

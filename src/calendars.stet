@@ -183,7 +183,7 @@ pub fn Markets.is_open(self, day: Day) -> Bool {
 }
 
 // Closed days around this one, found from the rules for its week and not a day at a time. It may
-// find only part of the closure, or none of it.
+// find only part of the closure, or none of it. This is the leap that long_closures.stet describes.
 pub fn Markets.closure_around(self, day: Day) -> Span? {
   claim never panics
   claim if result is some(closure) {

@@ -6,8 +6,9 @@
 import ./business { first_open }
 import ./calendars { Markets, Minute, are_trading }
 import ./days { Boundary, Day, Span }
+import ./long_closures { goes_too_far, passes_long_closure }
 import ./patterns { Pattern, Years }
-import ./steps { Step, destination, first_to_reach, follow, goes_too_far, limit_of }
+import ./steps { Step, destination, first_to_reach, follow, limit_of }
 
 pub type Recurrence = on(Pattern) | business_days(Markets, Years)
 
@@ -284,37 +285,12 @@ pub fn Deadline.date_for(self, reference: Day) -> Day {
       fail Stranded.no_date(reference)
     }
 
-    if too_far is none and step.passes_long_closure(day, landed) { too_far = step }
+    if too_far is none and passes_long_closure(step.value, day, landed) { too_far = step }
     day = landed
   }
 
   if too_far is some(step) { fail Stranded.long_closure(reference, step) }
   day
-}
-
-// A quick way to rule a recurrence out. To give the reason, `date_for` has to cross the closure.
-pub fn Deadline.is_cut_off(self, reference: Day) -> Bool {
-  claim if result {
-    has_no_date(self, reference) or meets_long_closure(self, reference)
-  }
-
-  chain = @steps_for(reference)
-  var day = reference
-  for at, step in chain {
-    invariant destination(chain[..at], reference) == day
-
-    if step.is_cut_off(day) {
-      prove if step.apply(day) is none { has_no_date(self, reference) } by {
-        steps.stays_stuck(chain, reference, at + 1)
-      }
-
-      return true
-    }
-
-    day = step.apply(day) else return false
-  }
-
-  false
 }
 
 // The days from `first` up to, but not including, `end`.

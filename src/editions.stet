@@ -4,8 +4,7 @@ import ./agenda { Agenda, Year, is_listed, lands_in }
 import ./calendars { Calendar, Hours }
 import ./days { Day, year_span }
 import ./deadlines { Deadline }
-import ./recurrences { cant_be_published, published_date, when_due }
-import ./refusals
+import ./recurrences { cant_be_published, published_date, when_due, when_published }
 import ./rulebook { Participant, Rulebook }
 import ./when { When }
 
@@ -81,6 +80,5 @@ pub fn Edition.when_due(self, key: RecurrenceKey) -> When? {
 pub fn Edition.when_published(self, key: RecurrenceKey) -> When? {
   claim result == date_by(@deadlines, key)
 
-  if (try @deadlines.get(key.id)).is_cut_off(key.reference) { return none }
-  @when_due(key) catch refusals.Impossible(_) { none }
+  when_published((try @deadlines.get(key.id)).value, key.reference)
 }

@@ -3,7 +3,8 @@
 import ./business { Direction }
 import ./calendars { Minute, are_trading }
 import ./days { Day }
-import ./deadlines { Deadline, Occurrence, is_occurrence }
+import ./deadlines { Deadline, Occurrence, has_no_date, is_occurrence, meets_long_closure }
+import ./long_closures { heads_into_long_closure }
 import ./refusals { OrderFault }
 import ./steps { Move, destination, follow }
 import ./when { When }
@@ -20,6 +21,41 @@ pub fn when_due(deadline: Deadline, reference: Day) -> When? {
   day = deadline.date_for(reference) catch why { fail refusals.stranded(deadline, why) }
   check_schedulable(deadline, Occurrence { reference, day })
   When { day, time: deadline.time_on(day) }
+}
+
+// The same, except that a date that can't be published counts as none.
+pub fn when_published(deadline: Deadline, reference: Day) -> When? {
+  claim result == published_date(deadline, reference)
+
+  // This changes no answer. It saves `when_due` from crossing a closure a day at a time, just to
+  // word a refusal that nobody would read (see long_closures.stet).
+  if is_plainly_stranded(deadline, reference) { return none }
+  when_due(deadline, reference) catch refusals.Impossible(_) { none }
+}
+
+// Whether the look-ahead rules a recurrence out, at any of its steps.
+fn is_plainly_stranded(deadline: Deadline, reference: Day) -> Bool {
+  claim if result {
+    has_no_date(deadline, reference) or meets_long_closure(deadline, reference)
+  }
+
+  chain = deadline.steps_for(reference)
+  var day = reference
+  for at, step in chain {
+    invariant destination(chain[..at], reference) == day
+
+    if heads_into_long_closure(step.value, day) {
+      prove if step.apply(day) is none { has_no_date(deadline, reference) } by {
+        steps.stays_stuck(chain, reference, at + 1)
+      }
+
+      return true
+    }
+
+    day = step.apply(day) else return false
+  }
+
+  false
 }
 
 // A recurrence that has its date also needs a time there, and has to be in order.

@@ -13,7 +13,7 @@ pub spec fn published_date(deadline: Deadline, reference: Day) -> When? {
 pub spec fn cant_be_published(deadline: Deadline, reference: Day) -> Bool {
   if not deadline.recurrence.has(reference) { return false }
   day = destination(deadline.steps_for(reference), reference) else return true
-  deadlines.meets_long_closure(deadline, reference)
+  meets_long_closure(deadline, reference)
     or cant_be_scheduled(deadline, Occurrence { reference, day })
 }
 

@@ -1,7 +1,8 @@
 // The wording of each reason why a year can't be met.
-import ./business { Direction, max_closed_days }
+import ./business { Direction }
 import ./days { Day, date_of, show }
 import ./deadlines { Deadline, Stranded }
+import ./long_closures { max_closed_days }
 import ./steps { Step }
 import ./when { When }
 

@@ -1,8 +1,5 @@
 // The steps that lead from a recurring day to a deadline's date.
-import ./business {
-  Count, Direction, Roll, begins_long_closure, count_backward, count_forward, first_open,
-  has_long_closure, last_open,
-}
+import ./business { Count, Direction, Roll, count_backward, count_forward, first_open, last_open }
 import ./calendars { Markets }
 import ./days { Boundary, Day, month_of, month_span }
 import ./patterns { Offset }
@@ -74,55 +71,6 @@ spec fn is_as_stated(step: Step, day: Day, landed: Day) -> Bool {
 // How many there are from `first` to `last`, including both.
 spec fn open_days(markets: Markets, first: Int, last: Int) -> Int {
   business.open_before(markets, last + 1) - business.open_before(markets, first)
-}
-
-// A move includes the day that it fell on, and a count leaves out the day that it starts from.
-pub fn Step.passes_long_closure(self, start: Day, landed: Day) -> Bool {
-  proved require @apply(start) == landed
-  claim never panics
-  claim result == goes_too_far(self, start, landed)
-
-  match @move {
-    :calendar_days(offset, _) => {
-      fell_on = start + offset
-      prove if fell_on + 90 < landed { begins_long_closure(@markets, fell_on) }
-      prove if landed + 90 < fell_on { begins_long_closure(@markets, landed + 1) }
-      (landed - fell_on).abs() > business.max_closed_days
-    }
-    :business_days(:forward, _) => has_long_closure(@markets, start + 1, landed)
-    :business_days(:backward, _) => has_long_closure(@markets, landed, start - 1)
-    :nth_business_day(_) | :last_business_day | :set_by_hand(_) => false
-  }
-}
-
-// Sees a long closure coming, without the cost of crossing it.
-pub fn Step.is_cut_off(self, start: Day) -> Bool {
-  claim if result and @apply(start) is some(landed) { goes_too_far(self, start, landed) }
-
-  match @move {
-    :calendar_days(offset, roll) =>
-      not roll.within_month and business.is_cut_off(@markets, start + offset, roll.direction, 1)
-    :business_days(:forward, count) => business.is_cut_off(@markets, start + 1, :forward, count)
-    :business_days(:backward, count) => business.is_cut_off(@markets, start - 1, :backward, count)
-    :nth_business_day(_) | :last_business_day | :set_by_hand(_) => false
-  }
-}
-
-// There are 91 closed days in a row, and it passes over both ends of them.
-pub spec fn goes_too_far(step: Step, start: Day, landed: Day) -> Bool {
-  any first: Day {
-    begins_long_closure(step.markets, first)
-      and passes_over(step.move, start, landed, first)
-      and passes_over(step.move, start, landed, first + 90)
-  }
-}
-
-spec fn passes_over(move: Move, start: Day, landed: Day, day: Int) -> Bool {
-  if move is :calendar_days(offset, _) {
-    return start + offset <= day < landed or landed < day <= start + offset
-  }
-
-  move is not :set_by_hand(_) and (start < day < landed or landed < day < start)
 }
 
 // A day of the month that the step has to land in, if it's held to one.
