@@ -6,7 +6,7 @@ import ./model_helpers { Refused }
 import ./model_missing_dates { MissingDates }
 import ./patterns { Shape }
 import ./rulebook
-import ./steps { Move, SetDay }
+import ./steps { Move, SetDate }
 
 fn deadline(shape: Shape, move: Move) -> Deadline {
   markets = markets_of([closed_on("br", ["2027-01-01", "2029-01-01"])])
@@ -89,7 +89,7 @@ test "a missing date refuses just its own year, and those that it could have lan
 // It's due on 31 December, except for this one reference day.
 fn with_set_date(reference: Str, date: Str) -> Deadline {
   usual = deadline(:yearly(12, 31), :calendar_days(0, Roll { direction: :forward }))
-  set = Frozen.of(Step { ..usual.steps[0].value, move: :set_by_hand(SetDay { day: day(date) }) })
+  set = Frozen.of(Step { ..usual.steps[0].value, move: :set_by_hand(SetDate { day: day(date) }) })
   Deadline { ..usual, set_steps: Map.of_pairs([(day(reference), [set])]) }
 }
 

@@ -20,12 +20,12 @@ pub data CalendarDefinition { calendar: Calendar, holidays_from: References }
 pub type Anchor = on(Pattern) | every_business_day(Years) | deadline(id: Text, Years)
 
 // A line such as `for 2027-07-31 due 2027-07-30`.
-pub data SetDate { place: Place, reference: Day, day: Day }
+pub data ForLine { place: Place, reference: Day, day: Day }
 
 // Two dates that are further apart than this may have a mistyped year.
 pub const max_likely_days = 180
 
-pub fn SetDate.is_distant(self) -> Bool { (@day - @reference).abs() > max_likely_days }
+pub fn ForLine.is_distant(self) -> Bool { (@day - @reference).abs() > max_likely_days }
 
 pub data DeadlineDefinition {
   place: Place,
@@ -35,8 +35,8 @@ pub data DeadlineDefinition {
   anchor: Anchor,
   moves: List<Move>,
   time: DueTime?,
-  set_dates: Map<Day, SetDate>,  // By reference day.
-  for_lines: List<SetDate>,      // The same, as they were written, with any repeats.
+  set_dates: Map<Day, ForLine>,  // By reference day.
+  for_lines: List<ForLine>,      // The same, as they were written, with any repeats.
 } where moves.size > 0 and (anchor is not :deadline(_, _) or moves.size == 1)
 
 pub data ParticipantDefinition { title: Text, calendars: References, deadlines: References }
@@ -212,7 +212,7 @@ fn read_deadline(edit block: Block) -> DeadlineDefinition {
   due = block.required("due", read_due)
   roll = block.optional("if closed", read_roll)
   time = block.optional("at", read_time)
-  for_lines = block.repeated("for", read_set_date)
+  for_lines = block.repeated("for", read_for_line)
   DeadlineDefinition {
     place: block.heading.place,
     id: block.id,
@@ -226,14 +226,14 @@ fn read_deadline(edit block: Block) -> DeadlineDefinition {
   }
 }
 
-fn read_set_date(edit line: Line) -> SetDate {
+fn read_for_line(edit line: Line) -> ForLine {
   reference = phrases.read_date(edit line)
   if not line.eat("due") { fail line.expected("`due`") }
   day = phrases.read_date(edit line)
-  SetDate { place: line.place, reference, day }
+  ForLine { place: line.place, reference, day }
 }
 
-fn by_reference(id: Str, lines: [SetDate]) -> Map<Day, SetDate> {
+fn by_reference(id: Str, lines: [ForLine]) -> Map<Day, ForLine> {
   // No line is lost or invented, and only two different dates for one reference day are refused.
   claim fails == any one in lines {
     any other in lines { one.reference == other.reference and one.day != other.day }
@@ -245,7 +245,7 @@ fn by_reference(id: Str, lines: [SetDate]) -> Map<Day, SetDate> {
     }) and every reference, kept in result { kept.reference == reference and lines.has(kept) }
   }
 
-  var dates = Map<Day, SetDate>()
+  var dates = Map<Day, ForLine>()
   for set in lines {
     if dates.get_or_insert(set.reference, set).day != set.day {
       fail set.place.mistake("deadline {id} has more than one date for {date_of(set.reference)}")

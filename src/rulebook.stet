@@ -5,11 +5,11 @@ import ./day_index { DayIndex }
 import ./days { Day, Weekday, date_of }
 import ./deadlines { Deadline, Recurrence, is_occurrence }
 import ./definitions {
-  CalendarDefinition, DeadlineDefinition, Definitions, ParticipantDefinition, References, SetDate,
+  CalendarDefinition, DeadlineDefinition, Definitions, ParticipantDefinition, References, ForLine,
   Source,
 }
 import ./recurrences
-import ./steps { Move, SetDay, Step, destination, month_to_stay_in }
+import ./steps { Move, SetDate, Step, destination, month_to_stay_in }
 import ./words
 
 part rulebook_terms, proofs/rulebook
@@ -21,7 +21,7 @@ pub data Rulebook {
   calendars: List<Frozen<Calendar>>,
   deadlines: List<Frozen<Deadline>>,
   participants: List<Participant>,
-  for_lines: List<SetDate>,
+  for_lines: List<ForLine>,
 } where calendars.size > 0
 
 pub fn Rulebook.has_participant(self, id: Str) -> Bool {
@@ -323,7 +323,7 @@ fn inherited_set_steps(
   inherited
 }
 
-fn with_set_dates(usual: Deadline, dates: Map<Day, SetDate>) -> Deadline {
+fn with_set_dates(usual: Deadline, dates: Map<Day, ForLine>) -> Deadline {
   claim fails == any reference, _ in dates { not usual.recurrence.has(reference) }
   claim if succeeds {
     identical(result, Deadline { ..usual, set_steps: result.set_steps })
@@ -351,7 +351,7 @@ fn with_set_dates(usual: Deadline, dates: Map<Day, SetDate>) -> Deadline {
     }
 
     month = month_to_stay_in(usual.steps_for(reference), reference)
-    move: Move = :set_by_hand(SetDay { day: set.day, month })
+    move: Move = :set_by_hand(SetDate { day: set.day, month })
     set_steps[reference] = [
       Frozen.of(Step { deadline_id: usual.id, markets: usual.markets(), move }),
     ]

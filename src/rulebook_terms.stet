@@ -89,7 +89,7 @@ pub proof fn set_date_is_kept(
   calendar_called: fn(Text) -> Frozen<Calendar>?,
   deadline_called: fn(Text) -> Frozen<Deadline>?,
   reference: Day,
-  set: SetDate,
+  set: ForLine,
 ) {
   require is_as_written(deadline, definition, calendar_called, deadline_called)
   require definition.set_dates.get(reference) == set
@@ -178,7 +178,7 @@ spec fn is_set_to(deadline: Deadline, reference: Day, day: Day, month: days.Span
   deadline.recurrence.has(reference)
     and deadline.set_steps.get(reference) is some([step])
     and step.deadline_id == deadline.id
-    and step.move == :set_by_hand(SetDay { day, month })
+    and step.move == :set_by_hand(SetDate { day, month })
 }
 
 spec fn has_no_line(deadline: Deadline, reference: Day) -> Bool {

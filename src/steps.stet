@@ -11,12 +11,12 @@ pub type Move =
   | business_days(Direction, Count)
   | nth_business_day(Count)  // This and the next are days of the month that the step starts in.
   | last_business_day
-  | set_by_hand(SetDay)  // It lands there, wherever it starts, and never moves.
+  | set_by_hand(SetDate)  // It lands there, wherever it starts, and never moves.
 
 // The month is the one that the deadline has to stay within, if it's marked so.
-pub data SetDay { day: Day, month: days.Span? = none }
+pub data SetDate { day: Day, month: days.Span? = none }
 
-fn SetDay.leaves_month(self) -> Bool { @month is some(month) and not month.has(@day) }
+fn SetDate.leaves_month(self) -> Bool { @month is some(month) and not month.has(@day) }
 
 pub data Step {
   deadline_id: Text,  // The deadline whose definition has this step.

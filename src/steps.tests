@@ -27,7 +27,7 @@ test "a chain with a step that can't be taken leads nowhere" {
 
 test "a step that's set by hand lands on its day from anywhere, unless that's closed" {
   start = day(each("2020-01-01", "2027-07-30", "2040-12-31"))
-  set: Move = :set_by_hand(SetDay { day: day("2027-07-30") })
+  set: Move = :set_by_hand(SetDate { day: day("2027-07-30") })
   expect step(set).apply(start) == day("2027-07-30")
   expect step(set, ["2027-07-30"]).apply(start) is none
   expect step(set, ["2027-07-30"]).why_stuck(start)
