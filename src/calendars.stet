@@ -121,15 +121,6 @@ fn Calendar.closed_weekly(self, day: Day) -> Span? {
 
 fn longest(spans: [Span]) -> Span? { spans.max_by(span => span.last - span.first) }
 
-// Its holidays are a list of dates, and none falls in the span. One that's only observed there is
-// no sign that the list covers the span.
-pub fn Calendar.is_unlisted_in(self, span: Span) -> Bool {
-  not @holidays.items.is_empty() and @holidays.items.all(holiday => {
-    holiday.pattern.shape is :dates(listed)
-      and (listed.last < span.first or span.last < listed.first)
-  })
-}
-
 // Every reason why the day is closed.
 pub fn Calendar.closures(self, day: Day) -> List<Text> {
   var reasons = @holidays.near(day).filter_map(holiday => holiday.name_on(day))

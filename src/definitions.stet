@@ -22,11 +22,6 @@ pub type Anchor = on(Pattern) | every_business_day(Years) | deadline(id: Text, Y
 // A line such as `for 2027-07-31 due 2027-07-30`.
 pub data ForLine { place: Place, reference: Day, day: Day }
 
-// Two dates that are further apart than this may have a mistyped year.
-pub const max_likely_days = 180
-
-pub fn ForLine.is_distant(self) -> Bool { (@day - @reference).abs() > max_likely_days }
-
 pub data DeadlineDefinition {
   place: Place,
   id: Text,

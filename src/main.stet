@@ -4,14 +4,14 @@ import io
 import system
 import ./agenda { Agenda, Year }
 import ./changes { Comparison }
-import ./days { date_of, year_span }
-import ./definitions { Source, max_likely_days }
+import ./definitions { Source }
 import ./editions { Edition }
 import ./notices
 import ./publication
 import ./refusals
 import ./reports
 import ./rulebook { Rulebook }
+import ./warnings
 import ./words
 
 // Expands holiday rules and linked deadlines into a year of operating calendars.
@@ -120,33 +120,13 @@ fn print_changes(book: Rulebook, year: Year, options: Changes) {
   print(notices.write(comparison.notice(audience)))
 }
 
-// A count near New Year reaches into the years on either side.
-fn warn_of_unlisted_years(book: Rulebook, year: Year) {
-  for calendar in book.calendars {
-    for nearby in year - 1..=year + 1 {
-      if calendar.is_unlisted_in(year_span(nearby)) {
-        io.print_error("settlecal: warning: calendar {calendar.id} lists no holiday in {nearby}")
-      }
-    }
-  }
-}
-
-fn warn_of_distant_dates(book: Rulebook) {
-  for set in book.for_lines {
-    if not set.is_distant() { continue }
-    io.print_error(
-      "settlecal: warning: {set.place.show()}: the set date {date_of(set.day)} is more than "
-        + "{max_likely_days} days from its reference day {date_of(set.reference)}"
-    )
-  }
-}
-
 fn run(command: Command) {
   :publish(year, files, _)
     | :timetable(year, files)
     | :explain(year, files)
     | :changes(year, files, _) = command
-  book = rulebook.load(files.map(file => read_source(file)))
+  written = definitions.parse(files.map(file => read_source(file)))
+  book = rulebook.link(written)
   match command {
     :publish(_, _, options) => publish(book, year, options)
     :timetable(_, _) => print(reports.timetable(Agenda(book, year)))
@@ -154,8 +134,9 @@ fn run(command: Command) {
     :changes(_, _, options) => print_changes(book, year, options)
   }
 
-  warn_of_unlisted_years(book, year)
-  warn_of_distant_dates(book)
+  for warning in warnings.about(written, book, year) {
+    io.print_error("settlecal: warning: {warning}")
+  }
 }
 
 fn report(exit_code: u8, message: Str) -> u8 {

@@ -21,7 +21,6 @@ pub data Rulebook {
   calendars: List<Frozen<Calendar>>,
   deadlines: List<Frozen<Deadline>>,
   participants: List<Participant>,
-  for_lines: List<ForLine>,
 } where calendars.size > 0
 
 pub fn Rulebook.has_participant(self, id: Str) -> Bool {
@@ -32,7 +31,7 @@ type Linked<T> = Map<Text, Frozen<T>>
 
 pub fn load(sources: [Source]) -> Rulebook { link(definitions.parse(sources)) }
 
-fn link(written: Definitions) -> Rulebook {
+pub fn link(written: Definitions) -> Rulebook {
   // Circular definitions are refused, however long the circle is and whatever else is defined.
   claim every ids: List<Text> {
     if are_circular_deadlines(ids, written.deadlines) { fails }
@@ -77,7 +76,6 @@ fn link(written: Definitions) -> Rulebook {
     calendars: linked_calendars.values(),
     deadlines: written.deadlines.keys().map(id => known(linked_deadlines, id)),
     participants,
-    for_lines: written.deadlines.values().flat_map(definition => definition.for_lines),
   }
 
   prove every id: Text {
