@@ -22,6 +22,11 @@ pub type Anchor = on(Pattern) | every_business_day(Years) | deadline(id: Text, Y
 // A line such as `for 2027-07-31 due 2027-07-30`.
 pub data ForLine { place: Place, reference: Day, day: Day }
 
+// The line that sets this reference day's date, if any does.
+pub spec fn line_for(lines: [ForLine], reference: Day) -> ForLine? {
+  lines.first_where(line => line.reference == reference)
+}
+
 pub data DeadlineDefinition {
   place: Place,
   id: Text,
@@ -30,8 +35,7 @@ pub data DeadlineDefinition {
   anchor: Anchor,
   moves: List<Move>,
   time: DueTime?,
-  set_dates: Map<Day, ForLine>,  // By reference day.
-  for_lines: List<ForLine>,      // The same, as they were written, with any repeats.
+  for_lines: List<ForLine>,  // As they were written. Any that share a reference day agree.
 } where moves.size > 0 and (anchor is not :deadline(_, _) or moves.size == 1)
 
 pub data ParticipantDefinition { title: Text, calendars: References, deadlines: References }
@@ -208,15 +212,16 @@ fn read_deadline(edit block: Block) -> DeadlineDefinition {
   roll = block.optional("if closed", read_roll)
   time = block.optional("at", read_time)
   for_lines = block.repeated("for", read_for_line)
+  moves = plan_moves(block, due, roll)
+  check_one_date_each(block.id, for_lines)
   DeadlineDefinition {
     place: block.heading.place,
     id: block.id,
     title,
     calendars: named,
     anchor: due.anchor,
-    moves: plan_moves(block, due, roll),
+    moves,
     time,
-    set_dates: by_reference(block.id, for_lines),
     for_lines,
   }
 }
@@ -228,26 +233,30 @@ fn read_for_line(edit line: Line) -> ForLine {
   ForLine { place: line.place, reference, day }
 }
 
-fn by_reference(id: Str, lines: [ForLine]) -> Map<Day, ForLine> {
-  // No line is lost or invented, and only two different dates for one reference day are refused.
+fn check_one_date_each(id: Str, lines: [ForLine]) {
+  // Only two different dates for one reference day are refused.
   claim fails == any one in lines {
     any other in lines { one.reference == other.reference and one.day != other.day }
   }
 
+  // So no line is lost or invented when the first for each reference day stands for them all.
   claim if succeeds {
-    (every set in lines {
-      result.get(set.reference) is some(kept) and kept.day == set.day
-    }) and every reference, kept in result { kept.reference == reference and lines.has(kept) }
+    (every line in lines {
+      line_for(lines, line.reference) is some(kept) and kept.day == line.day
+    })
+      and every reference: Day {
+        if line_for(lines, reference) is some(kept) {
+          kept.reference == reference and lines.has(kept)
+        }
+      }
   }
 
-  var dates = Map<Day, ForLine>()
-  for set in lines {
-    if dates.get_or_insert(set.reference, set).day != set.day {
-      fail set.place.mistake("deadline {id} has more than one date for {date_of(set.reference)}")
+  var dates = Map<Day, Day>()
+  for line in lines {
+    if dates.get_or_insert(line.reference, line.day) != line.day {
+      fail line.place.mistake("deadline {id} has more than one date for {date_of(line.reference)}")
     }
   }
-
-  dates
 }
 
 // There's no default rule for a closed day. Nor is a rule allowed where it could never apply, since

@@ -5,8 +5,8 @@ import ./day_index { DayIndex }
 import ./days { Day, Weekday, date_of }
 import ./deadlines { Deadline, Recurrence, is_occurrence }
 import ./definitions {
-  CalendarDefinition, DeadlineDefinition, Definitions, ParticipantDefinition, References, ForLine,
-  Source,
+  CalendarDefinition, DeadlineDefinition, Definitions, ForLine, ParticipantDefinition, References,
+  Source, line_for,
 }
 import ./recurrences
 import ./steps { Move, SetDate, Step, destination, month_to_stay_in }
@@ -299,7 +299,7 @@ fn link_deadline(
     set_steps: inherited_set_steps(depends_on, chain[chain.size - 1]),
   }
 
-  with_set_dates(usual, definition.set_dates)
+  with_set_dates(usual, definition.for_lines)
 }
 
 // A deadline takes its own step from each date that's set for the one that it depends on.
@@ -321,15 +321,15 @@ fn inherited_set_steps(
   inherited
 }
 
-fn with_set_dates(usual: Deadline, dates: Map<Day, ForLine>) -> Deadline {
-  claim fails == any reference, _ in dates { not usual.recurrence.has(reference) }
+fn with_set_dates(usual: Deadline, lines: [ForLine]) -> Deadline {
+  claim fails == any line in lines { not usual.recurrence.has(line.reference) }
   claim if succeeds {
     identical(result, Deadline { ..usual, set_steps: result.set_steps })
   }
 
   claim if succeeds {
     every reference: Day {
-      if dates.get(reference) is some(line) {
+      if line_for(lines, reference) is some(line) {
         is_set_to(
           result,
           reference,
@@ -342,14 +342,17 @@ fn with_set_dates(usual: Deadline, dates: Map<Day, ForLine>) -> Deadline {
     }
   }
 
-  var set_steps = usual.set_steps
-  for reference, set in dates {
+  var set_steps = usual.set_steps, done = Set<Day>()
+  for line in lines {
+    reference = line.reference
+    if done.has(reference) { continue }
+    done.add(reference)
     if not usual.recurrence.has(reference) {
-      fail set.place.mistake("{date_of(reference)} isn't a reference day of deadline {usual.id}")
+      fail line.place.mistake("{date_of(reference)} isn't a reference day of deadline {usual.id}")
     }
 
     month = month_to_stay_in(usual.steps_for(reference), reference)
-    move: Move = :set_by_hand(SetDate { day: set.day, month })
+    move: Move = :set_by_hand(SetDate { day: line.day, month })
     set_steps[reference] = [
       Frozen.of(Step { deadline_id: usual.id, markets: usual.markets(), move }),
     ]

@@ -92,7 +92,7 @@ pub proof fn set_date_is_kept(
   set: ForLine,
 ) {
   require is_as_written(deadline, definition, calendar_called, deadline_called)
-  require definition.set_dates.get(reference) == set
+  require line_for(definition.for_lines, reference) == set
   claim every day: Day {
     is_occurrence(deadline, reference, day)
       == (day == set.day
@@ -115,7 +115,7 @@ pub proof fn set_date_moves_only_dependents(
   reference: Day,
 ) {
   require is_as_written(deadline, definition, calendar_called, deadline_called)
-  require not definition.set_dates.has(reference)
+  require line_for(definition.for_lines, reference) is none
   claim if definition.anchor is :deadline(id, _) {
     own = Step {
       deadline_id: definition.id,
@@ -170,7 +170,7 @@ spec fn has_steps_as_written(
   definition: DeadlineDefinition,
   reference: Day,
 ) -> Bool {
-  line = definition.set_dates.get(reference) else return has_no_line(deadline, reference)
+  line = line_for(definition.for_lines, reference) else return has_no_line(deadline, reference)
   is_set_to(deadline, reference, line.day, month_marked(deadline, reference))
 }
 
