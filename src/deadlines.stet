@@ -10,9 +10,10 @@ import ./long_closures { goes_too_far, passes_long_closure }
 import ./patterns { Pattern, Years }
 import ./steps { Step, destination, first_to_reach, follow, limit_of }
 
-pub type Recurrence = on(Pattern) | business_days(Markets, Years)
+// The days on which a deadline recurs.
+pub type ReferenceDays = on(Pattern) | business_days(Markets, Years)
 
-pub fn Recurrence.has(self, day: Day) -> Bool {
+pub fn ReferenceDays.has(self, day: Day) -> Bool {
   claim never panics
 
   match self {
@@ -22,7 +23,7 @@ pub fn Recurrence.has(self, day: Day) -> Bool {
 }
 
 // It spends no time outside its own years, or inside a long closure.
-fn Recurrence.first_in(self, span: Span) -> Day? {
+fn ReferenceDays.first_in(self, span: Span) -> Day? {
   claim if result is some(found) { span.has(found) and @has(found) }
   claim every day: Day {
     if span.has(day) and @has(day) { result is some(found) and found <= day }
@@ -44,7 +45,7 @@ fn Recurrence.first_in(self, span: Span) -> Day? {
   }
 }
 
-pub fn Recurrence.limited_to(self, years: Years) -> Recurrence {
+pub fn ReferenceDays.limited_to(self, years: Years) -> ReferenceDays {
   claim every day: Day {
     result.has(day) == (@has(day) and years.first <= days.date_of(day).year <= years.last)
   }
@@ -57,12 +58,12 @@ pub fn Recurrence.limited_to(self, years: Years) -> Recurrence {
 
 pub type DueTime = at(Minute) | before_close(Minute)
 
-// One that depends on another shares its recurrence, within its own years, and begins with its
+// One that depends on another shares its reference days, within its own years, and begins with its
 // steps.
 pub data Deadline {
   id: Text,
   title: Text,
-  recurrence: Recurrence,
+  reference_days: ReferenceDays,
   steps: List<Frozen<Step>>,
   time: DueTime? = none,
   depends_on: Frozen<Deadline>? = none,
@@ -89,7 +90,7 @@ pub fn Deadline.markets(self) -> read Markets { @steps[@steps.size - 1].markets 
 
 // Whether its own `due` line gives dates, so that it can't take `from` or `until`.
 pub fn Deadline.is_given_by_date(self) -> Bool {
-  @depends_on is none and @recurrence is :on(pattern) and pattern.shape is :dates(_)
+  @depends_on is none and @reference_days is :on(pattern) and pattern.shape is :dates(_)
 }
 
 // It's none if no time is stated, or if the markets share no hours that day.
@@ -103,7 +104,7 @@ pub type Stranded =
   | long_closure(reference: Day, Frozen<Step>)  // This step passes over too many closed days.
 
 pub spec fn is_occurrence(deadline: Deadline, reference: Day, day: Day) -> Bool {
-  deadline.recurrence.has(reference)
+  deadline.reference_days.has(reference)
     and destination(deadline.steps_for(reference), reference) == day
 }
 
@@ -126,7 +127,7 @@ spec fn goes_too_far_at(chain: [Frozen<Step>], reference: Day, at: Int) -> Bool 
 // It has no date or meets a long closure, and either it's in the span, or it could have landed
 // there.
 pub spec fn is_stranded(deadline: Deadline, span: Span, reference: Day) -> Bool {
-  deadline.recurrence.has(reference)
+  deadline.reference_days.has(reference)
     and (has_no_date(deadline, reference) or meets_long_closure(deadline, reference))
     and (span.has(reference) or could_land_in(deadline.steps_for(reference), reference, span))
 }
@@ -147,7 +148,11 @@ pub proof fn years_only_leave_out(
   years: Years,
   reference: Day,
 ) {
-  require identical(limited, Deadline { ..whole, recurrence: whole.recurrence.limited_to(years) })
+  require identical(limited, Deadline {
+    ..whole,
+    reference_days: whole.reference_days.limited_to(years),
+  })
+
   claim every day: Day {
     is_occurrence(limited, reference, day)
       == (years.has(reference) and is_occurrence(whole, reference, day))
@@ -221,9 +226,9 @@ pub fn Deadline.occurrences(self, span: Span) -> List<Occurrence> {
     reference: Day = next
     next += 1
     if not (span.has(reference) or @could_reach(span, origins, reference)) { continue }
-    if not @recurrence.has(reference) {
-      next =
-        @recurrence.first_in(Span { first: reference, last: searched.end - 1 }) else searched.end
+    if not @reference_days.has(reference) {
+      next = @reference_days.first_in(Span { first: reference, last: searched.end - 1 })
+        else searched.end
       continue
     }
 
@@ -252,7 +257,7 @@ pub fn Deadline.departures(self, span: Span) -> List<Occurrence> {
       listed.has(found) == (is_departure(self, span, found) and found.reference < reference)
     }
 
-    if @could_reach(span, origins, reference) or not @recurrence.has(reference) { continue }
+    if @could_reach(span, origins, reference) or not @reference_days.has(reference) { continue }
     day = follow(@steps_for(reference), reference)
       else panic("a recurrence with no date refuses its own span")
     listed.push(Occurrence { reference, day })

@@ -13,7 +13,7 @@ fn deadline(shape: Shape, move: Move) -> Deadline {
   Deadline {
     id: "pay",
     title: "Pay",
-    recurrence: :on(Pattern { shape }),
+    reference_days: :on(Pattern { shape }),
     steps: [Frozen.of(Step { deadline_id: "pay", markets, move })],
   }
 }

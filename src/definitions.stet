@@ -202,8 +202,9 @@ fn read_participant(edit block: Block) -> ParticipantDefinition {
 // The "2 business days before" of a `due` line.
 type Distance = calendar_days(Offset) | business_days(Direction, Count)
 
-// An anchor such as "last business day" is a pattern, and a move from its day.
-data Due { distance: Distance?, anchor: Anchor, anchor_move: Move? = none }
+// What a `due` line says. An anchor such as "last business day" is a pattern, and a move from its
+// day.
+data DueLine { distance: Distance?, anchor: Anchor, anchor_move: Move? = none }
 
 fn read_deadline(edit block: Block) -> DeadlineDefinition {
   title = block.heading.title()
@@ -261,7 +262,7 @@ fn check_one_date_each(id: Str, lines: [ForLine]) {
 
 // There's no default rule for a closed day. Nor is a rule allowed where it could never apply, since
 // its `within month` would promise something that the count doesn't keep.
-fn plan_moves(block: Block, due: Due, roll: Roll?) -> List<Move> {
+fn plan_moves(block: Block, due: DueLine, roll: Roll?) -> List<Move> {
   // The stated rule or count is the last move, so nothing can undo it.
   claim if succeeds and roll is some(rule) {
     result.last() is some(:calendar_days(_, kept)) and kept == rule
@@ -292,23 +293,23 @@ fn plan_moves(block: Block, due: Due, roll: Roll?) -> List<Move> {
   moves
 }
 
-fn read_due(edit line: Line) -> Due {
+fn read_due(edit line: Line) -> DueLine {
   distance = read_distance(edit line)
   if line.eat("deadline") {
     id = line.id()
-    return Due { distance, anchor: :deadline(id, phrases.read_years(edit line)) }
+    return DueLine { distance, anchor: :deadline(id, phrases.read_years(edit line)) }
   }
 
   if line.eat("every business day") {
     // This leaves an open day where it is. It's there because a deadline has at least one step.
     stay: Move = :calendar_days(0, Roll { direction: :forward })
     years = phrases.read_years(edit line)
-    return Due { distance, anchor: :every_business_day(years), anchor_move: stay }
+    return DueLine { distance, anchor: :every_business_day(years), anchor_move: stay }
   }
 
   if line.eat("last business day") {
     month_end = phrases.read_limits(edit line, :month_end)
-    return Due { distance, anchor: :on(month_end), anchor_move: :last_business_day }
+    return DueLine { distance, anchor: :on(month_end), anchor_move: :last_business_day }
   }
 
   // An ordinal can also begin a pattern, as in "3rd wed".
@@ -317,10 +318,10 @@ fn read_due(edit line: Line) -> Due {
       and ahead.eat("business day") {
     line = ahead
     month_start = phrases.read_limits(edit line, :monthly(1))
-    return Due { distance, anchor: :on(month_start), anchor_move: :nth_business_day(count) }
+    return DueLine { distance, anchor: :on(month_start), anchor_move: :nth_business_day(count) }
   }
 
-  Due { distance, anchor: :on(phrases.read_pattern(edit line)) }
+  DueLine { distance, anchor: :on(phrases.read_pattern(edit line)) }
 }
 
 fn read_distance(edit line: Line) -> Distance? {

@@ -17,7 +17,7 @@ pub fn when_due(deadline: Deadline, reference: Day) -> When? {
   claim fails == cant_be_published(deadline, reference)
   claim if succeeds { result == published_date(deadline, reference) }
 
-  if not deadline.recurrence.has(reference) { return none }
+  if not deadline.reference_days.has(reference) { return none }
   day = deadline.date_for(reference) catch why { fail refusals.stranded(deadline, why) }
   check_schedulable(deadline, Occurrence { reference, day })
   When { day, time: deadline.time_on(day) }

@@ -2,7 +2,7 @@
 part of recurrences
 
 pub spec fn published_date(deadline: Deadline, reference: Day) -> When? {
-  if not deadline.recurrence.has(reference) or cant_be_published(deadline, reference) {
+  if not deadline.reference_days.has(reference) or cant_be_published(deadline, reference) {
     return none
   }
 
@@ -11,7 +11,7 @@ pub spec fn published_date(deadline: Deadline, reference: Day) -> When? {
 }
 
 pub spec fn cant_be_published(deadline: Deadline, reference: Day) -> Bool {
-  if not deadline.recurrence.has(reference) { return false }
+  if not deadline.reference_days.has(reference) { return false }
   day = destination(deadline.steps_for(reference), reference) else return true
   meets_long_closure(deadline, reference)
     or cant_be_scheduled(deadline, Occurrence { reference, day })

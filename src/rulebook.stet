@@ -3,7 +3,7 @@ import graph
 import ./calendars { Calendar, Markets, Occasion }
 import ./day_index { DayIndex }
 import ./days { Day, Weekday, date_of }
-import ./deadlines { Deadline, Recurrence, is_occurrence }
+import ./deadlines { Deadline, ReferenceDays, is_occurrence }
 import ./definitions {
   CalendarDefinition, DeadlineDefinition, Definitions, ForLine, ParticipantDefinition, References,
   Source, line_for,
@@ -273,13 +273,13 @@ fn link_deadline(
   markets = link_markets(definition.calendars, all_calendars)
   check_possible(definition, markets)
   var chain = List<Frozen<Step>>(), depends_on: Frozen<Deadline>? = none
-  recurrence: Recurrence = match definition.anchor {
+  reference_days: ReferenceDays = match definition.anchor {
     :on(pattern) => :on(pattern)
     :every_business_day(years) => :business_days(markets, years)
     :deadline(id, years) => {
       depends_on = known(earlier, id)
       chain = known(earlier, id).steps
-      known(earlier, id).recurrence.limited_to(years)
+      known(earlier, id).reference_days.limited_to(years)
     }
   }
 
@@ -292,7 +292,7 @@ fn link_deadline(
   usual = Deadline {
     id: definition.id,
     title: definition.title,
-    recurrence,
+    reference_days,
     steps: chain,
     time: definition.time,
     depends_on,
@@ -322,7 +322,7 @@ fn inherited_set_steps(
 }
 
 fn with_set_dates(usual: Deadline, lines: [ForLine]) -> Deadline {
-  claim fails == any line in lines { not usual.recurrence.has(line.reference) }
+  claim fails == any line in lines { not usual.reference_days.has(line.reference) }
   claim if succeeds {
     identical(result, Deadline { ..usual, set_steps: result.set_steps })
   }
@@ -347,7 +347,7 @@ fn with_set_dates(usual: Deadline, lines: [ForLine]) -> Deadline {
     reference = line.reference
     if done.has(reference) { continue }
     done.add(reference)
-    if not usual.recurrence.has(reference) {
+    if not usual.reference_days.has(reference) {
       fail line.place.mistake("{date_of(reference)} isn't a reference day of deadline {usual.id}")
     }
 

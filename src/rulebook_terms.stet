@@ -70,12 +70,12 @@ spec fn is_as_written(
     and (every reference: Day { has_steps_as_written(deadline, definition, reference) })
     and (deadline.depends_on is not none) == (definition.anchor is :deadline(_, _))
     and match definition.anchor {
-      :on(pattern) => inherited == 0 and deadline.recurrence == :on(pattern)
+      :on(pattern) => inherited == 0 and deadline.reference_days == :on(pattern)
       :every_business_day(years) =>
-        inherited == 0 and deadline.recurrence == :business_days(deadline.markets(), years)
+        inherited == 0 and deadline.reference_days == :business_days(deadline.markets(), years)
       :deadline(id, years) => deadline_called(id) is some(other)
         and identical(deadline.depends_on, some(other))
-        and deadline.recurrence == other.recurrence.limited_to(years)
+        and deadline.reference_days == other.reference_days.limited_to(years)
         and deadline.steps[..inherited] == other.steps
         and inherited == deadline.steps.size - 1
     }
@@ -147,13 +147,13 @@ pub proof fn years_choose_reference_days(
   require is_as_written(deadline, definition, calendar_called, deadline_called)
   claim if definition.anchor is :deadline(id, years) {
     deadline_called(id) is some(other)
-      and deadline.recurrence.has(reference)
-        == (other.recurrence.has(reference)
+      and deadline.reference_days.has(reference)
+        == (other.reference_days.has(reference)
           and years.first <= date_of(reference).year <= years.last)
   }
 
   claim if definition.anchor is :every_business_day(years) {
-    deadline.recurrence.has(reference)
+    deadline.reference_days.has(reference)
       == (deadline.markets().is_open(reference)
         and years.first <= date_of(reference).year <= years.last)
   }
@@ -175,7 +175,7 @@ spec fn has_steps_as_written(
 }
 
 spec fn is_set_to(deadline: Deadline, reference: Day, day: Day, month: days.Span?) -> Bool {
-  deadline.recurrence.has(reference)
+  deadline.reference_days.has(reference)
     and deadline.set_steps.get(reference) is some([step])
     and step.deadline_id == deadline.id
     and step.move == :set_by_hand(SetDate { day, month })

@@ -115,7 +115,7 @@ fn closed_between(markets: Markets, one: Day, other: Day) -> List<Day> {
 // makes no difference once a date is set by hand.
 fn missing_day(deadline: Deadline, reference: Day) -> Int? {
   if deadline.set_steps.has(reference) { return none }
-  :on(pattern) = deadline.recurrence else return none
+  :on(pattern) = deadline.reference_days else return none
   if pattern.shape is :monthly(number) and number != date_of(reference).day { number } else { none }
 }
 

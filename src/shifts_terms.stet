@@ -17,7 +17,7 @@ pub spec fn are_its_shifts(marks: [Shift], deadline: Deadline, occurrence: Occur
 
 spec fn is_month_too_short(deadline: Deadline, reference: Day) -> Bool {
   not deadline.set_steps.has(reference)
-    and deadline.recurrence is :on(pattern)
+    and deadline.reference_days is :on(pattern)
     and pattern.shape is :monthly(number)
     and date_of(reference).day != number
 }
