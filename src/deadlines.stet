@@ -207,8 +207,8 @@ pub fn Deadline.occurrences(self, span: Span) -> List<Occurrence> {
 
   origins = origins_of(@steps, span)
   searched = @days_to_search(span, origins)
-  var listed = List<Occurrence>(), next = searched.first
-  while next < searched.end {
+  var listed = List<Occurrence>(), next: Boundary = searched.first
+  while next <= searched.last {
     invariant every found in listed {
       is_occurrence(self, found.reference, found.day)
         and span.has(found.day)
@@ -227,8 +227,8 @@ pub fn Deadline.occurrences(self, span: Span) -> List<Occurrence> {
     next += 1
     if not (span.has(reference) or @could_reach(span, origins, reference)) { continue }
     if not @reference_days.has(reference) {
-      next = @reference_days.first_in(Span { first: reference, last: searched.end - 1 })
-        else searched.end
+      next =
+        @reference_days.first_in(Span { ..searched, first: reference }) else (searched.last + 1)
       continue
     }
 
@@ -298,7 +298,8 @@ pub fn Deadline.date_for(self, reference: Day) -> Day {
   day
 }
 
-// The days from `first` up to, but not including, `end`.
+// The days from which some steps could land in a span. They run from `first` up to, but not
+// including, `end`, and there may be none.
 data Origins { first: Boundary, end: Boundary }
 
 fn Origins.has(self, day: Day) -> Bool { @first <= day < @end }
@@ -333,7 +334,7 @@ fn Deadline.could_reach(self, span: Span, origins: [Origins], reference: Day) ->
 }
 
 // They take in the span, and every reference day that could reach it.
-fn Deadline.days_to_search(self, span: Span, origins: [Origins]) -> Origins {
+fn Deadline.days_to_search(self, span: Span, origins: [Origins]) -> Span {
   proved require are_origins(origins, @steps, span)
   claim every reference: Day {
     if span.has(reference) or could_land_in(@steps_for(reference), reference, span) {
@@ -342,14 +343,13 @@ fn Deadline.days_to_search(self, span: Span, origins: [Origins]) -> Origins {
   }
 
   usual = origins[@steps.size]
-  var first = min(usual.first, span.first), end = max(usual.end, span.last + 1)
+  var searched = Span { first: min(usual.first, span.first), last: max(usual.end - 1, span.last) }
   for reference, _ in @set_steps {
-    if first <= reference < end or not @could_reach(span, origins, reference) { continue }
-    first = min(first, reference)
-    end = max(end, reference + 1)
+    if searched.has(reference) or not @could_reach(span, origins, reference) { continue }
+    searched = Span { first: min(searched.first, reference), last: max(searched.last, reference) }
   }
 
-  Origins { first, end }
+  searched
 }
 
 // The time on an ordinary day. It's none if that's outside the hours that the markets share.

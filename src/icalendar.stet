@@ -11,8 +11,8 @@ import ./shifts
 data Event { id: Text, day: Day, time: Minute? = none, summary: Text, description: Text = "" }
 
 // It's none if there are no events, since RFC 5545 forbids an empty calendar.
-pub fn write(year: Agenda, title: Str, published_at: Moment) -> Text? {
-  events = year.days.flat_map(page => {
+pub fn write(agenda: Agenda, title: Str, published_at: Moment) -> Text? {
+  events = agenda.days.flat_map(page => {
     page.markets.map(market => market_event(page.day, market)) + page.due.map(due_event)
   })
 
@@ -22,7 +22,7 @@ pub fn write(year: Agenda, title: Str, published_at: Moment) -> Text? {
     "BEGIN:VCALENDAR",
     "VERSION:2.0",
     "PRODID:-//settlecal//Settlement Year Calendars//EN",
-    "X-WR-CALNAME:{escape(title)} {year.year}",
+    "X-WR-CALNAME:{escape(title)} {agenda.year}",
   ]
   for event in events { lines.append(event.lines(brasilia, published_at)) }
   lines.push("END:VCALENDAR")

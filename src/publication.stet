@@ -11,17 +11,17 @@ import ./sheet
 
 pub data Document { name: Text, contents: Text }
 
-pub fn documents(year: Agenda, participants: [Participant], now: Moment) -> List<Document> {
+pub fn documents(agenda: Agenda, participants: [Participant], now: Moment) -> List<Document> {
   general: List<Document> = [
-    Document { name: "timetable.txt", contents: reports.timetable(year) },
-    Document { name: "timetable.csv", contents: sheet.write(year) },
-    Document { name: "shifts.txt", contents: reports.explanations(year) },
+    Document { name: "timetable.txt", contents: reports.timetable(agenda) },
+    Document { name: "timetable.csv", contents: sheet.write(agenda) },
+    Document { name: "shifts.txt", contents: reports.explanations(agenda) },
   ]
-  general + participants.flat_map(participant => participant_documents(year, participant, now))
+  general + participants.flat_map(participant => participant_documents(agenda, participant, now))
 }
 
-fn participant_documents(year: Agenda, participant: Participant, now: Moment) -> List<Document> {
-  own = year.for_participant(participant)
+fn participant_documents(agenda: Agenda, participant: Participant, now: Moment) -> List<Document> {
+  own = agenda.for_participant(participant)
   stem = "participants/{participant.id}"
   text = "{reports.timetable(own, participant.title)}\n\n{reports.explanations(own)}"
   var files: List<Document> = [

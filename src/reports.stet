@@ -5,9 +5,9 @@ import ./calendars { all_day, show_time }
 import ./days { date_of, show }
 import ./shifts
 
-pub fn timetable(year: Agenda, title: Str = "Daily timetable") -> Text {
-  var text = heading(title, year.year)
-  for page in year.days {
+pub fn timetable(agenda: Agenda, title: Str = "Daily timetable") -> Text {
+  var text = heading(title, agenda.year)
+  for page in agenda.days {
     if page.markets.is_empty() and page.due.is_empty() { continue }
     text += "\n{show(page.day)}\n"
     text += indented(market_lines(page))
@@ -17,32 +17,32 @@ pub fn timetable(year: Agenda, title: Str = "Daily timetable") -> Text {
   text
 }
 
-pub fn explanations(year: Agenda) -> Text {
-  text = explanation_entries(year).join("")
-  heading("Shifted dates", year.year)
+pub fn explanations(agenda: Agenda) -> Text {
+  text = explanation_entries(agenda).join("")
+  heading("Shifted dates", agenda.year)
     + if text.is_empty() { "\nNo date was shifted.\n" } else { text }
 }
 
-fn explanation_entries(year: Agenda) -> List<Text> {
+fn explanation_entries(agenda: Agenda) -> List<Text> {
   // Every shifted date is explained, even if it has left the year.
-  claim every page in year.days {
+  claim every page in agenda.days {
     every due in page.due {
       if not due.shifts.is_empty() { result.has(explanation(due)) }
     }
   }
 
-  claim every due in year.elsewhere {
+  claim every due in agenda.elsewhere {
     if not due.shifts.is_empty() { result.has(explanation(due)) }
   }
 
   var entries = List<Text>()
-  for page in year.days {
+  for page in agenda.days {
     for due in page.due {
       if not due.shifts.is_empty() { entries.push(explanation(due)) }
     }
   }
 
-  departed = year.elsewhere.filter(due => not due.shifts.is_empty())
+  departed = agenda.elsewhere.filter(due => not due.shifts.is_empty())
   if not departed.is_empty() { entries.push("\nLanding in another year:\n") }
   for due in departed { entries.push(explanation(due)) }
   entries

@@ -20,12 +20,12 @@ data Row {
 
 Row is csv.Csv
 
-pub fn write(year: Agenda) -> Text {
+pub fn write(agenda: Agenda) -> Text {
   // :general defuses formulas, but leaves dates and times for the spreadsheet to recognize.
   formats = csv.column_names<Row>().map(_ => csv.ColumnFormat.general)
   var writer = csv.Writer.for_people(',', formats)
   writer.write_header<Row>()
-  for page in year.days {
+  for page in agenda.days {
     for row in page.markets.map(market => market_row(page.day, market)) + page.due.map(due_row) {
       writer.write_record(row) catch _ { panic("any text fits in a cell") }
     }

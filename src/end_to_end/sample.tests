@@ -31,7 +31,7 @@ test "damaged rules are published or refused, without a panic" (position: u16, c
   at = Int(position) % pieces.size
   pieces[at] = odd_words[Int(choice) % odd_words.size]
   book = rulebook.load([Source { name: "rules", text: pieces.join(" ") }]) catch _ { return }
-  year = Agenda(book, 2027) catch _ { return }
-  expect publication.documents(year, book.participants, Moment.epoch()).size
+  agenda = Agenda(book, 2027) catch _ { return }
+  expect publication.documents(agenda, book.participants, Moment.epoch()).size
     == 3 + 3 * book.participants.size
 }
