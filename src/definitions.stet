@@ -253,7 +253,12 @@ fn check_one_date_each(id: Str, lines: [ForLine]) {
   }
 
   var dates = Map<Day, Day>()
-  for line in lines {
+  for at, line in lines {
+    invariant every done in lines[..at] { dates.get(done.reference) == done.day }
+    invariant every reference, day in dates {
+      any done in lines[..at] { done.reference == reference and done.day == day }
+    }
+
     if dates.get_or_insert(line.reference, line.day) != line.day {
       fail line.place.mistake("deadline {id} has more than one date for {date_of(line.reference)}")
     }

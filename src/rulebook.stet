@@ -343,7 +343,21 @@ fn with_set_dates(usual: Deadline, lines: [ForLine]) -> Deadline {
   }
 
   var set_steps = usual.set_steps, done = Set<Day>()
-  for line in lines {
+  for at, line in lines {
+    invariant every reference: Day {
+      if line_for(lines[..at], reference) is some(first) {
+        done.has(reference)
+          and is_set_to(
+            Deadline { ..usual, set_steps },
+            reference,
+            first.day,
+            month_to_stay_in(usual.steps_for(reference), reference),
+          )
+      } else {
+        not done.has(reference) and set_steps.get(reference) == usual.set_steps.get(reference)
+      }
+    }
+
     reference = line.reference
     if done.has(reference) { continue }
     done.add(reference)
