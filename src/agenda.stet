@@ -11,7 +11,7 @@ import ./rulebook { Participant, Rulebook }
 import ./shifts { Shift, are_its_shifts }
 import ./when { When }
 
-part agenda_terms
+part agenda_terms, proofs/lemmas/agenda
 
 // The Gregorian calendar's first whole year is 1583, and a year needs the dates just after it.
 pub type Year = Int where 1583 <= it <= 9998

@@ -3,6 +3,8 @@
 import ./calendars { Markets }
 import ./days { Boundary, Day, first_day, last_day, month_of, month_span }
 
+part proofs/lemmas/business
+
 pub type Count = Int where it >= 1
 
 // A search that has passed this many closed days tries to leap over the rest of the closure.
@@ -58,18 +60,6 @@ pub spec fn open_before(markets: Markets, day: Int) -> Int {
   if day <= first_day { return 0 }
   was_open = day - 1 <= last_day and markets.is_open(day - 1)
   open_before(markets, day - 1) + if was_open { 1 } else { 0 }
-}
-
-pub proof fn closed_days_add_nothing(markets: Markets, first: Boundary, end: Boundary) {
-  require first <= end
-  require every day: Day {
-    if first <= day < end { not markets.is_open(day) }
-  }
-
-  claim open_before(markets, first) == open_before(markets, end)
-  decreases end - first
-
-  if first < end { closed_days_add_nothing(markets, first, end - 1) }
 }
 
 // The day that's `count` business days after `start`, which itself is never counted.

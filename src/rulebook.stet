@@ -12,7 +12,7 @@ import ./recurrences
 import ./steps { Move, SetDate, Step, destination, month_to_stay_in }
 import ./words
 
-part rulebook_terms, proofs/rulebook
+part rulebook_terms, proofs/lemmas/rulebook
 
 pub data Participant { id: Text, title: Text, calendar_ids: Set<Text>, deadline_ids: Set<Text> }
 

@@ -4,7 +4,7 @@ import ./calendars { Markets }
 import ./days { Boundary, Day, month_of, month_span }
 import ./patterns { Offset }
 
-part proofs/steps
+part proofs/lemmas/steps
 
 pub type Move =
   | calendar_days(Offset, Roll)
