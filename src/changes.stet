@@ -5,7 +5,7 @@ import ./days { Day, Span, year_span }
 import ./editions { Edition, RecurrenceKey, date_by, is_refused_by }
 import ./when { When }
 
-part changes_terms, proofs/lemmas/changes
+part changes_terms, proofs/notices, proofs/lemmas/changes
 
 // A calendar's usual hours. They're none in an edition that lacks the calendar.
 pub data CalendarPair { id: Text, was: Hours?, now: Hours? }

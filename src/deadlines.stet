@@ -141,29 +141,6 @@ pub spec fn drops_none(deadline: Deadline, span: Span) -> Bool {
   every reference: Day { not is_stranded(deadline, span, reference) }
 }
 
-// Fewer years move no date, and a recurrence that they leave out is never due and refuses nothing.
-pub proof fn years_only_leave_out(
-  whole: Deadline,
-  limited: Deadline,
-  years: Years,
-  reference: Day,
-) {
-  require identical(limited, Deadline {
-    ..whole,
-    reference_days: whole.reference_days.limited_to(years),
-  })
-
-  claim every day: Day {
-    is_occurrence(limited, reference, day)
-      == (years.has(reference) and is_occurrence(whole, reference, day))
-  }
-
-  claim every span: Span {
-    is_stranded(limited, span, reference)
-      == (years.has(reference) and is_stranded(whole, span, reference))
-  }
-}
-
 pub fn Deadline.occurrences(self, span: Span) -> List<Occurrence> {
   proved require span.first <= span.last
 

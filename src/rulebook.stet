@@ -2,17 +2,18 @@
 import graph
 import ./calendars { Calendar, Markets, Occasion }
 import ./day_index { DayIndex }
-import ./days { Day, Weekday, date_of }
-import ./deadlines { Deadline, ReferenceDays, is_occurrence }
+import ./days { Day, Span, Weekday, date_of }
+import ./deadlines { Deadline, ReferenceDays, is_occurrence, is_stranded }
 import ./definitions {
   CalendarDefinition, DeadlineDefinition, Definitions, ForLine, ParticipantDefinition, References,
   Source, line_for,
 }
+import ./patterns { Years }
 import ./recurrences
 import ./steps { Move, SetDate, Step, destination, month_to_stay_in }
 import ./words
 
-part rulebook_terms, proofs/lemmas/rulebook
+part rulebook_terms, proofs/set_dates, proofs/from_and_until, proofs/lemmas/rulebook
 
 pub data Participant { id: Text, title: Text, calendar_ids: Set<Text>, deadline_ids: Set<Text> }
 

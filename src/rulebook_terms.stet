@@ -81,88 +81,6 @@ spec fn is_as_written(
     }
 }
 
-// A recurrence whose date is set has that date or none, and is never published with another. It has
-// none only if the day is closed, or outside the month that the deadline has to stay within.
-pub proof fn set_date_is_kept(
-  deadline: Deadline,
-  definition: DeadlineDefinition,
-  calendar_called: fn(Text) -> Frozen<Calendar>?,
-  deadline_called: fn(Text) -> Frozen<Deadline>?,
-  reference: Day,
-  set: ForLine,
-) {
-  require is_as_written(deadline, definition, calendar_called, deadline_called)
-  require line_for(definition.for_lines, reference) == set
-  claim every day: Day {
-    is_occurrence(deadline, reference, day)
-      == (day == set.day
-        and deadline.markets().is_open(day)
-        and if month_marked(deadline, reference) is some(month) { month.has(day) })
-  }
-
-  claim if recurrences.published_date(deadline, reference) is some(due) { due.day == set.day }
-  claim not deadlines.meets_long_closure(deadline, reference)
-}
-
-// Any other recurrence is worked out by the deadline's own moves, from the date of the one that it
-// depends on for the same reference day, or else from that day. So a set date reaches it no other
-// way.
-pub proof fn set_date_moves_only_dependents(
-  deadline: Deadline,
-  definition: DeadlineDefinition,
-  calendar_called: fn(Text) -> Frozen<Calendar>?,
-  deadline_called: fn(Text) -> Frozen<Deadline>?,
-  reference: Day,
-) {
-  require is_as_written(deadline, definition, calendar_called, deadline_called)
-  require line_for(definition.for_lines, reference) is none
-  claim if definition.anchor is :deadline(id, _) {
-    own = Step {
-      deadline_id: definition.id,
-      markets: deadline.markets(),
-      move: definition.moves[0],
-    }
-
-    deadline_called(id) is some(other)
-      and date_of_recurrence(deadline, reference)
-        == if date_of_recurrence(other.value, reference) is some(start) {
-          own.apply(start)
-        } else {
-          none
-        }
-  } else {
-    date_of_recurrence(deadline, reference) == destination(deadline.steps, reference)
-  }
-}
-
-// A dependent deadline has just those of the other's reference days that are within its own years,
-// and a daily one just the business days that are. So it passes on no others.
-pub proof fn years_choose_reference_days(
-  deadline: Deadline,
-  definition: DeadlineDefinition,
-  calendar_called: fn(Text) -> Frozen<Calendar>?,
-  deadline_called: fn(Text) -> Frozen<Deadline>?,
-  reference: Day,
-) {
-  require is_as_written(deadline, definition, calendar_called, deadline_called)
-  claim if definition.anchor is :deadline(id, years) {
-    deadline_called(id) is some(other)
-      and deadline.reference_days.has(reference)
-        == (other.reference_days.has(reference)
-          and years.first <= date_of(reference).year <= years.last)
-  }
-
-  claim if definition.anchor is :every_business_day(years) {
-    deadline.reference_days.has(reference)
-      == (deadline.markets().is_open(reference)
-        and years.first <= date_of(reference).year <= years.last)
-  }
-}
-
-spec fn date_of_recurrence(deadline: Deadline, reference: Day) -> Day? {
-  destination(deadline.steps_for(reference), reference)
-}
-
 // Its own `for` line gives a recurrence one step. Without one, it has the usual steps, unless it
 // counts from a date that's set for another deadline.
 spec fn has_steps_as_written(
@@ -174,7 +92,7 @@ spec fn has_steps_as_written(
   is_set_to(deadline, reference, line.day, month_marked(deadline, reference))
 }
 
-spec fn is_set_to(deadline: Deadline, reference: Day, day: Day, month: days.Span?) -> Bool {
+spec fn is_set_to(deadline: Deadline, reference: Day, day: Day, month: Span?) -> Bool {
   deadline.reference_days.has(reference)
     and deadline.set_steps.get(reference) is some([step])
     and step.deadline_id == deadline.id
@@ -189,7 +107,7 @@ spec fn has_no_line(deadline: Deadline, reference: Day) -> Bool {
 }
 
 // The month that it falls in before any move, if it's marked to stay there.
-spec fn month_marked(deadline: Deadline, reference: Day) -> days.Span? {
+spec fn month_marked(deadline: Deadline, reference: Day) -> Span? {
   last = deadline.steps.size - 1
   :calendar_days(offset, roll) = deadline.steps[last].move else return none
   if not roll.within_month { return none }

@@ -6,7 +6,7 @@ import ./days { Day, date_of, month_span, show }
 import ./deadlines { Deadline, Occurrence }
 import ./steps { Step, destination }
 
-part shifts_terms
+part shifts_terms, proofs/explanations
 
 pub table Shift | label: Str {
   short_month   | "month too short"
