@@ -1,12 +1,49 @@
 # settlecal
 
-Expands holiday rules and linked deadlines into a year of operating calendars, counting business
-days across several markets. Build it with `stet build`, which writes tmp/main.
+settlecal is a command that works out a year's operating calendar for a payment system. It's for the
+staff of Brazil's settlement system, who publish the dates and hours when things fall due. They write
+their holidays, their partner markets' calendars and their deadlines as rules in text files. settlecal
+counts the business days, moves each deadline that lands on a closed day, and writes a daily timetable,
+a calendar for each participating bank, and an explanation of every date that shifted.
 
-    tmp/main timetable 2027 examples/*.rules               # each day's hours and deadlines
-    tmp/main explain 2027 examples/*.rules                 # why each shifted date was shifted
-    tmp/main publish 2027 examples/*.rules --out tmp/2027  # all the files below
-    tmp/main changes 2027 examples/*.rules --was old       # what changed since an earlier edition
+## A first example
+Run `stet build` in this folder, which writes the program to tmp/main. Then save one calendar and one
+deadline, and ask which of its dates shift in 2027:
+
+```sh
+cat > tmp/first.rules <<'END'
+calendar br
+  holiday "Tiradentes" apr 21
+
+deadline fee "Annual fee"
+  calendars br
+  due apr 21
+  if closed forward
+END
+tmp/main explain 2027 tmp/first.rules
+```
+
+The fee falls on the holiday, so it moves to the next open day:
+
+```text
+Shifted dates, 2027 (Brasília time)
+
+Thu 2027-04-22  Annual fee [fee]: moved off a closed day
+  The reference day is Wed 2027-04-21.
+  fee: Wed 2027-04-21 is closed, so it moves forward to Thu 2027-04-22.
+    Wed 2027-04-21 is closed in br (Tiradentes).
+```
+
+## Publishing a year
+The main job is `publish`, which writes all of a year's files to a folder. To look at the year first,
+`timetable` prints each day's hours and deadlines, and `explain` prints why each shifted date was
+shifted. These commands use the fuller sample in examples/:
+
+```sh
+tmp/main timetable 2027 examples/*.rules
+tmp/main explain 2027 examples/*.rules
+tmp/main publish 2027 examples/*.rules --out tmp/2027
+```
 
 | File | What it has |
 |-|-|
@@ -16,9 +53,10 @@ days across several markets. Build it with `stet build`, which writes tmp/main.
 | changes.txt | With `--was`, the whole notice of changes |
 | changes/ID.txt | With `--was`, the notice of each participant, of either edition, for whom something changed |
 
-A participant's calendar gives no weekends or usual hours. It leaves out ordinary days, and holidays
-that fall at a weekend. An .ics file never cancels an event, so someone who imports a new edition over
-an old one has to delete what was withdrawn.
+A *participant* is a bank, or a group of them, that gets a calendar of its own. That calendar gives no
+weekends or usual hours. It leaves out ordinary days, and holidays that fall at a weekend. An .ics file
+never cancels an event, so someone who imports a new one over an old one has to delete what was
+withdrawn.
 
 The folder has to be new or empty, so publishing never replaces anything. The exit code is 1 if the
 rules are refused, 2 for a wrong argument or an unreadable file, and 3 if the output can't be written.
@@ -61,9 +99,10 @@ Among the explanations for those rules is this one:
         Sat 2027-01-30 is closed in br (weekend).
         Sun 2027-01-31 is closed in br (weekend).
 
-The *reference day* is the one that a chain of deadlines starts from. The timetable shows it as
-"for 2027-01-31". A year has the deadlines that land in it, even if their reference days are in
-another. So if you list a partner's holidays by date, list those on the other side of New Year too.
+The *reference day* is the one that a chain of deadlines starts from, and the timetable shows it as
+"for 2027-01-31". A deadline has one *recurrence* for each of its reference days. A year has the
+recurrences that land in it, even if their reference days are in another. So if you list a partner's
+holidays by date, list those on the other side of New Year too.
 
 A shifted date whose reference day is in the year, but which lands in another, is explained in both.
 It comes after the year's own, under "Landing in another year:", and without a time if it has no
@@ -160,22 +199,33 @@ that succeeds warns of each `for` line whose two dates are more than 180 days ap
 A slip that leaves them within 180 days, as a wrong month may, isn't noticed.
 
 ## Notices of changes
-`--was` names the earlier edition: a rules file, or a folder, meaning the files directly in it that
-end in `.rules`. Hidden files count, though the shell's `*.rules` leaves them out. `--was` takes one
-path, so a shell pattern after it puts every file but the first in the new edition.
+When the rules change after a year is published, `changes` compares the new *edition* of them with the
+earlier one. Here the first example's holiday is moved to the Monday:
 
-    Changes, 2027 (Brasília time)
+```sh
+sed 's/"Tiradentes" apr 21/"Tiradentes" apr 19/' tmp/first.rules > tmp/second.rules
+tmp/main changes 2027 tmp/second.rules --was tmp/first.rules
+```
 
-    Markets:
-      cn: calendar added
-      us: usual hours all day -> 10:00-19:00
-      Thu 2027-07-29  br: open 06:30-18:30 -> closed (Luto)
+```text
+Changes, 2027 (Brasília time)
 
-    Due earlier:
-      FX report [report] for 2027-07-31: Thu 2027-07-29 16:00 -> Wed 2027-07-28 16:00
+Markets:
+  Mon 2027-04-19  br: open -> closed (Tiradentes)
+  Wed 2027-04-21  br: closed (Tiradentes) -> open
 
-`Due later:`, `New:` and `Withdrawn:` follow. Empty sections are left out, and a notice with none
-says `Nothing changed.` Names, titles and reasons for a shift aren't changes.
+Due earlier:
+  Annual fee [fee] for 2027-04-21: Thu 2027-04-22 -> Wed 2027-04-21
+```
+
+`Markets:` also lists each calendar that's added or removed, or whose usual hours change. The sections
+`Due later:`, `New:` and `Withdrawn:` follow these two. Empty sections are left out, and a notice with
+none says `Nothing changed.` Names, titles and reasons for a shift aren't changes.
+
+`--was` names the earlier edition, and `publish` takes it too. It's a rules file, or a folder, meaning
+the files directly in it that end in `.rules`. Hidden files count, though the shell's `*.rules` leaves
+them out. `--was` takes one path, so a shell pattern after it puts every file but the first in the new
+edition.
 
 - **Days** are compared in the calendars that both editions have. One changes if it goes between
   closed, open and short, or stays short with other hours.
@@ -196,9 +246,20 @@ If either edition's rules or year are refused, the exit code is 1, and the reaso
 neither edition. Unlisted holidays and distant set dates are warned of for the new edition only.
 
 ## What's proved, and what's tested
-The proofs begin once the rules have been read, and hold for any rules. They end at the *agenda* and
-its explanations, and at the list of changes in a notice. The agenda is the year, worked out day by
-day, from which every other file is written.
+Once your rules have been read, it's proved that the dates worked out from them follow those rules,
+whatever they are. A deadline lands on a day that's open in all of its calendars, and business days
+are counted exactly. One that has to stay within its month does, and a date that you set by hand is
+never swapped for another. No deadline is dropped, no date depends on which year you asked for, and
+circular definitions are refused. A notice has every change to the year's days and deadlines, and
+nothing unchanged.
+
+Reading your files is only tested, and so is telling which days a phrase such as `3rd wed` or `easter`
+means. The warnings, the wording of explanations and notices, and the writing of the published files
+are only tested too. Nothing checks that the holidays you supply are the official ones.
+
+### Proved
+The proofs end at the *agenda* and its explanations, and at the list of changes in a notice. The agenda
+is the year, worked out day by day, from which every other file is written.
 
 **Linking the rules**
 - Circular deadlines and circular calendars are refused, however long the circle. This relies on
@@ -265,7 +326,7 @@ The rules about months and order, here and below, have the exception for set dat
 - Once both editions' years are accepted, the notices are refused just when a recurrence has left the
   year for a date that can't be published.
 
-These are only tested:
+### Only tested
 - Reading the rules, which includes `for` lines, `from` and `until`, refusing a repeated id or rules
   with no calendar, and turning `5th business day` or `last business day` into a step.
 - Which weekday a date is, and which days a DAY such as `3rd wed` matches. Easter is compared with a
@@ -300,4 +361,25 @@ Other models say which years a missing date or a long closure refuses, which war
 
 test/large.py checks 1,000 deadlines, in chains of 20, over 30 markets with 200 holidays each.
 Publishing those takes about 2 seconds, and so does a notice of their changes, with 3,000 dates set
-by hand.
+by hand. test/readme.py runs the examples on this page.
+
+## Working on the code
+Check a change with `stet prove --thorough`, and then `stet test --thorough --scripts`. NOTES.md has the
+rules that must always hold. The modules in src/ do their jobs in this order:
+
+| Job | Modules |
+|-|-|
+| Reading the rules, and linking them by id | words, phrases, definitions, rulebook, warnings |
+| Saying when a market is open | days, patterns, day_index, calendars |
+| Finding a deadline's dates | business, steps, long_closures, deadlines |
+| Judging and explaining one recurrence | when, recurrences, refusals, shifts |
+| Building a year, and comparing two editions of it | agenda, editions, changes |
+| Writing the files | reports, sheet, icalendar, notices, publication |
+
+A rule about one function is a claim at the top of it. Start with `link` in rulebook.stet, `Step.apply`,
+`Roll.apply`, `Deadline.occurrences` and `Agenda.new`. The rules about set dates, `from` and `until`,
+explanations and notices span several functions, so each has a file in src/proofs. The `_terms` files
+define the words that claims use, and src/proofs/lemmas has only steps toward other proofs.
+
+The tests in src/end_to_end run the whole command, with a file for each subject. The `model_` files are
+the slow models, and the scripts in test/ check the built program's speed and its use of a real disk.
