@@ -187,9 +187,9 @@ that becomes a holiday, so it can't be given a date for that day.
 
 A set date is never moved. If it's closed in any of the deadline's calendars, or takes a `within
 month` deadline out of its month, the recurrence has no date. That refuses the year of its reference
-day, and those where it and its dependents would have landed. It can be out of order like any other,
-even with a date that passes a long closure and so is never published. But if what it would have
-counted from has no date, it's held to no order and no month.
+day, and those where it and its dependents would have landed, and no others. It can be out of order
+like any other, even with a date that passes a long closure and so is never published. But if what it
+would have counted from has no date, it's held to no order and no month.
 
 A mistyped year would take a deadline out of its timetable. So whichever year is asked for, a command
 that succeeds warns of each `for` line whose two dates are more than 180 days apart, and keeps the date:
@@ -246,16 +246,16 @@ If either edition's rules or year are refused, the exit code is 1, and the reaso
 neither edition. Unlisted holidays and distant set dates are warned of for the new edition only.
 
 ## What's proved, and what's tested
-Once your rules have been read, it's proved that the dates worked out from them follow those rules,
-whatever they are. A deadline lands on a day that's open in all of its calendars, and business days
-are counted exactly. One that has to stay within its month does, and a date that you set by hand is
-never swapped for another. No deadline is dropped, no date depends on which year you asked for, and
-circular definitions are refused. A notice has every change to the year's days and deadlines, and
-nothing unchanged.
+Once your rules have been read, the following is proved, whatever they are. A deadline lands on a day
+that's open in all of its calendars, and business days are counted exactly. One that has to stay
+within its month does, and a date that you set by hand is never swapped for another. No deadline is
+dropped, no date depends on which year you asked for, and circular definitions are refused. A notice
+has each of its reader's deadlines that changed, and nothing unchanged.
 
 Reading your files is only tested, and so is telling which days a phrase such as `3rd wed` or `easter`
-means. The warnings, the wording of explanations and notices, and the writing of the published files
-are only tested too. Nothing checks that the holidays you supply are the official ones.
+means. So are the warnings, bringing two editions together for a notice, the wording of everything
+that's printed, and the writing of the published files. Nothing checks that the holidays you supply
+are the official ones.
 
 ### Proved
 The proofs end at the *agenda* and its explanations, and at the list of changes in a notice. The agenda
